@@ -1,0 +1,20 @@
+// Helpers for the tests that run the real server on a simulated network, disk and clock. A scene
+// begins on 2027-03-01, just after 09:00 UTC.
+import json
+import server/scenarios { TestClient, as_user }
+import ./main
+
+const operator_token = "operator-token-for-the-tests"
+
+pub fn with_server(scene: fn()) {
+  scenarios.run(main.main, settings: ["OPERATOR_TOKENS=olga:{operator_token}"], scene)
+}
+
+pub fn operator() -> TestClient {
+  as_user("operator").with_header("authorization", "Bearer {operator_token}")
+}
+
+pub fn add_customer(id: Str) {
+  body = json.object().put("id", id).put("name", "{id} Ltd").finish()
+  expect operator().post("/customers", body).status() == 201
+}

@@ -1,0 +1,109 @@
+// How one person is classed on one day.
+import json { Json }
+import time
+
+pub type Role = member | guest
+pub type Action = view | edit
+pub type Label = Text where 1 <= it.size <= 200
+
+// A view or an edit of a project. `role` is the person's role in that workspace at the time.
+pub data Activity { at: Moment, workspace: Label, project: Label, role: Role, action: Action }
+pub Activity is Json
+
+// Two workspaces may each have a project with the same name.
+fn Activity.shares_project(self, other: Activity) -> Bool {
+  @workspace == other.workspace and @project == other.project
+}
+
+pub type DormantAfterDays = Int where 1 <= it <= 365
+pub type FreeGuestProjects = Int where 0 <= it <= 100
+
+// The part of a contract that says who is billable.
+pub data Policy { dormant_after_days: DormantAfterDays, free_guest_projects: FreeGuestProjects }
+
+// Activity counts on a day if it happened in the window that ends with that day.
+pub data Window { from: Moment, until: Moment }
+
+pub fn Policy.window(self, day: time.Date) -> Window {
+  until = day.start_of_day() + 24h
+  Window { from: until - 24h * @dormant_after_days, until }
+}
+
+pub type Class = full_member | free_guest | dormant
+
+// `evidence` is the activity that made the person billable, so only a full member has any.
+pub data Standing { class: Class, evidence: List<Activity> = [] }
+  where (class is :full_member) == (evidence.size > 0)
+
+// `history` is the person's activity in all of a customer's workspaces, in any order.
+pub fn classify(policy: Policy, day: time.Date, history: [Activity]) -> Standing {
+  claim (result.class is :dormant) == not history.any(it => counts(policy, day, it))
+  claim (result.class is :full_member)
+    == (history.any(it => counts(policy, day, it) and it.role is :member)
+      or projects_edited(history.filter(it => counts(policy, day, it)))
+        > policy.free_guest_projects)
+
+  // Nobody is billed on evidence that's made up, stale or from a later day,
+  claim every shown in result.evidence { history.has(shown) and counts(policy, day, shown) }
+
+  // or on evidence that wouldn't be enough by itself.
+  claim if result.class is :full_member {
+    result.evidence.any(it => it.role is :member)
+      or projects_edited(result.evidence) > policy.free_guest_projects
+  }
+
+  window = policy.window(day)
+  recent = history.filter(it => window.from <= it.at < window.until)
+  if recent.is_empty() { return Standing { class: :dormant } }
+
+  if recent.filter(it => it.role is :member).max_by(it => it.at) is some(latest) {
+    return Standing { class: :full_member, evidence: [latest] }
+  }
+
+  edits = one_edit_per_project(recent, at_most: policy.free_guest_projects + 1)
+  if edits.size <= policy.free_guest_projects { return Standing { class: :free_guest } }
+  Standing { class: :full_member, evidence: edits }
+}
+
+fn one_edit_per_project(history: [Activity], at_most: Size) -> List<Activity> {
+  claim result.size == min(projects_edited(history), at_most)
+  claim result.size == projects_edited(result)
+  claim every found in result { history.has(found) }
+
+  var edits = List<Activity>()
+  for done, activity in history {
+    invariant edits.size == min(projects_edited(history[..done]), at_most)
+    invariant edits.size == projects_edited(edits)
+    invariant every found in edits { found.action is :edit and history[..done].has(found) }
+    invariant edits.size == at_most or every earlier in history[..done] {
+      if earlier.action is :edit { has_edit_of(edits, earlier) }
+    }
+
+    if activity.action is not :edit or edits.size == at_most { continue }
+    if not edits.any(it => it.shares_project(activity)) { edits.push(activity) }
+  }
+
+  edits
+}
+
+// Whether the activity was on `day`, or so few days before it that it still counts.
+spec fn counts(policy: Policy, day: time.Date, activity: Activity) -> Bool {
+  days_ago = day.day_number() - activity.at.ms().floor_div(86_400_000)
+  0 <= days_ago < policy.dormant_after_days
+}
+
+// How many different projects were edited.
+spec fn projects_edited(history: [Activity]) -> Int {
+  claim 0 <= result <= history.size
+
+  last = history.last() else return 0
+  earlier = history[..history.size - 1]
+  is_new = last.action is :edit and not has_edit_of(earlier, last)
+  projects_edited(earlier) + if is_new { 1 } else { 0 }
+}
+
+spec fn has_edit_of(history: [Activity], other: Activity) -> Bool {
+  history.any(
+    it => it.action is :edit and it.workspace == other.workspace and it.project == other.project
+  )
+}

@@ -1,8 +1,10 @@
 // Who is calling, and what they may do. Handlers don't test the caller themselves.
+import codec
+import error
 import server/auth
 import server/config
-import server/http
-import ./state { operator_role }
+import server/http { SignedIn }
+import ./state { KeyRole, State, customer_role, database, operator_role }
 
 // The vendor's own credentials, which come from the settings.
 pub data VendorTokens { operators: config.Tokens }
@@ -11,6 +13,45 @@ pub fn read_vendor_tokens() -> VendorTokens {
   VendorTokens { operators: config.tokens_from_env("OPERATOR_TOKENS") }
 }
 
+// Someone at a customer signs in with a key, and their id is the key's.
 pub fn sign_in(tokens: VendorTokens, request: http.SignInRequest) -> auth.SignIn<Text> {
-  auth.by_proof(auth.verify_token(request.bearer(), tokens.operators), operator_role)
+  if auth.verify_token(request.bearer(), tokens.operators) is some(proof) {
+    return auth.by_proof(proof, operator_role)
+  }
+
+  auth.by_hash(request.bearer(), hash => {
+    found = database.state().keys.find(it => it.hash, codec.hex(hash)) else return :unknown
+    :found(found.0.1, customer_role)
+  })
+}
+
+pub type Subject = billing | usage
+
+table may_see(role: KeyRole, subject: Subject) -> Bool {
+  :admin   | _        => true
+  :finance | :billing => true
+  :finance | :usage   => false
+}
+
+// Every key in a customer's tables begins with the customer's id, so a read that narrows its rows
+// by `customer` sees nobody else's. Only `viewer` can make one.
+pub check Viewer { pub readonly customer: Text }
+
+// Another customer gets 404, as if this one didn't exist.
+pub fn viewer(state: State, caller: SignedIn<Text>, customer: Str, subject: Subject) -> Viewer {
+  claim if succeeds { result.customer == customer }
+  claim if succeeds and caller.role != operator_role {
+    state.keys.row((customer, caller.id)) is some(key)
+      and (key.role is :admin or subject is :billing)
+  }
+
+  if caller.role == operator_role {
+    if not state.customers.has(customer) { fail error.not_found() }
+    return Viewer { customer }
+  }
+
+  if caller.role != customer_role { fail error.forbidden(code: "not_allowed") }
+  key = error.found(state.keys.get((customer, caller.id)))
+  if not may_see(key.role, subject) { fail error.forbidden(code: "not_allowed") }
+  Viewer { customer }
 }

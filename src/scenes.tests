@@ -18,3 +18,15 @@ pub fn add_customer(id: Str) {
   body = json.object().put("id", id).put("name", "{id} Ltd").finish()
   expect operator().post("/customers", body).status() == 201
 }
+
+pub data Holder { client: TestClient, key_path: Text }
+
+// Issues a key to someone at the customer, whose address is NAME@CUSTOMER.example.
+pub fn issue_key(customer: Str, name: Str, role: Str) -> Holder {
+  body = json.object().put("email", "{name}@{customer}.example").put("role", role).finish()
+  issued = operator().post("/customers/{customer}/keys", body)
+  Holder {
+    client: as_user("{customer}-{name}").with_login(issued),
+    key_path: "/customers/{customer}/keys/{issued.text_at("id")}",
+  }
+}

@@ -9,8 +9,12 @@ fn is_allowed(before: State, role: Int, make_edit: fn(edit State)) -> Bool {
   tx.broken_rule is none
 }
 
-test "only an operator sets up customers" {
+test "only an operator sets up customers and keys" {
   role = each(0..=operator_role)
   is_added = is_allowed(State {}, role, state => state.customers.put("a", Customer { name: "A" }))
   expect is_added == (role == operator_role)
+
+  key = Key { email: "ann@a.example", role: :admin, hash: "00" }
+  is_issued = is_allowed(State {}, role, state => state.keys.put(("a", "1"), key))
+  expect is_issued == (role == operator_role)
 }

@@ -1,0 +1,17 @@
+// Email addresses, which are how a person is recognized across workspaces.
+import unicode
+
+// An address as someone wrote it. The product has already accepted it, so this is lenient.
+pub type Address = Text where is_address(it), "must be an email address"
+
+fn is_address(text: Str) -> Bool {
+  (local, domain) = unicode.trim(text).cut_last('@')
+  text.size <= 320 and not local.is_empty() and domain is some(name) and not name.is_empty()
+}
+
+// Returns the one spelling under which an address is stored and shown.
+pub fn normalize(address: Str) -> Text { unicode.name_key(address) }
+
+expect normalize(" Ann@Example.COM ") == "ann@example.com"
+expect normalize("ÉVA@example.com") == normalize("e\u{301}va@example.com")
+expect ["", "ann", "@example.com", "ann@", " @ "].all(text => not is_address(text))

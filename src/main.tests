@@ -1,0 +1,28 @@
+// These tests find each route by themselves, including any that you add. If one of them can't make
+// a request work, send that route one in `set_up_customer`.
+import server/access_test { Customer }
+import server/request_search
+import server/scenarios
+import ./scenes { add_customer, issue_key, operator, with_server }
+
+fn set_up_customer(name: Str) -> Customer {
+  add_customer(name)
+  admin = issue_key(name, "admin", "admin").client
+  finance = issue_key(name, "finance", "finance").client
+  spare = issue_key(name, "spare", "admin")
+  Customer {
+    people: [admin, finance],
+    staff: [operator()],
+    staff_only: ["/customers", "/customers/:customer/keys/*"],
+    leavers: [(spare.client, operator().new_request("DELETE", spare.key_path, ""))],
+  }
+}
+
+test "each route keeps customers apart" with scenarios {
+  set_time_limit(5m)
+  access_test.run(with_server, set_up_customer)
+}
+
+test "no sequence of requests breaks a rule" (seed: request_search.Seed) with scenarios {
+  request_search.run(with_server, seed, set_up_customer)
+}

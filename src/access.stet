@@ -4,13 +4,16 @@ import error
 import server/auth
 import server/config
 import server/http { SignedIn }
-import ./state { KeyRole, State, customer_role, database, operator_role }
+import ./state { KeyRole, State, customer_role, database, operator_role, product_role }
 
 // The vendor's own credentials, which come from the settings.
-pub data VendorTokens { operators: config.Tokens }
+pub data VendorTokens { operators: config.Tokens, product: config.Tokens }
 
 pub fn read_vendor_tokens() -> VendorTokens {
-  VendorTokens { operators: config.tokens_from_env("OPERATOR_TOKENS") }
+  VendorTokens {
+    operators: config.tokens_from_env("OPERATOR_TOKENS"),
+    product: config.tokens_from_env("PRODUCT_TOKENS"),
+  }
 }
 
 // Someone at a customer signs in with a key, and their id is the key's.
@@ -19,10 +22,19 @@ pub fn sign_in(tokens: VendorTokens, request: http.SignInRequest) -> auth.SignIn
     return auth.by_proof(proof, operator_role)
   }
 
+  if auth.verify_token(request.bearer(), tokens.product) is some(proof) {
+    return auth.by_proof(proof, product_role)
+  }
+
   auth.by_hash(request.bearer(), hash => {
     found = database.state().keys.find(it => it.hash, codec.hex(hash)) else return :unknown
     :found(found.0.1, customer_role)
   })
+}
+
+// Activity is the evidence for every charge, so not even an operator may add to it.
+pub fn require_product(caller: SignedIn<Text>) {
+  if caller.role != product_role { fail error.forbidden(code: "not_allowed") }
 }
 
 pub type Subject = billing | usage

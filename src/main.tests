@@ -3,17 +3,18 @@
 import server/access_test { Customer }
 import server/request_search
 import server/scenarios
-import ./scenes { add_customer, issue_key, operator, with_server }
+import ./scenes { add_customer, event, issue_key, operator, product, send_events, with_server }
 
 fn set_up_customer(name: Str) -> Customer {
   add_customer(name)
   admin = issue_key(name, "admin", "admin").client
   finance = issue_key(name, "finance", "finance").client
   spare = issue_key(name, "spare", "admin")
+  expect send_events(name, [event(name, "2027-02-27")]).status() == 200
   Customer {
     people: [admin, finance],
-    staff: [operator()],
-    staff_only: ["/customers", "/customers/:customer/keys/*"],
+    staff: [operator(), product()],
+    staff_only: ["/customers", "/customers/:customer/keys/*", "/customers/:customer/activity"],
     leavers: [(spare.client, operator().new_request("DELETE", spare.key_path, ""))],
   }
 }

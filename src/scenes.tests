@@ -1,17 +1,23 @@
 // Helpers for the tests that run the real server on a simulated network, disk and clock. A scene
 // begins on 2027-03-01, just after 09:00 UTC.
 import json
-import server/scenarios { TestClient, as_user }
+import server/scenarios { Reply, TestClient, as_user }
 import ./main
 
 const operator_token = "operator-token-for-the-tests"
+const product_token = "product-token-for-the-tests"
 
 pub fn with_server(scene: fn()) {
-  scenarios.run(main.main, settings: ["OPERATOR_TOKENS=olga:{operator_token}"], scene)
+  tokens = ["OPERATOR_TOKENS=olga:{operator_token}", "PRODUCT_TOKENS=app:{product_token}"]
+  scenarios.run(main.main, settings: tokens, scene)
 }
 
 pub fn operator() -> TestClient {
   as_user("operator").with_header("authorization", "Bearer {operator_token}")
+}
+
+pub fn product() -> TestClient {
+  as_user("product").with_header("authorization", "Bearer {product_token}")
 }
 
 pub fn add_customer(id: Str) {
@@ -29,4 +35,27 @@ pub fn issue_key(customer: Str, name: Str, role: Str) -> Holder {
     client: as_user("{customer}-{name}").with_login(issued),
     key_path: "/customers/{customer}/keys/{issued.text_at("id")}",
   }
+}
+
+// NAME@example.com at 08:00 on that day, as JSON. `project` is written workspace/name.
+pub fn event(
+  name: Str,
+  day: Str,
+  role: Str = "member",
+  action: Str = "edit",
+  project: Str = "design/logo",
+) -> Text {
+  (workspace, project_name) = project.cut('/')
+  json.object()
+    .put("email", "{name}@example.com")
+    .put("workspace", workspace)
+    .put("project", project_name else panic("a project is written workspace/name"))
+    .put("role", role)
+    .put("action", action)
+    .put("at", "{day}T08:00:00Z")
+    .finish()
+}
+
+pub fn send_events(customer: Str, events: [Text]) -> Reply {
+  product().post("/customers/{customer}/activity", "\{\"events\":[{events.join(",")}]}")
 }

@@ -1,7 +1,9 @@
 // The stored data, and the rules that every change to it has to pass.
 import error
+import time
 import server/saved_state { Tx }
 import server/store
+import ./standing { Activity }
 
 // The operator chooses a customer's id, so that the product can use the one it already has.
 pub type CustomerId = Text where is_customer_id(it), "must be 1 to 64 letters, digits, - or _"
@@ -23,8 +25,38 @@ pub KeyIndexes is store.Indexes<(Text, Text), Key> {
   fn add_keys(edit self, _id: (Text, Text), key: Key) { @hash.add_unique(key.hash) }
 }
 
+// `number` counts a customer's people from 0, in the order that they were first reported.
+// `first_day` is the date of their earliest activity.
+pub data Person { number: Int, first_day: time.Date }
+pub data PersonIndexes { number: store.Index<(Text, Int)> }
+
+pub PersonIndexes is store.Indexes<(Text, Text), Person> {
+  fn add_keys(edit self, key: (Text, Text), person: Person) {
+    @number.add_unique((key.0, person.number))
+  }
+}
+
+// A person's activity is grouped by what it can make them, so that classing them never has to read
+// through views that make no difference.
+pub type ActivityKind = as_member | guest_edit | guest_view
+
+table kind_of(role: standing.Role, action: standing.Action) -> ActivityKind {
+  :member | _     => :as_member
+  :guest  | :edit => :guest_edit
+  :guest  | :view => :guest_view
+}
+
+// A customer, a person, the name of an ActivityKind, a date, a workspace and a project.
+pub type ActivityKey = (Text, Text, Text, time.Date, Text, Text)
+
+pub fn activity_key(customer: Str, person: Str, activity: Activity) -> ActivityKey {
+  kind = kind_of(activity.role, activity.action)
+  (customer, person, kind.name, time.date(activity.at), activity.workspace, activity.project)
+}
+
 // The roles that sign-in gives to callers.
 pub const customer_role = 1
+pub const product_role = 2
 pub const operator_role = 3
 
 pub type State {
@@ -32,6 +64,10 @@ pub type State {
 
   // By customer and the key's id.
   pub keys: store.Table<(Text, Text), Key, store.InMemory, KeyIndexes> = store.Table(),
+
+  // By customer and normalized email address. No workspace is in the key, so a person has one row.
+  pub people: store.Table<(Text, Text), Person, store.InMemory, PersonIndexes> = store.Table(),
+  pub activity: store.Table<ActivityKey, Activity, store.OnDisk> = store.Table(),
 }
 
 pub State is store.Tables
@@ -48,11 +84,24 @@ pub State is saved_state.Stored {
   // saved. state.tests breaks each one.
   fn rules(before: State, after: State, edit tx: Tx) {
     // A new table won't compile until it's listed here.
-    State { customers, keys } = after
+    State { customers, keys, people, activity } = after
 
     is_operator = tx.role == operator_role
     by_operator = customers.all_changes(before.customers, (_, _, _) => is_operator)
       and keys.all_changes(before.keys, (_, _, _) => is_operator)
     tx.guard_rule("only an operator sets up customers and keys", by_operator)
+
+    by_product = activity.all_changes(before.activity, (_, was, _) => {
+      was is none and tx.role == product_role
+    })
+
+    tx.guard_rule("only the product adds activity, and nobody alters it", by_product)
+
+    // A day is closed by walking the people in order of their numbers, over several changes.
+    same_numbers = people.all_changes(before.people, (_, was, now) => {
+      was is none or was?.number == now?.number
+    })
+
+    tx.guard_rule("a person keeps their number", same_numbers)
   }
 }

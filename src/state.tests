@@ -18,3 +18,39 @@ test "only an operator sets up customers and keys" {
   is_issued = is_allowed(State {}, role, state => state.keys.put(("a", "1"), key))
   expect is_issued == (role == operator_role)
 }
+
+const march_1 = time.Date { year: 2027, month: 3, day: 1 }
+
+fn an_edit() -> Activity {
+  Activity {
+    at: march_1.start_of_day(),
+    workspace: "w",
+    project: "p",
+    role: :member,
+    action: :edit,
+  }
+}
+
+fn with_ann() -> State {
+  var state = State {}
+  state.people.insert(("a", "ann"), Person { number: 0, first_day: march_1 })
+  state.activity.insert(activity_key("a", "ann", an_edit()), an_edit())
+  state
+}
+
+test "only the product adds activity, and nobody alters it" {
+  (role, key) = (each(0..=operator_role), activity_key("a", "ann", an_edit()))
+  is_added = is_allowed(State {}, role, state => state.activity.put(key, an_edit()))
+  expect is_added == (role == product_role)
+  expect not is_allowed(with_ann(), role, state => state.activity.remove(key))
+}
+
+test "a person keeps their number" {
+  renumbered = Person { number: 1, first_day: march_1 }
+  expect not is_allowed(
+    with_ann(),
+    product_role,
+    state => state.people.put(("a", "ann"), renumbered),
+  )
+  expect not is_allowed(with_ann(), product_role, state => state.people.remove(("a", "ann")))
+}

@@ -10,6 +10,7 @@ import web
 data Customer is Json { id: Text, name: Text }
 
 const operator_token: Literal = "operator-token-for-the-script"
+const product_token: Literal = "product-token-for-the-script"
 
 // Starts the server, and waits until it says that it's ready.
 fn start() -> exec.Child {
@@ -17,7 +18,10 @@ fn start() -> exec.Child {
   options = exec.Start {
     output: :pipe,
     error: :inherit,
-    settings: [exec.EnvVar { name: "OPERATOR_TOKENS", value: "olga:{operator_token}" }],
+    settings: [
+      exec.EnvVar { name: "OPERATOR_TOKENS", value: "olga:{operator_token}" },
+      exec.EnvVar { name: "PRODUCT_TOKENS", value: "app:{product_token}" },
+    ],
     overrides: exec.any_environment(),
   }
 

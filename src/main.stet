@@ -9,12 +9,14 @@ import server/http
 import server/saved_state
 import server/saved_state_disk
 import ./access
+import ./contracts
 import ./customers
 import ./reports
 import ./state { database, operator_role }
 
 fn add_routes(edit router: http.Router<Text>) {
   customers.add_routes(edit router)
+  contracts.add_routes(edit router)
   reports.add_routes(edit router)
   router.health("/healthz", () => true)
 }

@@ -3,7 +3,9 @@
 import server/access_test { Customer }
 import server/request_search
 import server/scenarios
-import ./scenes { add_customer, event, issue_key, operator, product, send_events, with_server }
+import ./scenes {
+  add_customer, event, issue_key, operator, product, put_contract, send_events, with_server,
+}
 
 fn set_up_customer(name: Str) -> Customer {
   add_customer(name)
@@ -11,10 +13,14 @@ fn set_up_customer(name: Str) -> Customer {
   finance = issue_key(name, "finance", "finance").client
   spare = issue_key(name, "spare", "admin")
   expect send_events(name, [event(name, "2027-02-27")]).status() == 200
+  expect put_contract(name, "2027-03-01", seats: 1).status() == 201
   Customer {
     people: [admin, finance],
     staff: [operator(), product()],
-    staff_only: ["/customers", "/customers/:customer/keys/*", "/customers/:customer/activity"],
+    staff_only: [
+      "/customers", "/customers/:customer/keys/*", "/customers/:customer/contracts/:starts",
+      "/customers/:customer/activity",
+    ],
     leavers: [(spare.client, operator().new_request("DELETE", spare.key_path, ""))],
   }
 }

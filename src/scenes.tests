@@ -59,3 +59,9 @@ pub fn event(
 pub fn send_events(customer: Str, events: [Text]) -> Reply {
   product().post("/customers/{customer}/activity", "\{\"events\":[{events.join(",")}]}")
 }
+
+// A seat costs $365 a year, which is $1 a day unless the year has a leap day.
+pub fn put_contract(customer: Str, starts: Str, seats: Int) -> Reply {
+  terms = json.object().put("seats", seats).put("seat_price_cents", 36_500).put("currency", "USD")
+  operator().put("/customers/{customer}/contracts/{starts}", terms.finish())
+}

@@ -4,6 +4,7 @@ import time
 import server/saved_state { Tx }
 import server/store
 import ./standing { Activity }
+import ./terms { Terms, contract_year }
 
 // The operator chooses a customer's id, so that the product can use the one it already has.
 pub type CustomerId = Text where is_customer_id(it), "must be 1 to 64 letters, digits, - or _"
@@ -24,6 +25,8 @@ pub data KeyIndexes { hash: store.Index<Text> }
 pub KeyIndexes is store.Indexes<(Text, Text), Key> {
   fn add_keys(edit self, _id: (Text, Text), key: Key) { @hash.add_unique(key.hash) }
 }
+
+pub data Contract { terms: Terms }
 
 // `number` counts a customer's people from 0, in the order that they were first reported.
 // `first_day` is the date of their earliest activity.
@@ -65,6 +68,9 @@ pub type State {
   // By customer and the key's id.
   pub keys: store.Table<(Text, Text), Key, store.InMemory, KeyIndexes> = store.Table(),
 
+  // By customer and the contract's first day.
+  pub contracts: store.Table<(Text, time.Date), Contract> = store.Table(),
+
   // By customer and normalized email address. No workspace is in the key, so a person has one row.
   pub people: store.Table<(Text, Text), Person, store.InMemory, PersonIndexes> = store.Table(),
   pub activity: store.Table<ActivityKey, Activity, store.OnDisk> = store.Table(),
@@ -84,12 +90,31 @@ pub State is saved_state.Stored {
   // saved. state.tests breaks each one.
   fn rules(before: State, after: State, edit tx: Tx) {
     // A new table won't compile until it's listed here.
-    State { customers, keys, people, activity } = after
+    State { customers, keys, contracts, people, activity } = after
 
     is_operator = tx.role == operator_role
     by_operator = customers.all_changes(before.customers, (_, _, _) => is_operator)
       and keys.all_changes(before.keys, (_, _, _) => is_operator)
     tx.guard_rule("only an operator sets up customers and keys", by_operator)
+
+    terms_by_operator = contracts.all_changes(before.contracts, (_, was, now) => {
+      is_operator or was?.terms == now?.terms
+    })
+
+    tx.guard_rule("only an operator sets a contract's terms", terms_by_operator)
+
+    // A request may break this rule, and gets 409 with the message.
+    are_apart = contracts.all_changes(before.contracts, ((customer, starts), was, _) => {
+      was is not none or contracts.all().under(customer).keys().all(((_, other)) => {
+        other == starts or not contract_year(other).overlaps(contract_year(starts))
+      })
+    })
+
+    tx.guard_rule(
+      "no day is under two contracts",
+      are_apart,
+      message: "That overlaps another contract.",
+    )
 
     by_product = activity.all_changes(before.activity, (_, was, _) => {
       was is none and tx.role == product_role

@@ -54,3 +54,13 @@ test "a person keeps their number" {
   )
   expect not is_allowed(with_ann(), product_role, state => state.people.remove(("a", "ann")))
 }
+
+fn a_contract() -> Contract {
+  Contract { terms: Terms { seats: 1, seat_price_cents: 100, currency: "USD" } }
+}
+
+test "only an operator sets a contract's terms" {
+  role = each(0..=operator_role)
+  is_added = is_allowed(State {}, role, state => state.contracts.put(("a", march_1), a_contract()))
+  expect is_added == (role == operator_role)
+}

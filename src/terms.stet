@@ -1,0 +1,56 @@
+// What an annual contract says, and how its year divides into quarters.
+import json { Json }
+import time
+import ./standing { DormantAfterDays, FreeGuestProjects, Policy }
+
+pub type Seats = Int where 0 <= it <= 10_000_000
+pub type Price = Int where 0 <= it <= 10_000_000_000
+pub type Percent = Int where 1 <= it <= 100
+
+pub type Currency = Text
+  where it.size == 3 and it.bytes.all(b => b is 'A'..='Z'),
+    "must be three capital letters, such as USD"
+
+// `seat_price_cents` is the price of one seat for the whole year, in the currency's smallest unit.
+pub data Terms {
+  seats: Seats,
+  seat_price_cents: Price,
+  currency: Currency,
+  dormant_after_days: DormantAfterDays = 30,
+  free_guest_projects: FreeGuestProjects = 2,
+  warn_at_percent: Percent = 90,
+}
+
+pub Terms is Json
+
+pub fn Terms.policy(self) -> Policy {
+  Policy { dormant_after_days: @dormant_after_days, free_guest_projects: @free_guest_projects }
+}
+
+pub type StartDate = time.Date where 2000 <= it.year <= 2999
+
+// A run of days, including both ends.
+pub data Period { first_day: time.Date, last_day: time.Date }
+
+pub fn Period.has(self, day: time.Date) -> Bool { @first_day <= day <= @last_day }
+pub fn Period.days(self) -> Int { time.days_between(@first_day, @last_day) + 1 }
+
+pub fn Period.overlaps(self, other: Period) -> Bool {
+  @first_day <= other.last_day and other.first_day <= @last_day
+}
+
+pub fn contract_year(starts: time.Date) -> Period { months_of(starts, 0, 12) }
+
+// Returns the quarter that has `day`, which has to be in the contract's year.
+pub fn quarter_of(starts: time.Date, day: time.Date) -> Period {
+  quarters = [0, 3, 6, 9].map(month => months_of(starts, month, month + 3))
+  quarters.first_where(it => it.has(day)) else panic("the day is in the contract's year")
+}
+
+// Both ends are counted from the start, so a short month doesn't move the quarters after it.
+fn months_of(starts: time.Date, from: Int, until: Int) -> Period {
+  first_day = starts.plus_months(from) else panic("a contract starts before the year 3000")
+  last_day =
+    starts.plus_months(until)?.plus_days(-1) else panic("a contract starts before the year 3000")
+  Period { first_day, last_day }
+}

@@ -13,11 +13,13 @@ import ./contracts
 import ./customers
 import ./reports
 import ./state { database, operator_role }
+import ./usage
 
 fn add_routes(edit router: http.Router<Text>) {
   customers.add_routes(edit router)
   contracts.add_routes(edit router)
   reports.add_routes(edit router)
+  usage.add_routes(edit router)
   router.health("/healthz", () => true)
 }
 

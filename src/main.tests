@@ -21,6 +21,7 @@ fn set_up_customer(name: Str) -> Customer {
       "/customers", "/customers/:customer/keys/*", "/customers/:customer/contracts/:starts",
       "/customers/:customer/activity",
     ],
+    refused: [(finance, "/customers/:customer/today"), (finance, "/customers/:customer/people")],
     leavers: [(spare.client, operator().new_request("DELETE", spare.key_path, ""))],
   }
 }

@@ -78,6 +78,13 @@ pub type State {
 
 pub State is store.Tables
 
+// Returns the contract whose year has that day, along with its first day.
+pub fn State.contract_on(self, customer: Str, day: time.Date) -> (time.Date, Contract)? {
+  latest = @contracts.all().under(customer).through((customer, day)).reversed().limit(1).to_list()
+  ((_, starts), contract) = try latest.first()
+  if contract_year(starts).has(day) { (starts, contract) } else { none }
+}
+
 pub const database = saved_state.Database<State>.new()
 
 pub State is saved_state.Stored {

@@ -1,0 +1,45 @@
+// One day's people, counted against the seats that were prepaid.
+import server/store
+import ./standing { Class }
+import ./terms { Seats }
+
+pub type Headcount {
+  pub readonly seats: Seats,
+  pub readonly full_members: Size = 0,
+  pub readonly free_guests: Size = 0,
+  pub readonly dormant: Size = 0,
+}
+
+pub Headcount is store.Row
+
+pub fn Headcount.new(seats: Seats) -> Headcount { Headcount { seats } }
+
+pub fn Headcount.extra_seats(self) -> Size { max(@full_members - @seats, 0) }
+pub fn Headcount.unused_seats(self) -> Size { max(@seats - @full_members, 0) }
+
+// Counts one more person, and returns whether they need an extra seat. So the prepaid seats go to
+// the full members who are counted first.
+pub fn Headcount.add(edit self, class: Class) -> Bool {
+  // Each extra seat is some full member's, and nobody else adds to the bill.
+  claim @extra_seats() == (old self).extra_seats() + if result { 1 } else { 0 }
+  claim @full_members == old @full_members + if class is :full_member { 1 } else { 0 }
+  claim if result { class is :full_member and @full_members > @seats }
+
+  match class {
+    :full_member => @full_members += 1
+    :free_guest => @free_guests += 1
+    :dormant => @dormant += 1
+  }
+
+  class is :full_member and @full_members > @seats
+}
+
+test "the seats go to the first full members" {
+  var count = Headcount(1), extras = List<Bool>()
+  for class in [Class.dormant, :full_member, :free_guest, :full_member, :dormant] {
+    extras.push(count.add(class))
+  }
+
+  expect extras == [false, false, false, true, false]
+  expect count == Headcount { seats: 1, full_members: 2, free_guests: 1, dormant: 2 }
+}

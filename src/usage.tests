@@ -1,0 +1,35 @@
+import server/scenarios { day, move_clock }
+import ./scenes { add_customer, event, issue_key, put_contract, send_events, with_server }
+
+test "today's count has each person once, whatever their workspaces and roles" with scenarios {
+  with_server(() => {
+    add_customer("acme")
+    admin = issue_key("acme", "al", "admin").client
+    expect admin.get("/customers/acme/today").text_at("error") == "no_contract"
+
+    _ = put_contract("acme", "2027-03-01", seats: 1)
+    _ = send_events("acme", [
+      event("ann", "2027-03-01", project: "design/logo"),
+      event("Ann", "2027-03-01", project: "sales/deck"),
+      event("ANN", "2027-03-01", role: "guest", project: "legal/terms"),
+      event("bo", "2027-01-30"),
+      event("cy", "2027-03-01", role: "guest"),
+    ])
+
+    _ = send_events(
+      "acme",
+      ["a/1", "a/2", "b/1"].map(it => event("di", "2027-02-28", role: "guest", project: it)),
+    )
+    expect admin.get("/customers/acme/today").body
+      == `{"day":"2027-03-01","seats":1,"full_members":2,"free_guests":1,"dormant":1,"extra_seats":1}`
+
+    listed = admin.get("/customers/acme/people")
+    expect [0, 1, 2, 3].map(i => listed.text_at("people.{i}.class"))
+      == ["full_member", "dormant", "free_guest", "full_member"]
+    expect listed.text_at("people.3.email") == "di@example.com"
+    expect listed.int_at("people.3.evidence.size") == 3
+
+    move_clock(day * 30)
+    expect admin.get("/customers/acme/today").int_at("dormant") == 4
+  })
+}

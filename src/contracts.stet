@@ -24,7 +24,8 @@ fn view(starts: time.Date, contract: Contract) -> ContractView {
   }
 }
 
-// Adds a contract, or replaces its terms. `State.rules` refuses one that overlaps another.
+// Adds a contract, or replaces its terms for what isn't final yet. `State.rules` refuses one that
+// overlaps another.
 fn put(
   caller: Staff<Text>,
   request: Request,
@@ -35,7 +36,11 @@ fn put(
   database.write(request, caller, (state, _) => {
     if not state.customers.has(customer) { fail error.not_found() }
     known = state.contracts.get((customer, starts))
-    contract = Contract { terms }
+    contract = match known {
+      some(amended) => Contract { ..amended, terms }
+      none => Contract { terms, open_day: starts }
+    }
+
     state.contracts.put((customer, starts), contract)
     http.json_of(if known is none { 201 } else { 200 }, view(starts, contract))
   })
@@ -53,7 +58,11 @@ fn list(caller: SignedIn<Text>, request: Request, customer: Str) -> ContractList
 
 fn withdraw(caller: Staff<Text>, request: Request, customer: Str, starts: StartDate) -> Response {
   database.write(request, caller, (state, _) => {
-    _ = error.found(state.contracts.get((customer, starts)))
+    if not state.contracts.has((customer, starts)) { fail error.not_found() }
+    if state.days.has((customer, starts)) {
+      fail error.conflict("its days are already being billed", code: "already_billed")
+    }
+
     state.contracts.remove((customer, starts))
     http.empty(204)
   })

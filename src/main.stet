@@ -9,6 +9,7 @@ import server/http
 import server/saved_state
 import server/saved_state_disk
 import ./access
+import ./closing
 import ./contracts
 import ./customers
 import ./reports
@@ -20,6 +21,7 @@ fn add_routes(edit router: http.Router<Text>) {
   contracts.add_routes(edit router)
   reports.add_routes(edit router)
   usage.add_routes(edit router)
+  closing.add_job(edit router)
   router.health("/healthz", () => true)
 }
 

@@ -13,7 +13,13 @@ fn set_up_customer(name: Str) -> Customer {
   finance = issue_key(name, "finance", "finance").client
   spare = issue_key(name, "spare", "admin")
   expect send_events(name, [event(name, "2027-02-27")]).status() == 200
-  expect put_contract(name, "2027-03-01", seats: 1).status() == 201
+  seats = Int(name[0])  // A count has no names in it, so this shows whose it is.
+  for starts in ["2027-02-26", "2028-02-26"] {
+    expect put_contract(name, starts, seats).status() == 201
+  }
+
+  scenarios.wait(3s)  // The days that have passed are closed in this time.
+
   Customer {
     people: [admin, finance],
     staff: [operator(), product()],
@@ -21,7 +27,11 @@ fn set_up_customer(name: Str) -> Customer {
       "/customers", "/customers/:customer/keys/*", "/customers/:customer/contracts/:starts",
       "/customers/:customer/activity",
     ],
-    refused: [(finance, "/customers/:customer/today"), (finance, "/customers/:customer/people")],
+    refused: [
+      (finance, "/customers/:customer/today"),
+      (finance, "/customers/:customer/people"),
+      (finance, "/customers/:customer/days/*"),
+    ],
     leavers: [(spare.client, operator().new_request("DELETE", spare.key_path, ""))],
   }
 }

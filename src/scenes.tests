@@ -1,7 +1,8 @@
 // Helpers for the tests that run the real server on a simulated network, disk and clock. A scene
 // begins on 2027-03-01, just after 09:00 UTC.
 import json
-import server/scenarios { Reply, TestClient, as_user }
+import time
+import server/scenarios { Reply, TestClient, as_user, checkpoint, move_clock, wait }
 import ./main
 
 const operator_token = "operator-token-for-the-tests"
@@ -64,4 +65,11 @@ pub fn send_events(customer: Str, events: [Text]) -> Reply {
 pub fn put_contract(customer: Str, starts: Str, seats: Int) -> Reply {
   terms = json.object().put("seats", seats).put("seat_price_cents", 36_500).put("currency", "USD")
   operator().put("/customers/{customer}/contracts/{starts}", terms.finish())
+}
+
+// Moves the clock forward to an RFC 3339 time, and lets the daily job catch up.
+pub fn skip_to(moment: Str) {
+  target = time.parse(moment) else panic("that's a time")
+  move_clock(target - Moment.from_ms(checkpoint().at))
+  wait(10s)
 }

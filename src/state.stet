@@ -3,7 +3,8 @@ import error
 import time
 import server/saved_state { Tx }
 import server/store
-import ./standing { Activity }
+import ./headcount { Headcount }
+import ./standing { Activity, Policy, Standing }
 import ./terms { Terms, contract_year }
 
 // The operator chooses a customer's id, so that the product can use the one it already has.
@@ -26,7 +27,27 @@ pub KeyIndexes is store.Indexes<(Text, Text), Key> {
   fn add_keys(edit self, _id: (Text, Text), key: Key) { @hash.add_unique(key.hash) }
 }
 
-pub data Contract { terms: Terms }
+// `open_day` is the first day that isn't closed, and the people numbered below `next_person` have
+// been classed for it.
+pub data Contract { terms: Terms, open_day: time.Date, next_person: Int = 0 }
+pub data ContractIndexes { next_step: store.Due }
+
+// How long after midnight the product has to finish reporting a day.
+const reporting_grace = 6h
+
+pub ContractIndexes is store.Indexes<(Text, time.Date), Contract> {
+  fn add_keys(edit self, key: (Text, time.Date), contract: Contract) {
+    if not contract_year(key.1).has(contract.open_day) { return }
+
+    // A step has to move its time on, which also lets other customers' steps go between.
+    closes_at = contract.open_day.start_of_day() + 24h + reporting_grace
+    @next_step.add(closes_at + 1ms * contract.next_person)
+  }
+}
+
+// A customer's day, and one person's part in it.
+pub data DayRecord { policy: Policy, count: Headcount }
+pub data Entry { standing: Standing, is_extra: Bool }
 
 // `number` counts a customer's people from 0, in the order that they were first reported.
 // `first_day` is the date of their earliest activity.
@@ -69,11 +90,16 @@ pub type State {
   pub keys: store.Table<(Text, Text), Key, store.InMemory, KeyIndexes> = store.Table(),
 
   // By customer and the contract's first day.
-  pub contracts: store.Table<(Text, time.Date), Contract> = store.Table(),
+  pub contracts: store.Table<(Text, time.Date), Contract, store.InMemory, ContractIndexes> =
+    store.Table(),
 
   // By customer and normalized email address. No workspace is in the key, so a person has one row.
   pub people: store.Table<(Text, Text), Person, store.InMemory, PersonIndexes> = store.Table(),
   pub activity: store.Table<ActivityKey, Activity, store.OnDisk> = store.Table(),
+
+  // By customer and day, and then by person, so nobody can be in a day twice.
+  pub days: store.Table<(Text, time.Date), DayRecord> = store.Table(),
+  pub entries: store.Table<(Text, time.Date, Text), Entry, store.OnDisk> = store.Table(),
 }
 
 pub State is store.Tables
@@ -83,6 +109,14 @@ pub fn State.contract_on(self, customer: Str, day: time.Date) -> (time.Date, Con
   latest = @contracts.all().under(customer).through((customer, day)).reversed().limit(1).to_list()
   ((_, starts), contract) = try latest.first()
   if contract_year(starts).has(day) { (starts, contract) } else { none }
+}
+
+pub fn State.is_closed(self, customer: Str, day: time.Date) -> Bool {
+  @contract_on(customer, day) is some((_, contract)) and day < contract.open_day
+}
+
+fn State.is_open_day(self, customer: Str, day: time.Date) -> Bool {
+  @contract_on(customer, day) is some((_, contract)) and day == contract.open_day
 }
 
 pub const database = saved_state.Database<State>.new()
@@ -97,7 +131,7 @@ pub State is saved_state.Stored {
   // saved. state.tests breaks each one.
   fn rules(before: State, after: State, edit tx: Tx) {
     // A new table won't compile until it's listed here.
-    State { customers, keys, contracts, people, activity } = after
+    State { customers, keys, contracts, people, activity, days, entries } = after
 
     is_operator = tx.role == operator_role
     by_operator = customers.all_changes(before.customers, (_, _, _) => is_operator)
@@ -135,5 +169,39 @@ pub State is saved_state.Stored {
     })
 
     tx.guard_rule("a person keeps their number", same_numbers)
+
+    days_are_final = days.all_changes(before.days, ((customer, day), _, _) => {
+      before.is_open_day(customer, day)
+    })
+
+    entries_are_final = entries.all_changes(before.entries, ((customer, day, _), was, _) => {
+      was is none and before.is_open_day(customer, day)
+    })
+
+    none_reopen = contracts.all_changes(before.contracts, (key, was, now) => match (was, now) {
+      (some(earlier), some(later)) => earlier.open_day <= later.open_day
+      else => not days.has(key)
+    })
+
+    tx.guard_rule(
+      "a closed day never changes",
+      days_are_final and entries_are_final and none_reopen,
+    )
+
+    has_evidence = entries.all_changes(before.entries, ((customer, _, person), _, now) => {
+      entry = now else return true
+      entry.standing.evidence.all(
+        it => activity.get(activity_key(customer, person, it)) == some(it)
+      )
+    })
+
+    tx.guard_rule("a person is billed only on their own reported activity", has_evidence)
+
+    billable = entries.total_change(before.entries, it => Int(it.standing.class is :full_member))
+    extra = entries.total_change(before.entries, it => Int(it.is_extra))
+    days_add_up = days.total_change(before.days, it => it.count.full_members) == billable
+      and days.total_change(before.days, it => it.count.extra_seats()) == extra
+
+    tx.guard_rule("a day's count is of named people", days_add_up)
   }
 }

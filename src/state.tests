@@ -1,12 +1,18 @@
 // These tests break each rule in `State.rules` on purpose. The routes never do, so nothing else
 // would notice if a rule were weakened or removed.
 
-// Returns whether the rules let a caller with this role make the edit.
-fn is_allowed(before: State, role: Int, make_edit: fn(edit State)) -> Bool {
+import ./closing
+
+// Returns the first rule that a caller with this role would break by the edit.
+fn broken_rule(before: State, role: Int, make_edit: fn(edit State)) -> Text? {
   var after = copy before, tx = saved_state.fake_tx("someone", Moment.epoch(), role: role)
   make_edit(edit after)
   saved_state.run_rules(before, after, edit tx)
-  tx.broken_rule is none
+  tx.broken_rule.map(rule => "{rule.text()}")
+}
+
+fn is_allowed(before: State, role: Int, make_edit: fn(edit State)) -> Bool {
+  broken_rule(before, role, make_edit) is none
 }
 
 test "only an operator sets up customers and keys" {
@@ -56,11 +62,76 @@ test "a person keeps their number" {
 }
 
 fn a_contract() -> Contract {
-  Contract { terms: Terms { seats: 1, seat_price_cents: 100, currency: "USD" } }
+  Contract { terms: Terms { seats: 1, seat_price_cents: 100, currency: "USD" }, open_day: march_1 }
 }
 
 test "only an operator sets a contract's terms" {
   role = each(0..=operator_role)
   is_added = is_allowed(State {}, role, state => state.contracts.put(("a", march_1), a_contract()))
   expect is_added == (role == operator_role)
+}
+
+// Ann has one edit, and no day of the contract is closed.
+fn with_contract() -> State {
+  var state = with_ann()
+  state.contracts.insert(("a", march_1), a_contract())
+  state
+}
+
+fn close_a_day(edit state: State) { closing.step(edit state, "a", march_1, batch: 10) }
+
+fn with_closed_day() -> State {
+  var state = with_contract()
+  close_a_day(edit state)
+  state
+}
+
+// Returns the rule that the daily job would break by this edit.
+fn broken_by_job(before: State, make_edit: fn(edit State)) -> Text? {
+  broken_rule(before, 0, make_edit)
+}
+
+test "closing a day breaks no rule" {
+  expect broken_by_job(with_contract(), close_a_day) is none
+  expect broken_by_job(with_closed_day(), close_a_day) is none
+}
+
+test "a closed day never changes" {
+  dormant = Entry { standing: Standing { class: :dormant }, is_extra: false }
+  change = each(0..4)
+  broken = broken_by_job(with_closed_day(), state => match change {
+    0 => state.entries.put(("a", march_1, "ann"), dormant)
+    1 => state.entries.put(("a", march_1, "bo"), dormant)
+    2 => state.days.remove(("a", march_1))
+    else => state.contracts.put(("a", march_1), a_contract())
+  })
+
+  expect broken == "a closed day never changes"
+  expect not is_allowed(
+    with_closed_day(),
+    operator_role,
+    state => state.contracts.remove(("a", march_1)),
+  )
+}
+
+test "a person is billed only on their own reported activity" {
+  billed = Entry {
+    standing: Standing { class: :full_member, evidence: [an_edit()] },
+    is_extra: false,
+  }
+
+  expect broken_by_job(with_contract(), state => state.entries.put(("a", march_1, "bo"), billed))
+    == "a person is billed only on their own reported activity"
+}
+
+test "a day's count is of named people" {
+  expect broken_by_job(with_contract(), state => {
+    close_a_day(edit state)
+    _ = state.days.update(("a", march_1), record => { _ = record.count.add(:full_member) })
+  }) == "a day's count is of named people"
+
+  expect broken_by_job(with_contract(), state => {
+    close_a_day(edit state)
+    _ = state.entries.update(("a", march_1, "ann"), entry => { entry.is_extra = true })
+  }) == "a day's count is of named people"
 }

@@ -1,0 +1,65 @@
+import server/scenarios
+import ./scenes { add_customer, event, operator, put_contract, send_events, skip_to, with_server }
+import ./standing { Activity }
+import ./terms { Terms }
+
+test "a day closes at 06:00 the next morning, and a late report only counts from then on"
+    with scenarios {
+  with_server(() => {
+    add_customer("acme")
+    _ = put_contract("acme", "2027-03-01", seats: 1)
+    skip_to("2027-03-02T05:59:00Z")
+    _ = send_events("acme", [event("zoe", "2027-03-01"), event("bo", "2027-03-01")])
+    expect operator().get("/customers/acme/days/2027-03-01").status() == 404
+
+    skip_to("2027-03-02T06:00:00Z")
+    closed = operator().get("/customers/acme/days/2027-03-01")
+    expect closed.int_at("totals.full_members") == 2 and closed.int_at("totals.extra_seats") == 1
+
+    // Zoe was reported first, so the prepaid seat is hers.
+    expect closed.text_at("people.0.email") == "bo@example.com"
+    expect closed.json_at("people.0.is_extra") == "true"
+    expect closed.text_at("people.0.evidence.0.project") == "logo"
+
+    _ = send_events("acme", [event("cy", "2027-03-01")])
+    _ = put_contract("acme", "2027-03-01", seats: 3)
+    skip_to("2027-03-03T06:00:00Z")
+    expect operator().get("/customers/acme/days/2027-03-01").body == closed.body
+
+    days = operator().get("/customers/acme/days")
+    expect days.int_at("days.size") == 2
+    expect days.int_at("days.0.full_members") == 3 and days.int_at("days.0.extra_seats") == 0
+    expect operator().delete("/customers/acme/contracts/2027-03-01").status() == 409
+  })
+}
+
+const march_1 = time.Date { year: 2027, month: 3, day: 1 }
+
+fn report(edit state: State, name: Str) {
+  activity = Activity {
+    at: march_1.start_of_day(),
+    workspace: "w",
+    project: "p",
+    role: :member,
+    action: :view,
+  }
+
+  _ = history.record(edit state, "acme", "{name}@example.com", activity)
+}
+
+test "a newcomer and an amendment between two steps don't upset the day's count" {
+  var state = State {}
+  terms = Terms { seats: 1, seat_price_cents: 100, currency: "USD" }
+  state.contracts.insert(("acme", march_1), Contract { terms, open_day: march_1 })
+  for name in ["cy", "di", "ed"] { report(edit state, name) }
+
+  step(edit state, "acme", march_1, batch: 2)
+  expect not state.is_closed("acme", march_1)
+  report(edit state, "ann")
+  expect state.contracts.update(("acme", march_1), contract => { contract.terms.seats = 9 })
+
+  step(edit state, "acme", march_1, batch: 2)
+  expect state.is_closed("acme", march_1)
+  expect state.entries.all().values().map(it => it.is_extra) == [true, false, true, true]
+  expect state.days.get(("acme", march_1))?.count.extra_seats() == 3
+}

@@ -1,17 +1,20 @@
-// The daily job, which makes each person's class for a day final.
+// The daily job, which makes each person's class for a day final, and issues a statement after a
+// quarter's last day.
 import time
 import server/http
 import server/jobs
 import ./headcount { Headcount }
 import ./history { standing_of }
-import ./state { Contract, DayRecord, Entry, State, database }
+import ./settlement { settle }
+import ./state { Contract, DayRecord, Entry, Line, State, Statement, database }
+import ./terms { Period, Terms, contract_year, quarter_of }
 
 pub fn add_job(edit router: http.Router<Text>) {
   router.background(() => {
     jobs.when_due(
       database,
       state => state.contracts.times(it => it.next_step),
-      (state, _, key) => { step(edit state, key.0, key.1, people_per_step) },
+      (state, tx, key) => { step(edit state, key.0, key.1, tx.now, people_per_step) },
     )
   })
 }
@@ -20,9 +23,10 @@ pub fn add_job(edit router: http.Router<Text>) {
 const people_per_step = 250
 
 // Classes the next `batch` people on the contract's open day, and closes the day after the last.
-pub fn step(edit state: State, customer: Str, starts: time.Date, batch: Int) {
+pub fn step(edit state: State, customer: Str, starts: time.Date, now: Moment, batch: Int) {
   var contract = state.contracts.get((customer, starts)) else panic("a contract that's due exists")
   day = contract.open_day
+  quarter = quarter_of(starts, day)
 
   // The whole day is counted under the terms that it was begun with.
   var record = state.days.get((customer, day))
@@ -38,16 +42,53 @@ pub fn step(edit state: State, customer: Str, starts: time.Date, batch: Int) {
   for (key, person) in people {
     standing = standing_of(state, key, person, record.policy, day) else continue
     is_extra = record.count.add(standing.class)
-    state.entries.insert((customer, day, key.1), Entry { standing, is_extra })
+    entry = Entry { standing, is_extra }
+    state.entries.insert((customer, day, key.1), entry)
+
+    line_key = (customer, quarter.first_day, key.1)
+    state.lines.put(line_key, with_day(state.lines.get(line_key) else Line {}, entry))
   }
 
   state.days.put((customer, day), record)
   contract.next_person += people.size
-  if contract.next_person == state.people.count_under(customer) { close_day(edit contract) }
+  if contract.next_person == state.people.count_under(customer) {
+    contract.open_day = day.plus_days(1) else panic("a contract ends before 9999")
+    contract.next_person = 0
+    if day == quarter.last_day {
+      statement = statement_for(state, customer, starts, contract, quarter, now)
+      contract.credit_days = statement.totals.credit_days_after
+      state.statements.insert((customer, quarter.first_day), statement)
+    }
+  }
+
   state.contracts.put((customer, starts), contract)
 }
 
-fn close_day(edit contract: Contract) {
-  contract.open_day = contract.open_day.plus_days(1) else panic("a contract ends before 9999")
-  contract.next_person = 0
+fn with_day(take line: Line, entry: Entry) -> Line {
+  if entry.is_extra { line.extra_days += 1 }
+  match entry.standing.class {
+    :full_member => line.billable_days += 1
+    :free_guest => line.free_guest_days += 1
+    :dormant => line.dormant_days += 1
+  }
+
+  line
+}
+
+fn statement_for(
+  state: State,
+  customer: Str,
+  starts: time.Date,
+  contract: Contract,
+  quarter: Period,
+  now: Moment,
+) -> Statement {
+  counts = quarter.first_day.through(quarter.last_day).map(day => {
+    state.days.get((customer, day))?.count else panic("a quarter's days are closed in order")
+  })
+
+  Terms { seat_price_cents, currency, .. } = contract.terms
+  days_in_year = contract_year(starts).days()
+  totals = settle(counts, contract.credit_days, seat_price_cents, days_in_year)
+  Statement { quarter, issued_at: now, currency, seat_price_cents, days_in_year, totals }
 }

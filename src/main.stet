@@ -14,6 +14,7 @@ import ./contracts
 import ./customers
 import ./reports
 import ./state { database, operator_role }
+import ./statements
 import ./usage
 
 fn add_routes(edit router: http.Router<Text>) {
@@ -21,6 +22,7 @@ fn add_routes(edit router: http.Router<Text>) {
   contracts.add_routes(edit router)
   reports.add_routes(edit router)
   usage.add_routes(edit router)
+  statements.add_routes(edit router)
   closing.add_job(edit router)
   router.health("/healthz", () => true)
 }

@@ -12,9 +12,9 @@ fn set_up_customer(name: Str) -> Customer {
   admin = issue_key(name, "admin", "admin").client
   finance = issue_key(name, "finance", "finance").client
   spare = issue_key(name, "spare", "admin")
-  expect send_events(name, [event(name, "2027-02-27")]).status() == 200
+  expect send_events(name, [event(name, "2027-02-26")]).status() == 200
   seats = Int(name[0])  // A count has no names in it, so this shows whose it is.
-  for starts in ["2027-02-26", "2028-02-26"] {
+  for starts in ["2026-11-28", "2027-11-28"] {
     expect put_contract(name, starts, seats).status() == 201
   }
 

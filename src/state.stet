@@ -4,8 +4,9 @@ import time
 import server/saved_state { Tx }
 import server/store
 import ./headcount { Headcount }
+import ./settlement { Settlement }
 import ./standing { Activity, Policy, Standing }
-import ./terms { Terms, contract_year }
+import ./terms { Period, Terms, contract_year }
 
 // The operator chooses a customer's id, so that the product can use the one it already has.
 pub type CustomerId = Text where is_customer_id(it), "must be 1 to 64 letters, digits, - or _"
@@ -28,8 +29,8 @@ pub KeyIndexes is store.Indexes<(Text, Text), Key> {
 }
 
 // `open_day` is the first day that isn't closed, and the people numbered below `next_person` have
-// been classed for it.
-pub data Contract { terms: Terms, open_day: time.Date, next_person: Int = 0 }
+// been classed for it. `credit_days` is what the last statement left over.
+pub data Contract { terms: Terms, open_day: time.Date, next_person: Int = 0, credit_days: Size = 0 }
 pub data ContractIndexes { next_step: store.Due }
 
 // How long after midnight the product has to finish reporting a day.
@@ -48,6 +49,24 @@ pub ContractIndexes is store.Indexes<(Text, time.Date), Contract> {
 // A customer's day, and one person's part in it.
 pub data DayRecord { policy: Policy, count: Headcount }
 pub data Entry { standing: Standing, is_extra: Bool }
+
+pub data Statement {
+  quarter: Period,
+  issued_at: Moment,
+  currency: Text,
+  seat_price_cents: Int,
+  days_in_year: Int,
+  totals: Settlement,
+}
+
+// One person's part in a quarter. It grows as the days close, so issuing a statement is a small
+// change however many people there are. `extra_days` are some of the `billable_days`.
+pub data Line {
+  billable_days: Int = 0,
+  extra_days: Int = 0,
+  free_guest_days: Int = 0,
+  dormant_days: Int = 0,
+}
 
 // `number` counts a customer's people from 0, in the order that they were first reported.
 // `first_day` is the date of their earliest activity.
@@ -100,6 +119,10 @@ pub type State {
   // By customer and day, and then by person, so nobody can be in a day twice.
   pub days: store.Table<(Text, time.Date), DayRecord> = store.Table(),
   pub entries: store.Table<(Text, time.Date, Text), Entry, store.OnDisk> = store.Table(),
+
+  // By customer and the quarter's first day, and then by person.
+  pub statements: store.Table<(Text, time.Date), Statement> = store.Table(),
+  pub lines: store.Table<(Text, time.Date, Text), Line, store.OnDisk> = store.Table(),
 }
 
 pub State is store.Tables
@@ -131,7 +154,7 @@ pub State is saved_state.Stored {
   // saved. state.tests breaks each one.
   fn rules(before: State, after: State, edit tx: Tx) {
     // A new table won't compile until it's listed here.
-    State { customers, keys, contracts, people, activity, days, entries } = after
+    State { customers, keys, contracts, people, activity, days, entries, statements, lines } = after
 
     is_operator = tx.role == operator_role
     by_operator = customers.all_changes(before.customers, (_, _, _) => is_operator)
@@ -203,5 +226,17 @@ pub State is saved_state.Stored {
       and days.total_change(before.days, it => it.count.extra_seats()) == extra
 
     tx.guard_rule("a day's count is of named people", days_add_up)
+
+    statements_are_final = statements.all_old_rows(before.statements, _ => false)
+      and lines.all_changes(before.lines, ((customer, quarter, _), _, _) => {
+        not before.statements.has((customer, quarter))
+      })
+
+    tx.guard_rule("a statement never changes", statements_are_final)
+
+    lines_add_up = lines.total_change(before.lines, it => it.billable_days) == billable
+      and lines.total_change(before.lines, it => it.extra_days) == extra
+
+    tx.guard_rule("a statement's lines add up to its days", lines_add_up)
   }
 }

@@ -78,7 +78,9 @@ fn with_contract() -> State {
   state
 }
 
-fn close_a_day(edit state: State) { closing.step(edit state, "a", march_1, batch: 10) }
+fn close_a_day(edit state: State) {
+  closing.step(edit state, "a", march_1, Moment.epoch(), batch: 10)
+}
 
 fn with_closed_day() -> State {
   var state = with_contract()
@@ -134,4 +136,27 @@ test "a day's count is of named people" {
     close_a_day(edit state)
     _ = state.entries.update(("a", march_1, "ann"), entry => { entry.is_extra = true })
   }) == "a day's count is of named people"
+}
+
+fn with_statement() -> State {
+  var state = with_contract()
+  while state.statements.size() == 0 { close_a_day(edit state) }
+  state
+}
+
+test "a statement never changes" {
+  change = each(0..3)
+  broken = broken_by_job(with_statement(), state => match change {
+    0 => state.statements.remove(("a", march_1))
+    1 => _ = state.statements.update(("a", march_1), it => { it.totals.amount_due_cents += 1 })
+    else => state.lines.put(("a", march_1, "bo"), Line { dormant_days: 1 })
+  })
+
+  expect broken == "a statement never changes"
+}
+
+test "a statement's lines add up to its days" {
+  line = each(Line { billable_days: 1 }, Line { extra_days: 1 })
+  expect broken_by_job(with_contract(), state => state.lines.put(("a", march_1, "bo"), line))
+    == "a statement's lines add up to its days"
 }

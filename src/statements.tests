@@ -1,0 +1,71 @@
+import server/scenarios
+import ./scenes { add_customer, event, issue_key, put_contract, send_events, skip_to, with_server }
+
+// The quarter runs from 2026-12-02 to 2027-03-01, which is 90 days, and has one seat.
+// - Ann is active throughout.
+// - Bo is billable for 30 days from December 10, goes dormant, and returns for the last 2 days.
+// - Cy is a guest from January 1, whose third project makes them billable from January 21 to 30.
+fn run_a_quarter() {
+  add_customer("acme")
+  anns_days = ["2026-12-01", "2026-12-25", "2027-01-20", "2027-02-15"]
+  _ = send_events("acme", anns_days.map(day => event("ann", day)))
+  _ = send_events("acme", [
+    event("bo", "2026-12-10", project: "design/logo"),
+    event("bo", "2026-12-10", project: "sales/deck"),
+    event("bo", "2027-02-28", action: "view"),
+    event("cy", "2027-01-01", role: "guest", project: "design/a"),
+    event("cy", "2027-01-11", role: "guest", project: "design/b"),
+    event("cy", "2027-01-21", role: "guest", project: "sales/c"),
+  ])
+
+  expect put_contract("acme", "2026-12-02", seats: 1).status() == 201
+}
+
+const path = "/customers/acme/statements/2026-12-02"
+
+test "a statement lists each person's days once the quarter has closed, and never changes"
+    with scenarios {
+  with_server(() => {
+    run_a_quarter()
+    finance = issue_key("acme", "fay", "finance").client
+    skip_to("2027-03-02T05:59:00Z")
+    expect finance.get(path).status() == 404
+
+    skip_to("2027-03-02T06:00:00Z")
+    shown = finance.get(path)
+    expect shown.text_at("statement.last_day") == "2027-03-01"
+    expect shown.int_at("statement.totals.charged_days") == 42
+    expect shown.int_at("statement.totals.amount_due_cents") == 4200
+    expect [0, 1, 2].map(i => shown.json_at("people.{i}")) == [
+      `{"email":"ann@example.com","billable_days":90,"extra_days":0,"free_guest_days":0,"dormant_days":0}`,
+      `{"email":"bo@example.com","billable_days":32,"extra_days":32,"free_guest_days":0,"dormant_days":50}`,
+      `{"email":"cy@example.com","billable_days":10,"extra_days":10,"free_guest_days":40,"dormant_days":10}`,
+    ]
+
+    _ = send_events("acme", [event("bo", "2027-01-15"), event("di", "2027-01-15")])
+    _ = put_contract("acme", "2026-12-02", seats: 0)
+    skip_to("2027-03-03T06:00:00Z")
+    expect finance.get(path).body == shown.body
+    expect finance.get("/customers/acme/statements").int_at("statements.size") == 1
+  })
+}
+
+test "credit carries from quarter to quarter, and ends with the contract's year" with scenarios {
+  with_server(() => {
+    add_customer("acme")
+    finance = issue_key("acme", "fay", "finance").client
+    for day in ["2025-07-01", "2026-03-01"] {
+      _ = send_events("acme", ["ann", "bo", "cy", "di"].map(name => event(name, day)))
+    }
+
+    for starts in ["2025-03-01", "2026-03-01"] { _ = put_contract("acme", starts, seats: 1) }
+    scenarios.wait(1m)
+    listed = finance.get("/customers/acme/statements")
+    expect listed.int_at("statements.size") == 8
+
+    // Each burst is 4 people for 30 days, in a quarter of 92 prepaid days.
+    totals = [0, 1, 2, 3, 4].map(i => "statements.{i}.totals")
+    expect totals.map(at => listed.int_at("{at}.credit_days_after")) == [92, 64, 155, 245, 0]
+    expect totals.map(at => listed.int_at("{at}.amount_due_cents")) == [0, 0, 0, 0, 2800]
+  })
+}

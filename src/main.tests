@@ -20,6 +20,9 @@ fn set_up_customer(name: Str) -> Customer {
 
   scenarios.wait(3s)  // The days that have passed are closed in this time.
 
+  trace_path = "/customers/{name}/statements/2026-11-28/people/{name}@example.com"
+  expect finance.get(trace_path).status() == 200
+
   Customer {
     people: [admin, finance],
     staff: [operator(), product()],

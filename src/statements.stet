@@ -1,19 +1,25 @@
 // The routes that show finance staff the quarterly statements. A statement is known by its
 // quarter's first day.
+import csv
 import error
 import json { Json }
 import time
-import server/http { Request, SignedIn }
+import server/http { Request, Response, SignedIn }
+import server/sheets
 import server/verbs { Verbs }
 import ./access { Viewer }
+import ./email
 import ./paging { Paging }
 import ./settlement { Settlement }
-import ./state { Line, State, Statement, database }
+import ./standing { Activity }
+import ./state { Entry, Line, State, Statement, database }
 import ./terms { Period }
 
 pub fn add_routes(edit router: http.Router<Text>) {
   router.read("GET /customers/:customer/statements", list)
   router.read("GET /customers/:customer/statements/:quarter", show)
+  router.read("GET /customers/:customer/statements/:quarter/people.csv", download)
+  router.read("GET /customers/:customer/statements/:quarter/people/:person*", trace_person)
 }
 
 data StatementView is Json {
@@ -41,7 +47,7 @@ fn list(caller: SignedIn<Text>, request: Request, customer: Str) -> StatementLis
   })
 }
 
-data LineView is Json {
+data LineView is Json, csv.Csv {
   email: Text,
   billable_days: Int,
   extra_days: Int,
@@ -69,6 +75,54 @@ fn show(
     rows = state.lines.all().under((viewer.customer, quarter))
     page = rows.page(paging.cursor, paging.limit, (key, line) => line_view(key.2, line))
     StatementPage { statement: view(statement), people: page.items, next: page.next }
+  })
+}
+
+fn download(
+  caller: SignedIn<Text>,
+  request: Request,
+  customer: Str,
+  quarter: time.Date,
+) -> Response {
+  database.read(request, state => {
+    viewer = access.viewer(state, caller, customer, :billing)
+    _ = issued(state, viewer, quarter)
+
+    var sheet = csv.Writer.for_people(',', [:words])
+    sheet.write_header<LineView>()
+    for row in state.lines.all().under((viewer.customer, quarter)) {
+      sheet.write_record(line_view(row.key().2, row.value())) catch _ {
+        panic("a line has only text and numbers")
+      }
+    }
+
+    sheets.download("{viewer.customer}-{quarter}.csv", sheet)
+  })
+}
+
+data BillableDay is Json { day: time.Date, is_extra: Bool, evidence: List<Activity> }
+data Trace is Json { person: LineView, days: List<BillableDay> }
+
+// Lists each of a person's billable days in the quarter, with the activity that made it so.
+fn trace_person(
+  caller: SignedIn<Text>,
+  request: Request,
+  customer: Str,
+  quarter: time.Date,
+  person: http.WithSlashes,
+) -> Trace {
+  address = email.normalize(person.text)
+  database.read(request, state => {
+    viewer = access.viewer(state, caller, customer, :billing)
+    period = issued(state, viewer, quarter).quarter
+    line = error.found(state.lines.get((viewer.customer, quarter, address)))
+    days = period.first_day.through(period.last_day).filter_map(day => {
+      Entry { standing, is_extra } = try state.entries.get((viewer.customer, day, address))
+      if standing.class is not :full_member { return none }
+      BillableDay { day, is_extra, evidence: standing.evidence }
+    })
+
+    Trace { person: line_view(address, line), days }
   })
 }
 

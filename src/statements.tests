@@ -1,5 +1,7 @@
 import server/scenarios
-import ./scenes { add_customer, event, issue_key, put_contract, send_events, skip_to, with_server }
+import ./scenes {
+  add_customer, event, issue_key, operator, put_contract, send_events, skip_to, with_server,
+}
 
 // The quarter runs from 2026-12-02 to 2027-03-01, which is 90 days, and has one seat.
 // - Ann is active throughout.
@@ -67,5 +69,37 @@ test "credit carries from quarter to quarter, and ends with the contract's year"
     totals = [0, 1, 2, 3, 4].map(i => "statements.{i}.totals")
     expect totals.map(at => listed.int_at("{at}.credit_days_after")) == [92, 64, 155, 245, 0]
     expect totals.map(at => listed.int_at("{at}.amount_due_cents")) == [0, 0, 0, 0, 2800]
+  })
+}
+
+test "each of a person's billable days traces to their activity" with scenarios {
+  with_server(() => {
+    run_a_quarter()
+    skip_to("2027-03-02T06:00:00Z")
+    finance = issue_key("acme", "fay", "finance").client
+
+    bo = finance.get("{path}/people/Bo@example.com")
+    expect bo.int_at("days.size") == 32
+    expect bo.text_at("days.29.day") == "2027-01-08" and bo.text_at("days.30.day") == "2027-02-28"
+    expect bo.json_at("days.30.is_extra") == "true"
+    expect bo.text_at("days.30.evidence.0.action") == "view"
+
+    cy = finance.get("{path}/people/cy@example.com")
+    expect [0, 1, 2].map(i => cy.text_at("days.0.evidence.{i}.project")) == ["c", "b", "a"]
+    expect finance.get("{path}/people/nobody@example.com").status() == 404
+  })
+}
+
+test "a statement downloads as a sheet, in which an address can't run as a formula" with scenarios {
+  with_server(() => {
+    run_a_quarter()
+    _ = send_events("acme", [event("=1/2", "2027-03-01")])
+    expect operator().get("{path}/people.csv").status() == 404
+
+    skip_to("2027-03-02T06:00:00Z")
+    rows = operator().get("{path}/people.csv").body.replace("\"", "").lines().map(row => "{row}")
+    expect rows[0].ends_with("email,billable_days,extra_days,free_guest_days,dormant_days")
+    expect rows[1..3] == ["'=1/2@example.com,1,1,0,0", "ann@example.com,90,0,0,0"]
+    expect operator().get("{path}/people/=1%2F2@example.com").int_at("days.size") == 1
   })
 }

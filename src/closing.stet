@@ -3,10 +3,9 @@
 import time
 import server/http
 import server/jobs
-import ./headcount { Headcount }
 import ./history { standing_of }
 import ./settlement { settle }
-import ./state { Contract, DayRecord, Entry, Line, State, Statement, database }
+import ./state { Contract, DayRecord, Entry, Line, State, Statement, Warning, database }
 import ./terms { Period, Terms, contract_year, quarter_of }
 
 pub fn add_job(edit router: http.Router<Text>) {
@@ -29,8 +28,7 @@ pub fn step(edit state: State, customer: Str, starts: time.Date, now: Moment, ba
   quarter = quarter_of(starts, day)
 
   // The whole day is counted under the terms that it was begun with.
-  var record = state.days.get((customer, day))
-    else DayRecord { policy: contract.terms.policy(), count: Headcount(contract.terms.seats) }
+  var record = state.days.get((customer, day)) else DayRecord(contract.terms)
 
   people = state.people
     .all_by(it => it.number)
@@ -54,6 +52,16 @@ pub fn step(edit state: State, customer: Str, starts: time.Date, now: Moment, ba
   if contract.next_person == state.people.count_under(customer) {
     contract.open_day = day.plus_days(1) else panic("a contract ends before 9999")
     contract.next_person = 0
+    if is_worse_than_day_before(state, customer, starts, day, record) {
+      (seats, full_members) = (record.count.seats, record.count.full_members)
+      state.warnings.insert((customer, day), Warning {
+        level: record.level(),
+        seats,
+        full_members,
+        issued_at: now,
+      })
+    }
+
     if day == quarter.last_day {
       statement = statement_for(state, customer, starts, contract, quarter, now)
       contract.credit_days = statement.totals.credit_days_after
@@ -73,6 +81,20 @@ fn with_day(take line: Line, entry: Entry) -> Line {
   }
 
   line
+}
+
+// A count that stays high gets one warning, and not one a day. A new contract starts afresh.
+fn is_worse_than_day_before(
+  state: State,
+  customer: Str,
+  starts: time.Date,
+  day: time.Date,
+  record: DayRecord,
+) -> Bool {
+  if day == starts { return record.level() is not :below }
+  earlier = day.plus_days(-1) else panic("a contract starts after the year 0")
+  before = state.days.get((customer, earlier)) else panic("a contract's days are closed in order")
+  Int(record.level()) > Int(before.level())
 }
 
 fn statement_for(

@@ -1,7 +1,7 @@
 // One day's people, counted against the seats that were prepaid.
 import server/store
 import ./standing { Class }
-import ./terms { Seats }
+import ./terms { Percent, Seats }
 
 pub type Headcount {
   pub readonly seats: Seats,
@@ -32,6 +32,26 @@ pub fn Headcount.add(edit self, class: Class) -> Bool {
   }
 
   class is :full_member and @full_members > @seats
+}
+
+// How close a count is to the contracted number, from least to most.
+pub type Level = below | near | over
+
+pub fn Headcount.level(self, warn_at_percent: Percent) -> Level {
+  // No day has an extra seat without being over.
+  claim (result is :over) == (@extra_seats() > 0)
+
+  // Even a contract so small that the percentage falls between two seats is near before it's over.
+  claim if @full_members == @seats and @seats > 0 { result is :near }
+
+  if @full_members > @seats { return :over }
+  if @full_members > 0 and @full_members * 100 >= @seats * warn_at_percent { :near } else { :below }
+}
+
+test "a count is near from the percentage up to the contracted number" {
+  levels = [0, 8, 9, 10, 11].map(n => Headcount { seats: 10, full_members: n }.level(90))
+  expect levels == [:below, :below, :near, :near, :over]
+  expect Headcount(0).level(90) is :below
 }
 
 test "the seats go to the first full members" {

@@ -12,15 +12,19 @@ fn set_up_customer(name: Str) -> Customer {
   admin = issue_key(name, "admin", "admin").client
   finance = issue_key(name, "finance", "finance").client
   spare = issue_key(name, "spare", "admin")
-  expect send_events(name, [event(name, "2027-02-26")]).status() == 200
-  seats = Int(name[0])  // A count has no names in it, so this shows whose it is.
-  for starts in ["2026-11-28", "2027-11-28"] {
-    expect put_contract(name, starts, seats).status() == 201
+
+  // A count has no names in it, so each customer has a different number of people.
+  third = if name == access_test.names[0] { 1 } else { 2 }
+  events = [0, 1, third].map(i => event("person{i}", "2027-02-26", project: "design/{name} plans"))
+  expect send_events(name, events).status() == 200
+  for starts in ["2026-11-28", "2027-11-28", "2028-11-28"] {
+    expect put_contract(name, starts, seats: 1).status() == 201
   }
 
+  expect operator().delete("/customers/{name}/contracts/2028-11-28").status() == 204
   scenarios.wait(3s)  // The days that have passed are closed in this time.
 
-  trace_path = "/customers/{name}/statements/2026-11-28/people/{name}@example.com"
+  trace_path = "/customers/{name}/statements/2026-11-28/people/person0@example.com"
   expect finance.get(trace_path).status() == 200
 
   Customer {
@@ -33,6 +37,7 @@ fn set_up_customer(name: Str) -> Customer {
     refused: [
       (finance, "/customers/:customer/today"),
       (finance, "/customers/:customer/people"),
+      (finance, "/customers/:customer/warnings"),
       (finance, "/customers/:customer/days/*"),
     ],
     leavers: [(spare.client, operator().new_request("DELETE", spare.key_path, ""))],

@@ -3,10 +3,10 @@ import error
 import time
 import server/saved_state { Tx }
 import server/store
-import ./headcount { Headcount }
+import ./headcount { Headcount, Level }
 import ./settlement { Settlement }
 import ./standing { Activity, Policy, Standing }
-import ./terms { Period, Terms, contract_year }
+import ./terms { Percent, Period, Terms, contract_year }
 
 // The operator chooses a customer's id, so that the product can use the one it already has.
 pub type CustomerId = Text where is_customer_id(it), "must be 1 to 64 letters, digits, - or _"
@@ -46,8 +46,22 @@ pub ContractIndexes is store.Indexes<(Text, time.Date), Contract> {
   }
 }
 
-// A customer's day, and one person's part in it.
-pub data DayRecord { policy: Policy, count: Headcount }
+// A customer's day, with the terms that it was counted under.
+pub data DayRecord { policy: Policy, warn_at_percent: Percent, count: Headcount }
+
+pub fn DayRecord.new(terms: Terms) -> DayRecord {
+  DayRecord {
+    policy: terms.policy(),
+    warn_at_percent: terms.warn_at_percent,
+    count: Headcount(terms.seats),
+  }
+}
+
+pub fn DayRecord.level(self) -> Level { @count.level(@warn_at_percent) }
+
+pub data Warning { level: Level, seats: Int, full_members: Int, issued_at: Moment }
+
+// One person's part in a day.
 pub data Entry { standing: Standing, is_extra: Bool }
 
 pub data Statement {
@@ -119,6 +133,7 @@ pub type State {
   // By customer and day, and then by person, so nobody can be in a day twice.
   pub days: store.Table<(Text, time.Date), DayRecord> = store.Table(),
   pub entries: store.Table<(Text, time.Date, Text), Entry, store.OnDisk> = store.Table(),
+  pub warnings: store.Table<(Text, time.Date), Warning> = store.Table(),
 
   // By customer and the quarter's first day, and then by person.
   pub statements: store.Table<(Text, time.Date), Statement> = store.Table(),
@@ -154,7 +169,18 @@ pub State is saved_state.Stored {
   // saved. state.tests breaks each one.
   fn rules(before: State, after: State, edit tx: Tx) {
     // A new table won't compile until it's listed here.
-    State { customers, keys, contracts, people, activity, days, entries, statements, lines } = after
+    State {
+      customers,
+      keys,
+      contracts,
+      people,
+      activity,
+      days,
+      entries,
+      warnings: _,
+      statements,
+      lines,
+    } = after
 
     is_operator = tx.role == operator_role
     by_operator = customers.all_changes(before.customers, (_, _, _) => is_operator)

@@ -5,11 +5,11 @@ import time
 import server/http { Request, SignedIn }
 import server/verbs { Verbs }
 import ./access
-import ./headcount { Headcount }
+import ./headcount { Level }
 import ./history { standing_of }
 import ./paging { Paging }
 import ./standing { Activity, Class, Policy, Standing }
-import ./state { State, database }
+import ./state { DayRecord, State, Warning, database }
 import ./terms { Terms }
 
 pub fn add_routes(edit router: http.Router<Text>) {
@@ -17,6 +17,7 @@ pub fn add_routes(edit router: http.Router<Text>) {
   router.read("GET /customers/:customer/people", list_people)
   router.read("GET /customers/:customer/days", list_days)
   router.read("GET /customers/:customer/days/:day", show_day)
+  router.read("GET /customers/:customer/warnings", list_warnings)
 }
 
 data DayView is Json {
@@ -26,9 +27,11 @@ data DayView is Json {
   free_guests: Int,
   dormant: Int,
   extra_seats: Int,
+  level: Level,
 }
 
-fn day_view(day: time.Date, count: Headcount) -> DayView {
+fn day_view(day: time.Date, record: DayRecord) -> DayView {
+  count = record.count
   DayView {
     day,
     seats: count.seats,
@@ -36,6 +39,7 @@ fn day_view(day: time.Date, count: Headcount) -> DayView {
     free_guests: count.free_guests,
     dormant: count.dormant,
     extra_seats: count.extra_seats(),
+    level: record.level(),
   }
 }
 
@@ -44,14 +48,13 @@ fn show_today(caller: SignedIn<Text>, request: Request, customer: Str) -> DayVie
   today = time.date(Clock.now())
   database.read(request, state => {
     viewer = access.viewer(state, caller, customer, :usage)
-    terms = terms_on(state, viewer.customer, today)
-    var count = Headcount(terms.seats)
+    var record = DayRecord(terms_on(state, viewer.customer, today))
     for row in state.people.all().under(viewer.customer) {
-      found = standing_of(state, row.key(), row.value(), terms.policy(), today) else continue
-      _ = count.add(found.class)
+      found = standing_of(state, row.key(), row.value(), record.policy, today) else continue
+      _ = record.count.add(found.class)
     }
 
-    day_view(today, count)
+    day_view(today, record)
   })
 }
 
@@ -93,7 +96,7 @@ fn list_days(caller: SignedIn<Text>, request: Request, customer: Str, paging: Pa
     viewer = access.viewer(state, caller, customer, :usage)
     rows = state.days.all().under(viewer.customer).reversed()
     page = rows.page(paging.cursor, paging.limit, ((_, day), record) => {
-      if state.is_closed(viewer.customer, day) { day_view(day, record.count) } else { none }
+      if state.is_closed(viewer.customer, day) { day_view(day, record) } else { none }
     })
 
     DayList { days: page.items, next: page.next }
@@ -121,10 +124,39 @@ fn show_day(
     })
 
     Roll {
-      totals: day_view(day, record.count),
+      totals: day_view(day, record),
       policy: record.policy,
       people: page.items,
       next: page.next,
     }
+  })
+}
+
+data WarningView is Json {
+  day: time.Date,
+  level: Level,
+  seats: Int,
+  full_members: Int,
+  issued_at: Moment,
+}
+
+data WarningList is Json { warnings: List<WarningView>, next: Text? }
+
+// Lists the warnings, latest first.
+fn list_warnings(
+  caller: SignedIn<Text>,
+  request: Request,
+  customer: Str,
+  paging: Paging,
+) -> WarningList {
+  database.read(request, state => {
+    viewer = access.viewer(state, caller, customer, :usage)
+    rows = state.warnings.all().under(viewer.customer).reversed()
+    page = rows.page(paging.cursor, paging.limit, ((_, day), warning) => {
+      Warning { level, seats, full_members, issued_at } = warning
+      WarningView { day, level, seats, full_members, issued_at }
+    })
+
+    WarningList { warnings: page.items, next: page.next }
   })
 }

@@ -21,7 +21,7 @@ test "today's count has each person once, whatever their workspaces and roles" w
       ["a/1", "a/2", "b/1"].map(it => event("di", "2027-02-28", role: "guest", project: it)),
     )
     expect admin.get("/customers/acme/today").body
-      == `{"day":"2027-03-01","seats":1,"full_members":2,"free_guests":1,"dormant":1,"extra_seats":1}`
+      == `{"day":"2027-03-01","seats":1,"full_members":2,"free_guests":1,"dormant":1,"extra_seats":1,"level":"over"}`
 
     listed = admin.get("/customers/acme/people")
     expect [0, 1, 2, 3].map(i => listed.text_at("people.{i}.class"))
@@ -31,5 +31,31 @@ test "today's count has each person once, whatever their workspaces and roles" w
 
     move_clock(day * 30)
     expect admin.get("/customers/acme/today").int_at("dormant") == 4
+  })
+}
+
+test "administrators are warned once each time the count gets near the seats, or over them"
+    with scenarios {
+  with_server(() => {
+    add_customer("acme")
+    admin = issue_key("acme", "al", "admin").client
+    _ = send_events("acme", [
+      event("ann", "2027-01-01"),
+      event("bo", "2027-01-05"),
+      event("cy", "2027-01-10"),
+      event("ann", "2027-02-20"),
+      event("bo", "2027-02-20"),
+    ])
+
+    _ = put_contract("acme", "2027-01-01", seats: 2)
+    scenarios.wait(10s)
+    listed = admin.get("/customers/acme/warnings")
+    shown = List.filled_by(listed.int_at("warnings.size"), i => {
+      ["day", "level", "full_members"]
+        .map(field => listed.text_at("warnings.{i}.{field}"))
+        .join(" ")
+    })
+
+    expect shown == ["2027-02-20 near 2", "2027-01-10 over 3", "2027-01-05 near 2"]
   })
 }

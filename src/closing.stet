@@ -3,26 +3,37 @@
 import time
 import server/http
 import server/jobs
+import server/saved_state { Tx }
 import ./history { standing_of }
+import ./notices { Notice }
 import ./settlement { settle }
 import ./state { Contract, DayRecord, Entry, Line, State, Statement, Warning, database }
 import ./terms { Period, Terms, contract_year, quarter_of }
 
 pub fn add_job(edit router: http.Router<Text>) {
-  router.background(() => {
-    jobs.when_due(
-      database,
-      state => state.contracts.times(it => it.next_step),
-      (state, tx, key) => { step(edit state, key.0, key.1, tx.now, people_per_step) },
-    )
-  })
+  router.background(
+    () => jobs.when_due(database, state => state.contracts.times(it => it.next_step), run_step)
+  )
+}
+
+fn run_step(edit state: State, edit tx: Tx, key: (Text, time.Date)) {
+  (customer, starts) = key
+  issued = step(edit state, customer, starts, tx.now, people_per_step)
+  for notice in issued { notices.queue(state, edit tx, customer, notice) }
 }
 
 // Other writers wait for a step, so a large customer's day takes several.
 const people_per_step = 250
 
 // Classes the next `batch` people on the contract's open day, and closes the day after the last.
-pub fn step(edit state: State, customer: Str, starts: time.Date, now: Moment, batch: Int) {
+// Returns the warning and the statement that this issued, if any.
+pub fn step(
+  edit state: State,
+  customer: Str,
+  starts: time.Date,
+  now: Moment,
+  batch: Int,
+) -> List<Notice> {
   var contract = state.contracts.get((customer, starts)) else panic("a contract that's due exists")
   day = contract.open_day
   quarter = quarter_of(starts, day)
@@ -49,27 +60,40 @@ pub fn step(edit state: State, customer: Str, starts: time.Date, now: Moment, ba
 
   state.days.put((customer, day), record)
   contract.next_person += people.size
-  if contract.next_person == state.people.count_under(customer) {
-    contract.open_day = day.plus_days(1) else panic("a contract ends before 9999")
-    contract.next_person = 0
-    if is_worse_than_day_before(state, customer, starts, day, record) {
-      (seats, full_members) = (record.count.seats, record.count.full_members)
-      state.warnings.insert((customer, day), Warning {
-        level: record.level(),
-        seats,
-        full_members,
-        issued_at: now,
-      })
-    }
+  state.contracts.put((customer, starts), contract)
+  if contract.next_person < state.people.count_under(customer) { return [] }
+  close_day(edit state, customer, starts, contract, record, now)
+}
 
-    if day == quarter.last_day {
-      statement = statement_for(state, customer, starts, contract, quarter, now)
-      contract.credit_days = statement.totals.credit_days_after
-      state.statements.insert((customer, quarter.first_day), statement)
-    }
+fn close_day(
+  edit state: State,
+  customer: Str,
+  starts: time.Date,
+  take contract: Contract,
+  record: DayRecord,
+  now: Moment,
+) -> List<Notice> {
+  day = contract.open_day
+  var issued = List<Notice>()
+  if is_worse_than_day_before(state, customer, starts, day, record) {
+    (seats, full_members) = (record.count.seats, record.count.full_members)
+    warning = Warning { level: record.level(), seats, full_members, issued_at: now }
+    state.warnings.insert((customer, day), warning)
+    issued.push(:warning(day))
   }
 
+  quarter = quarter_of(starts, day)
+  if day == quarter.last_day {
+    statement = statement_for(state, customer, starts, contract, quarter, now)
+    contract.credit_days = statement.totals.credit_days_after
+    state.statements.insert((customer, quarter.first_day), statement)
+    issued.push(:statement(quarter.first_day))
+  }
+
+  contract.open_day = day.plus_days(1) else panic("a contract ends before 9999")
+  contract.next_person = 0
   state.contracts.put((customer, starts), contract)
+  issued
 }
 
 fn with_day(take line: Line, entry: Entry) -> Line {

@@ -53,12 +53,12 @@ test "a newcomer and an amendment between two steps don't upset the day's count"
   state.contracts.insert(("acme", march_1), Contract { terms, open_day: march_1 })
   for name in ["cy", "di", "ed"] { report(edit state, name) }
 
-  step(edit state, "acme", march_1, Moment.epoch(), batch: 2)
+  _ = step(edit state, "acme", march_1, Moment.epoch(), batch: 2)
   expect not state.is_closed("acme", march_1)
   report(edit state, "ann")
   expect state.contracts.update(("acme", march_1), contract => { contract.terms.seats = 9 })
 
-  step(edit state, "acme", march_1, Moment.epoch(), batch: 2)
+  _ = step(edit state, "acme", march_1, Moment.epoch(), batch: 2)
   expect state.is_closed("acme", march_1)
   expect state.entries.all().values().map(it => it.is_extra) == [true, false, true, true]
   expect state.days.get(("acme", march_1))?.count.extra_seats() == 3

@@ -12,18 +12,22 @@ import ./access
 import ./closing
 import ./contracts
 import ./customers
+import ./notices { Mailer }
 import ./reports
 import ./state { database, operator_role }
 import ./statements
 import ./usage
 
-fn add_routes(edit router: http.Router<Text>) {
+fn add_routes(edit router: http.Router<Text>, mailer: Mailer?) {
+  from mailer
+
   customers.add_routes(edit router)
   contracts.add_routes(edit router)
   reports.add_routes(edit router)
   usage.add_routes(edit router)
   statements.add_routes(edit router)
   closing.add_job(edit router)
+  notices.add_job(edit router, mailer)
   router.health("/healthz", () => true)
 }
 
@@ -32,6 +36,7 @@ fn main() {
   host = settings.host("HOST") else "127.0.0.1"
   port = settings.port("PORT") else 8080
   tokens = access.read_vendor_tokens()
+  mailer = notices.read_mailer()
   http_config = http.Config { max_body: 65_536, staff_role: operator_role }
 
   // Check the settings first, since opening the data may upgrade it, and that can't be undone.
@@ -44,7 +49,7 @@ fn main() {
         http_config,
         request => access.sign_in(tokens, request),
         http.coded_errors,
-        add_routes,
+        router => add_routes(edit router, mailer),
         store: database.upkeep(),
       )
     })

@@ -8,9 +8,14 @@ import ./main
 const operator_token = "operator-token-for-the-tests"
 const product_token = "product-token-for-the-tests"
 
-pub fn with_server(scene: fn()) {
-  tokens = ["OPERATOR_TOKENS=olga:{operator_token}", "PRODUCT_TOKENS=app:{product_token}"]
-  scenarios.run(main.main, settings: tokens, scene)
+pub fn with_server(scene: fn()) { with_settings([], scene) }
+
+pub fn with_settings(more: List<Text>, scene: fn()) {
+  tokens: List<Text> = [
+    "OPERATOR_TOKENS=olga:{operator_token}",
+    "PRODUCT_TOKENS=app:{product_token}",
+  ]
+  scenarios.run(main.main, settings: tokens + more, scene)
 }
 
 pub fn operator() -> TestClient {

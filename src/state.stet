@@ -160,6 +160,8 @@ fn State.is_open_day(self, customer: Str, day: time.Date) -> Bool {
 pub const database = saved_state.Database<State>.new()
 
 pub State is saved_state.Stored {
+  keeps_jobs = true
+
   fn check_caller(self, user: saved_state.AppUser, _now: Moment) {
     hash = user.key_hash else return
     if @keys.find(it => it.hash, hash) is none { fail error.new(401, code: "key_revoked") }

@@ -79,7 +79,7 @@ fn with_contract() -> State {
 }
 
 fn close_a_day(edit state: State) {
-  closing.step(edit state, "a", march_1, Moment.epoch(), batch: 10)
+  _ = closing.step(edit state, "a", march_1, Moment.epoch(), batch: 10)
 }
 
 fn with_closed_day() -> State {

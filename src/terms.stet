@@ -11,7 +11,7 @@ pub type Currency = Text
   where it.size == 3 and it.bytes.all(b => b is 'A'..='Z'),
     "must be three capital letters, such as USD"
 
-// `seat_price_cents` is the price of one seat for the whole year, in the currency's smallest unit.
+// `seat_price_cents` is the price of one seat for the whole year, in hundredths of the currency.
 pub data Terms {
   seats: Seats,
   seat_price_cents: Price,

@@ -1,0 +1,59 @@
+import server/scenarios {
+  checkpoint, last_as_reply, mail_relay_address, power_loss, set_peer, start, wait,
+}
+import ./scenes { add_customer, event, issue_key, operator, put_contract, send_events }
+
+fn with_mail(scene: fn()) {
+  scenes.with_settings(
+    ["SMTP={mail_relay_address("smtp")}", "MAIL_FROM=billing@vendor.example"],
+    scene,
+  )
+}
+
+// This brings one warning and one statement.
+fn go_over_last_quarter() {
+  _ = send_events("acme", [event("ann", "2027-01-01")])
+  _ = put_contract("acme", "2026-11-28", seats: 0)
+}
+
+test "administrators are mailed a warning and finance staff a statement, once each" with scenarios {
+  with_mail(() => {
+    for id in ["acme", "bolt"] { add_customer(id) }
+    for (name, role) in [("al", "admin"), ("al", "admin"), ("fay", "finance")] {
+      _ = issue_key("acme", name, role)
+      _ = issue_key("bolt", name, role)
+    }
+
+    since = checkpoint()
+    go_over_last_quarter()
+    wait(1m)
+    expect since.outgoing_calls("MAIL").size == 2
+
+    warning = last_as_reply(since.outgoing_calls("MAIL al@acme.example"))
+    expect warning.header("subject") == "acme is over its contracted number of users"
+    expect warning.contains("On 2027-01-01, acme had 1 full member, and its contract is for 0.")
+
+    statement = last_as_reply(since.outgoing_calls("MAIL fay@acme.example"))
+    expect statement.contains("Amount due: 30.00 USD")
+  })
+}
+
+test "mail outlasts an outage and a power failure, but not its reader's key" with scenarios {
+  with_mail(() => {
+    add_customer("acme")
+    _ = issue_key("acme", "al", "admin")
+    leaver = issue_key("acme", "fay", "finance")
+    set_peer("smtp", :down)
+    go_over_last_quarter()
+    wait(20s)
+
+    expect operator().delete(leaver.key_path).status() == 204
+    power_loss()
+    since = checkpoint()
+    set_peer("smtp", :ok)
+    start([])
+    wait(3m)
+    expect since.outgoing_calls("MAIL al@acme.example").size == 1
+    expect since.outgoing_calls("MAIL").size == 1
+  })
+}

@@ -39,7 +39,7 @@ pub fn step(
   quarter = quarter_of(starts, day)
 
   // The whole day is counted under the terms that it was begun with.
-  var record = state.days.get((customer, day)) else DayRecord(contract.terms)
+  var record = state.days.get((customer, day)) else state.begin_day(customer, day, contract.terms)
 
   people = state.people
     .all_by(it => it.number)

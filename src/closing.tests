@@ -63,3 +63,22 @@ test "a newcomer and an amendment between two steps don't upset the day's count"
   expect state.entries.all().values().map(it => it.is_extra) == [true, false, true, true]
   expect state.days.get(("acme", march_1))?.count.extra_seats() == 3
 }
+
+test "a renewal with a longer window doesn't bring back someone who's dormant" with scenarios {
+  with_server(() => {
+    add_customer("acme")
+    _ = send_events("acme", [event("ann", "2027-01-20"), event("bo", "2027-02-01")])
+    _ = put_contract("acme", "2026-03-01", seats: 0)
+    scenarios.wait(20s)
+    expect operator().get("/customers/acme/days/2027-02-28").int_at("totals.dormant") == 1
+
+    terms = `{"seats":0,"seat_price_cents":100,"currency":"USD","dormant_after_days":90}`
+    expect operator().put("/customers/acme/contracts/2027-03-01", terms).status() == 201
+    expect operator().get("/customers/acme/today").int_at("dormant") == 1
+
+    // Bo wasn't dormant yet, so he gets the 90 days.
+    skip_to("2027-03-11T06:00:00Z")
+    closed = operator().get("/customers/acme/days/2027-03-10")
+    expect [0, 1].map(i => closed.text_at("people.{i}.class")) == ["dormant", "full_member"]
+  })
+}

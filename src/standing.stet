@@ -29,6 +29,31 @@ pub fn Policy.window(self, day: time.Date) -> Window {
   Window { from: until - 24h * @dormant_after_days, until }
 }
 
+// Returns the policy to apply `days_later` than a day that was classed under `earlier`. If the
+// terms have been changed to a longer window, it grows by a day each day, so that it never reaches
+// back to activity that had stopped counting.
+pub fn Policy.following(self, earlier: Policy, days_later: Size) -> Policy {
+  Policy {
+    ..self,
+    dormant_after_days: min(@dormant_after_days, earlier.dormant_after_days + days_later),
+  }
+}
+
+// Whatever the terms become, someone who was dormant stays so until they do something.
+pub proof fn dormant_until_they_return(
+  earlier: Policy,
+  agreed: Policy,
+  was: time.Date,
+  day: time.Date,
+  history: [Activity],
+) {
+  require was < day
+  require every it in history { it.at < was.start_of_day() + 24h }
+  claim if classify(earlier, was, history).class is :dormant {
+    classify(agreed.following(earlier, time.days_between(was, day)), day, history).class is :dormant
+  }
+}
+
 pub type Class = full_member | free_guest | dormant
 
 // `evidence` is the activity that made the person billable, so only a full member has any.

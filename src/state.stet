@@ -49,14 +49,6 @@ pub ContractIndexes is store.Indexes<(Text, time.Date), Contract> {
 // A customer's day, with the terms that it was counted under.
 pub data DayRecord { policy: Policy, warn_at_percent: Percent, count: Headcount }
 
-pub fn DayRecord.new(terms: Terms) -> DayRecord {
-  DayRecord {
-    policy: terms.policy(),
-    warn_at_percent: terms.warn_at_percent,
-    count: Headcount(terms.seats),
-  }
-}
-
 pub fn DayRecord.level(self) -> Level { @count.level(@warn_at_percent) }
 
 pub data Warning { level: Level, seats: Int, full_members: Int, issued_at: Moment }
@@ -147,6 +139,18 @@ pub fn State.contract_on(self, customer: Str, day: time.Date) -> (time.Date, Con
   latest = @contracts.all().under(customer).through((customer, day)).reversed().limit(1).to_list()
   ((_, starts), contract) = try latest.first()
   if contract_year(starts).has(day) { (starts, contract) } else { none }
+}
+
+// Returns a record for `day` with nobody counted yet.
+pub fn State.begin_day(self, customer: Str, day: time.Date, terms: Terms) -> DayRecord {
+  latest = @days.all().under(customer).before((customer, day)).reversed().limit(1).to_list()
+  policy = match latest.first() {
+    some(((_, was), earlier)) =>
+      terms.policy().following(earlier.policy, time.days_between(was, day))
+    none => terms.policy()
+  }
+
+  DayRecord { policy, warn_at_percent: terms.warn_at_percent, count: Headcount(terms.seats) }
 }
 
 pub fn State.is_closed(self, customer: Str, day: time.Date) -> Bool {

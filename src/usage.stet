@@ -48,7 +48,7 @@ fn show_today(caller: SignedIn<Text>, request: Request, customer: Str) -> DayVie
   today = time.date(Clock.now())
   database.read(request, state => {
     viewer = access.viewer(state, caller, customer, :usage)
-    var record = DayRecord(terms_on(state, viewer.customer, today))
+    var record = begin_today(state, viewer.customer, today)
     for row in state.people.all().under(viewer.customer) {
       found = standing_of(state, row.key(), row.value(), record.policy, today) else continue
       _ = record.count.add(found.class)
@@ -70,7 +70,7 @@ fn list_people(
   today = time.date(Clock.now())
   database.read(request, state => {
     viewer = access.viewer(state, caller, customer, :usage)
-    policy = terms_on(state, viewer.customer, today).policy()
+    policy = begin_today(state, viewer.customer, today).policy
     rows = state.people.all().under(viewer.customer)
     page = rows.page(paging.cursor, paging.limit, (key, person) => {
       found = try standing_of(state, key, person, policy, today)
@@ -81,11 +81,11 @@ fn list_people(
   })
 }
 
-fn terms_on(state: State, customer: Str, day: time.Date) -> Terms {
-  (_, contract) = state.contract_on(customer, day)
+fn begin_today(state: State, customer: Str, today: time.Date) -> DayRecord {
+  (_, contract) = state.contract_on(customer, today)
     else fail error.conflict("no contract covers today", code: "no_contract")
 
-  contract.terms
+  state.begin_day(customer, today, contract.terms)
 }
 
 data DayList is Json { days: List<DayView>, next: Text? }

@@ -1,3 +1,4 @@
+import tasks
 import server/scenarios
 import ./scenes { add_customer, event, operator, put_contract, send_events, skip_to, with_server }
 import ./standing { Activity }
@@ -80,5 +81,32 @@ test "a renewal with a longer window doesn't bring back someone who's dormant" w
     skip_to("2027-03-11T06:00:00Z")
     closed = operator().get("/customers/acme/days/2027-03-10")
     expect [0, 1].map(i => closed.text_at("people.{i}.class")) == ["dormant", "full_member"]
+  })
+}
+
+// This runs many times, each with a different fault while the quarter's last day is being closed.
+test "whatever fails, no day is lost or counted twice" with scenarios {
+  set_time_limit(120s)
+  with_server(() => {
+    add_customer("acme")
+    _ = send_events("acme", [event("ann", "2027-02-27"), event("bo", "2027-02-28")])
+    _ = put_contract("acme", "2026-12-02", seats: 0)
+    skip_to("2027-03-02T05:59:45Z")
+
+    late = [event("bo", "2027-03-01")]
+    simulate(() => {
+      _ = tasks.all(
+        () => scenarios.wait(7s),
+        () => {
+          scenarios.wait(5s)
+          send_events("acme", late)
+        },
+      )
+    })
+
+    scenarios.wait(2m)
+    shown = operator().get("/customers/acme/statements/2026-12-02")
+    expect shown.int_at("statement.totals.amount_due_cents") == 500
+    expect [0, 1].map(i => shown.int_at("people.{i}.billable_days")) == [3, 2]
   })
 }

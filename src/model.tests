@@ -1,0 +1,116 @@
+// Runs a contract's whole year, and compares its statements with a slow model that's written from
+// README.md's words. The model calls none of the code that it checks.
+import time
+import ./closing
+import ./history
+import ./standing { Action, Activity, Role }
+import ./state { Contract, State }
+import ./terms { Terms }
+
+type Few = Int where 0 <= it <= 3
+type Week = Int where -2 <= it <= 30
+type Window = Int where 1 <= it <= 120
+
+// Something that a person did in a week of the contract, and that was reported `days_late`.
+data Done {
+  person: Few,
+  week: Week,
+  days_late: Few,
+  workspace: Bool,
+  project: Bool,
+  role: Role,
+  action: Action,
+}
+
+const starts = time.Date { year: 2027, month: 1, day: 1 }
+const quarter_days = [90, 91, 92, 92]
+const price = 10_000
+
+fn date_of(day: Int) -> time.Date { starts.plus_days(day) else panic("that's near 2027") }
+
+fn report(edit state: State, customer: Str, done: Done) {
+  activity = Activity {
+    at: date_of(done.week * 7).start_of_day() + 12h,
+    workspace: "{done.workspace}",
+    project: "{done.project}",
+    role: done.role,
+    action: done.action,
+  }
+
+  // Each workspace spells the address its own way.
+  name = if done.workspace { "PERSON" } else { "person" }
+  _ = history.record(edit state, customer, "{name}{done.person}@example.com", activity)
+}
+
+fn run_year(everything: [Done], terms: Terms, batch: Int) -> State {
+  var state = State {}
+  state.contracts.insert(("acme", starts), Contract { terms, open_day: starts })
+  for day in -14..365 {
+    for done in everything {
+      if done.week * 7 + done.days_late == day { report(edit state, "acme", done) }
+
+      // What the same people do at another customer makes no difference.
+      if day == 0 { report(edit state, "acme2", Done { ..done, role: :member }) }
+    }
+
+    while day >= 0 and not state.is_closed("acme", date_of(day)) {
+      _ = closing.step(edit state, "acme", starts, Moment.epoch(), batch)
+    }
+  }
+
+  state
+}
+
+fn is_billable(everything: [Done], terms: Terms, person: Int, day: Int) -> Bool {
+  recent = everything.filter(it => {
+    it.person == person
+      and it.week * 7 + it.days_late <= day < it.week * 7 + terms.dormant_after_days
+  })
+
+  edited = Set.of(recent.filter(it => it.action is :edit).map(it => (it.workspace, it.project)))
+  recent.any(it => it.role is :member) or edited.size > terms.free_guest_projects
+}
+
+test "a year's statements agree with the model" (
+  everything: List<Done>,
+  seats: Few,
+  window: Window,
+  free_guest_projects: Few,
+  batch: Few,
+) {
+  terms = Terms {
+    seats,
+    seat_price_cents: price,
+    currency: "USD",
+    dormant_after_days: window,
+    free_guest_projects,
+  }
+
+  state = run_year(everything, terms, batch + 1)
+  expect state.statements.size() == 4
+
+  var first = 0, credit = 0
+  for length in quarter_days {
+    var billable = 0
+    for person in 0..=3 {
+      var days = 0
+      for day in first..first + length {
+        if is_billable(everything, terms, person, day) { days += 1 }
+      }
+
+      line = state.lines.get(("acme", date_of(first), "person{person}@example.com"))
+      expect (line?.billable_days else 0) == days
+      billable += days
+    }
+
+    totals = state.statements.get(("acme", date_of(first)))?.totals else panic("it's been issued")
+    owed = billable - seats * length - credit
+    expect totals.billable_days == billable
+    expect totals.amount_due_cents == max(owed, 0) * price / 365
+
+    lines = state.lines.all().under(("acme", date_of(first))).values()
+    expect lines.sum(it => it.extra_days) == totals.extra_days
+    first += length
+    credit = max(-owed, 0)
+  }
+}

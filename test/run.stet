@@ -1,13 +1,31 @@
-// A check of the built server, for what a simulation can't show: real sockets and files.
+// A check of the built server, for what a simulation can't show: real sockets and files, the
+// largest report, and a customer with thousands of people.
 //
 // This runs in an empty folder, with the program's path in PROGRAM, a free port in PORT, and its
 // address in URL.
 import exec
 import json { Json }
 import settings
+import tasks
+import time
 import web
 
 data Customer is Json { id: Text, name: Text }
+
+data Event is Json {
+  email: Text,
+  workspace: Text,
+  project: Text,
+  role: Text,
+  action: Text,
+  at: Moment,
+}
+
+data Report is Json { events: List<Event> }
+data Receipt is Json { recorded: Int }
+
+const people = 2000
+const events_per_report = 1000
 
 const operator_token: Literal = "operator-token-for-the-script"
 const product_token: Literal = "product-token-for-the-script"
@@ -30,11 +48,70 @@ fn start() -> exec.Child {
   server
 }
 
+// Everyone views a project on one day, and every text is as long as it may be.
+fn report_everyone(product: web.Client, at: Moment) {
+  for first in 0..people by events_per_report {
+    events = List.filled_by(events_per_report, i => Event {
+      email: "{first + i}@example.com".pad_start(320, 'x'),
+      workspace: "w".repeat(200),
+      project: "p".repeat(200),
+      role: "member",
+      action: "view",
+      at,
+    })
+
+    receipt = product.post_json<Receipt>("/customers/acme/activity", json.encode(Report { events }))
+    if receipt.recorded != events_per_report { panic("some activity wasn't recorded") }
+  }
+}
+
+fn wait_for_statement(operator: web.Client) -> json.Doc {
+  for _ in 0..600 {
+    listed = json.parse(operator.get("/customers/acme/statements").body)
+    if listed.at("statements").items().count() > 0 { return listed }
+    _ = tasks.sleep(500ms)
+  }
+
+  panic("no statement was issued")
+}
+
 fn main() {
   url = settings.url("URL") else panic("URL isn't set")
-  var operator = web.Client { site: web.site(url) }, server = start()
-  operator.auth = web.bearer_from_secret(copy operator_token, url)
+  operator = web.Client {
+    site: web.site(url),
+    auth: web.bearer_from_secret(copy operator_token, url),
+  }
+
+  product = web.Client {
+    site: web.site(url),
+    auth: web.bearer_from_secret(copy product_token, url),
+  }
+
+  var server = start()
   _ = operator.post_json<Customer>("/customers", json.encode(Customer { id: "acme", name: "Acme" }))
+
+  // The contract's first quarter has ended, so its days are closed at once.
+  began = Clock.now() - 24h * 94
+  starts = time.date(began)
+  report_everyone(product, began)
+  terms = `{"seats":0,"seat_price_cents":10000000000,"currency":"USD"}`
+  _ = operator.request("/customers/acme/contracts/{starts}", web.Request {
+    method: "PUT",
+    body: :json(terms),
+  })
+
+  // The job is killed partway, and goes on from what's on the disk.
+  _ = tasks.sleep(500ms)
+  _ = exec.stop(server, :kill, 0s)
+  server = start()
+
+  totals = wait_for_statement(operator)
+  if totals.at("statements").item(0).at("totals").at("charged_days").int() != people * 30 {
+    panic("the statement is wrong")
+  }
+
+  sheet = operator.get("/customers/acme/statements/{starts}/people.csv").body
+  if sheet.count(byte => byte == '\n') != people + 1 { panic("the sheet doesn't list everyone") }
 
   if exec.stop(server, :term, 10s) is not :exited(0) { panic("the server didn't stop cleanly") }
 }

@@ -24,8 +24,9 @@ fn run_step(edit state: State, edit tx: Tx, key: (Text, time.Date)) {
 
 // Other writers wait for a step, so a large customer's day takes several.
 const people_per_step = 250
+const activity_rows_per_step = 50_000
 
-// Classes the next `batch` people on the contract's open day, and closes the day after the last.
+// Classes up to `batch` more people on the contract's open day, and closes the day after the last.
 // Returns the warning and the statement that this issued, if any.
 pub fn step(
   edit state: State,
@@ -45,7 +46,7 @@ pub fn step(
     .all_by(it => it.number)
     .under(customer)
     .from((customer, contract.next_person))
-    .limit(batch)
+    .limit(min(batch, activity_rows_per_step.ceil_div(history.enough_edits(record.policy))))
     .to_list()
 
   for (key, person) in people {

@@ -110,3 +110,20 @@ test "whatever fails, no day is lost or counted twice" with scenarios {
     expect [0, 1].map(i => shown.int_at("people.{i}.billable_days")) == [3, 2]
   })
 }
+
+test "under the most generous terms, where one guest can take long to class, a step takes few" {
+  var state = State {}
+  terms = Terms {
+    seats: 1,
+    seat_price_cents: 100,
+    currency: "USD",
+    dormant_after_days: 365,
+    free_guest_projects: 100,
+  }
+
+  state.contracts.insert(("acme", march_1), Contract { terms, open_day: march_1 })
+  for name in ["ann", "bo", "cy"] { report(edit state, name) }
+
+  _ = step(edit state, "acme", march_1, Moment.epoch(), people_per_step)
+  expect state.entries.size() == 2
+}

@@ -42,6 +42,12 @@ pub fn standing_of(
   classify(policy, day, relevant_activity(state, key.0, key.1, policy, day))
 }
 
+// The most rows that are read to class one person. A project has at most one row a day, so this
+// many edits have to include a project too many.
+pub fn enough_edits(policy: Policy) -> Int {
+  policy.dormant_after_days * policy.free_guest_projects + 1
+}
+
 // Returns as much of a person's activity as `classify` needs to class them on `day`. How much that
 // is depends on the policy, and not on how busy they were.
 fn relevant_activity(
@@ -53,13 +59,10 @@ fn relevant_activity(
 ) -> List<Activity> {
   since = time.date(policy.window(day).from)
 
-  // A project has at most one row a day, so this many rows have to include a project too many.
-  enough_edits = policy.dormant_after_days * policy.free_guest_projects + 1
-
   // Any activity of an earlier kind here makes the later kinds irrelevant.
   for (kind, enough) in [
     (ActivityKind.as_member, 1),
-    (ActivityKind.guest_edit, enough_edits),
+    (ActivityKind.guest_edit, enough_edits(policy)),
     (:guest_view, 1),
   ] {
     found = state.activity.all()

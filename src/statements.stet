@@ -18,8 +18,10 @@ import ./terms { Period }
 pub fn add_routes(edit router: http.Router<Text>) {
   router.read("GET /customers/:customer/statements", list)
   router.read("GET /customers/:customer/statements/:quarter", show)
-  router.read("GET /customers/:customer/statements/:quarter/people.csv", download)
   router.read("GET /customers/:customer/statements/:quarter/people/:person*", trace_person)
+  router.with(http.Options { slow: :cut }, group => {
+    group.read("GET /customers/:customer/statements/:quarter/people.csv", download)
+  })
 }
 
 data StatementView is Json {

@@ -13,8 +13,12 @@ import ./state { DayRecord, State, Warning, database }
 import ./terms { Terms }
 
 pub fn add_routes(edit router: http.Router<Text>) {
-  router.read("GET /customers/:customer/today", show_today)
-  router.read("GET /customers/:customer/people", list_people)
+  // These class people on the spot, which takes over a second for 50,000 of them.
+  router.with(http.Options { slow: :cut }, group => {
+    group.read("GET /customers/:customer/today", show_today)
+    group.read("GET /customers/:customer/people", list_people)
+  })
+
   router.read("GET /customers/:customer/days", list_days)
   router.read("GET /customers/:customer/days/:day", show_day)
   router.read("GET /customers/:customer/warnings", list_warnings)

@@ -21,3 +21,24 @@ SPEC.md is a brief, so these were decided here. The owner should confirm them.
 5. We're never charged for seat-days that we prepaid, and no day is charged twice.
 6. A statement never changes once it's issued, and nor do the days behind it.
 7. Nobody at another customer sees our people or our bills.
+
+## Other rules
+- Activity that's reported after its day has closed counts only on the days that are still open.
+- A report is refused whole if any event is malformed, or more than five minutes in the future.
+- Activity is kept once for each person, day, project and kind (as a member, a guest's edit, a guest's
+  view). The evidence shows the first such event that was reported.
+- Two workspaces' projects are different projects, even if they have the same name.
+- Someone is first listed on the day of their earliest activity.
+- Quarters are three calendar months each, counted from the contract's first day.
+- A contract isn't renewed by itself, and can't end early. Days under no contract aren't classed or
+  billed, though activity is still recorded.
+- Amended terms apply to the days that haven't begun to close. A new price or currency applies to the
+  whole of each quarter whose statement hasn't been issued. Seats that are added count as prepaid, so
+  invoicing them, like invoicing the prepayment, is up to the vendor.
+- When `dormant_after_days` is raised, the window grows by one day each day, so that nobody who was
+  dormant becomes billable without returning.
+- A warning is issued when a day's level is higher than the day before's, or on a contract's first day
+  if it's already near or over.
+- Mail goes to each address that had a key of that role when the warning or statement was issued, and
+  still has when it's sent. A statement's mail has the totals, and no names.
+- Nothing is ever deleted but keys and contracts that haven't been billed.

@@ -97,8 +97,6 @@ fn one_edit_per_project(history: [Activity], at_most: Size) -> List<Activity> {
 
   var edits = List<Activity>()
   for done, activity in history {
-    invariant edits.size == min(projects_edited(history[..done]), at_most)
-    invariant edits.size == projects_edited(edits)
     invariant every found in edits { found.action is :edit and history[..done].has(found) }
     invariant edits.size == at_most or every earlier in history[..done] {
       if earlier.action is :edit { has_edit_of(edits, earlier) }

@@ -11,6 +11,9 @@ SPEC.md is a brief, so these were decided here. The owner should confirm them.
   changes address is two people until the old one goes dormant.
 - **Should someone who is removed, or made a guest, stop costing at once?** The product only reports
   views and edits, so here they're a member until their last activity as one is too old to count.
+- **May an earlier year be added after a later one has been billed?** Here it gets 409 if its
+  `dormant_after_days` is so short that someone could be dormant on its last day, and yet billed on a
+  later day without returning. That later day is final, so add backdated contracts oldest first.
 
 ## Rules that must always hold
 1. A person is counted once a day, however many of our workspaces they're in, and however often

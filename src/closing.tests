@@ -1,3 +1,4 @@
+import json
 import tasks
 import server/scenarios
 import ./scenes { add_customer, event, operator, put_contract, send_events, skip_to, with_server }
@@ -81,6 +82,72 @@ test "a renewal with a longer window doesn't bring back someone who's dormant" w
     skip_to("2027-03-11T06:00:00Z")
     closed = operator().get("/customers/acme/days/2027-03-10")
     expect [0, 1].map(i => closed.text_at("people.{i}.class")) == ["dormant", "full_member"]
+  })
+}
+
+fn put_window(starts: Str, dormant_after_days: Int) -> scenarios.Reply {
+  terms = json.object()
+    .put("seats", 0)
+    .put("seat_price_cents", 100)
+    .put("currency", "USD")
+    .put("dormant_after_days", dormant_after_days)
+
+  operator().put("/customers/acme/contracts/{starts}", terms.finish())
+}
+
+fn class_on(day: Str) -> Text {
+  operator().get("/customers/acme/days/{day}").text_at("people.0.class")
+}
+
+test "nor does it when the year before is still being closed" {
+  var state = State {}
+  terms = Terms { seats: 0, seat_price_cents: 100, currency: "USD" }
+  (earlier, later) = (time.Date { year: 2026, month: 6, day: 1 }, time.Date { ..march_1, month: 6 })
+  state.contracts.insert(("acme", earlier), Contract { terms, open_day: earlier })
+  longer = Terms { ..terms, dormant_after_days: 120 }
+  state.contracts.insert(("acme", later), Contract { terms: longer, open_day: later })
+  report(edit state, "ann")
+
+  for _ in 0..each(0, 1, 364, 365) {
+    _ = step(edit state, "acme", earlier, Moment.epoch(), batch: 1)
+  }
+
+  _ = step(edit state, "acme", later, Moment.epoch(), batch: 1)
+  expect state.days.get(("acme", later))?.policy.dormant_after_days == 31
+  expect state.entries.get(("acme", later, "ann@example.com"))?.standing.class == some(:dormant)
+}
+
+test "nor when two backdated contracts are added one straight after the other" with scenarios {
+  with_server(() => {
+    add_customer("acme")
+    _ = send_events("acme", [event("ann", "2026-12-01")])
+    expect put_window("2026-02-01", 30).status() == 201
+    expect put_window("2027-02-01", 90).status() == 201
+    scenarios.wait(1m)
+    expect ["2027-01-31", "2027-02-01"].map(class_on) == ["dormant", "dormant"]
+  })
+}
+
+test "an earlier contract can't make someone dormant before a day that they were billed for"
+    with scenarios {
+  with_server(() => {
+    add_customer("acme")
+    _ = send_events("acme", [event("ann", "2026-12-01")])
+    expect put_window("2027-02-01", 90).status() == 201
+    scenarios.wait(10s)
+    expect class_on("2027-02-01") == "full_member"
+
+    for too_short in [30, 88] {
+      refused = put_window("2026-02-01", too_short)
+      expect refused.status() == 409 and refused.contains("dormant_after_days")
+    }
+
+    expect put_window("2026-02-01", 89).status() == 201
+    scenarios.wait(1m)
+    expect class_on("2027-01-31") == "full_member"
+
+    // Once its last day is closed, its terms can't class anyone.
+    expect put_window("2026-02-01", 30).status() == 200
   })
 }
 

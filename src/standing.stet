@@ -54,6 +54,21 @@ pub proof fn dormant_until_they_return(
   }
 }
 
+// The same holds of any two days whose windows start in order, as `State.rules` has saved days do.
+pub proof fn dormant_while_windows_move_forward(
+  earlier: Policy,
+  later: Policy,
+  was: time.Date,
+  day: time.Date,
+  history: [Activity],
+) {
+  require was < day and earlier.window(was).from <= later.window(day).from
+  claim if classify(earlier, was, history).class is :dormant
+      and classify(later, day, history).class is not :dormant {
+    history.any(it => was.start_of_day() + 24h <= it.at < day.start_of_day() + 24h)
+  }
+}
+
 pub type Class = full_member | free_guest | dormant
 
 // `evidence` is the activity that made the person billable, so only a full member has any.

@@ -3,6 +3,7 @@ import error
 import time
 import server/saved_state { Tx }
 import server/store
+import ./audit
 import ./headcount { Headcount, Level }
 import ./settlement { Settlement }
 import ./standing { Activity, Policy, Standing }
@@ -141,13 +142,21 @@ pub fn State.contract_on(self, customer: Str, day: time.Date) -> (time.Date, Con
   if contract_year(starts).has(day) { (starts, contract) } else { none }
 }
 
-// Returns a record for `day` with nobody counted yet.
+// Returns a record for `day` with nobody counted yet. Its window starts no sooner than any earlier
+// day's, which is what keeps a dormant person dormant.
 pub fn State.begin_day(self, customer: Str, day: time.Date, terms: Terms) -> DayRecord {
   latest = @days.all().under(customer).before((customer, day)).reversed().limit(1).to_list()
-  policy = match latest.first() {
-    some(((_, was), earlier)) =>
-      terms.policy().following(earlier.policy, time.days_between(was, day))
-    none => terms.policy()
+  var policy = terms.policy()
+  if latest.first() is some(((_, was), earlier)) {
+    policy = policy.following(earlier.policy, time.days_between(was, day))
+  }
+
+  // Backdated contracts close side by side, so some earlier days may not have been saved yet.
+  for ((_, starts), contract) in @contracts.all().under(customer).to_list() {
+    ends = contract_year(starts).last_day
+    if ends < day and not @days.has((customer, ends)) {
+      policy = policy.following(contract.terms.policy(), time.days_between(ends, day))
+    }
   }
 
   DayRecord { policy, warn_at_percent: terms.warn_at_percent, count: Headcount(terms.seats) }
@@ -212,6 +221,12 @@ pub State is saved_state.Stored {
       message: "That overlaps another contract.",
     )
 
+    tx.guard_rule(
+      "a contract's terms suit the days that were billed after it",
+      audit.terms_suit_later_days(before, after),
+      message: "A later contract has been billed with a longer dormant_after_days, so these terms could charge for someone who was dormant.",
+    )
+
     by_product = activity.all_changes(before.activity, (_, was, _) => {
       was is none and tx.role == product_role
     })
@@ -241,6 +256,11 @@ pub State is saved_state.Stored {
     tx.guard_rule(
       "a closed day never changes",
       days_are_final and entries_are_final and none_reopen,
+    )
+
+    tx.guard_rule(
+      "a day's window never starts before an earlier day's",
+      audit.windows_move_forward(before, after),
     )
 
     has_evidence = entries.all_changes(before.entries, ((customer, _, person), _, now) => {

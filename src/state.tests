@@ -116,6 +116,35 @@ test "a closed day never changes" {
   )
 }
 
+const march_2 = time.Date { ..march_1, day: 2 }
+
+fn a_day(dormant_after_days: Int) -> DayRecord {
+  policy = Policy { dormant_after_days, free_guest_projects: 2 }
+  DayRecord { policy, warn_at_percent: 90, count: Headcount(1) }
+}
+
+test "a day's window never starts before an earlier day's" {
+  rule = "a day's window never starts before an earlier day's"
+  expect broken_by_job(with_closed_day(), state => state.days.put(("a", march_2), a_day(32)))
+    == rule
+
+  var with_later_day = with_contract()
+  with_later_day.days.insert(("a", march_2), a_day(32))
+  expect broken_by_job(with_later_day, close_a_day) == rule
+}
+
+test "a contract's terms suit the days that were billed after it" {
+  var before = with_contract()
+  before.days.insert(("a", time.Date { ..march_1, year: 2028 }), a_day(31))
+
+  window = each(29, 30, 31)
+  is_amended = is_allowed(before, operator_role, state => {
+    _ = state.contracts.update(("a", march_1), it => { it.terms.dormant_after_days = window })
+  })
+
+  expect is_amended == (window >= 30)
+}
+
 test "a person is billed only on their own reported activity" {
   billed = Entry {
     standing: Standing { class: :full_member, evidence: [an_edit()] },

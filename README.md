@@ -43,7 +43,7 @@ started,** because its past days close at once.
       --json '{"seats":0,"seat_price_cents":36500,"currency":"USD"}'
     sleep 5
     api an-operator-secret /customers/acme/statements/2026-01-01    # 30 days, so 3000 cents
-    api an-operator-secret /customers/acme/statements/2026-01-01/people/ann@acme.example
+    api an-operator-secret '/customers/acme/statements/2026-01-01/trace?email=ann@acme.example'
     api an-operator-secret /customers/acme/keys --json '{"email":"fay@acme.example","role":"finance"}'
 
 ## Routes
@@ -62,7 +62,8 @@ goes on at `?cursor=NEXT`, and takes a `limit` of up to 1,000.
 | `GET C/warnings` | admin | Latest first |
 | `GET C`, `GET C/contracts`, `GET C/statements` | admin, finance | |
 | `GET C/statements/:first_day` | admin, finance | The totals, and each person's days. Add `/people.csv` for a sheet |
-| `GET C/statements/:first_day/people/:email` | admin, finance | Each billable day, with the activity behind it |
+| `GET C/statements/:first_day/trace?email=` | admin, finance | Each of a person's billable days, with the activity behind it. Percent-encode the address |
+| `GET C/statements/:first_day/people/:email` | admin, finance | The same, for an address that a path can carry: one with no control character, and no part such as `/../` |
 
 On four cores, it took in 25,000 events a second, and closed a day of 50,000 people in about 5 seconds.
 

@@ -15,3 +15,18 @@ pub fn normalize(address: Str) -> Text { unicode.name_key(address) }
 expect normalize(" Ann@Example.COM ") == "ann@example.com"
 expect normalize("ÉVA@example.com") == normalize("e\u{301}va@example.com")
 expect ["", "ann", "@example.com", "ann@", " @ "].all(text => not is_address(text))
+
+// A trace normalizes the address that it's asked for, which a statement has already normalized.
+test "a stored address is its own spelling" (address: Text) {
+  expect normalize(normalize(address)) == normalize(address)
+}
+
+test "that holds of the Latin, Greek and Cyrillic letters, even with an accent after it" {
+  for code in 0..0x2200 {
+    letter = Char.of(u32(code)) else continue
+    for accent in ["", "\u{301}", "\u{307}", "\u{345}", "\u{345}\u{323}"] {
+      stored = normalize("{letter}{accent}@{letter}")
+      expect normalize(stored) == stored
+    }
+  }
+}

@@ -24,8 +24,9 @@ fn set_up_customer(name: Str) -> Customer {
   expect operator().delete("/customers/{name}/contracts/2028-11-28").status() == 204
   scenarios.wait(3s)  // The days that have passed are closed in this time.
 
-  trace_path = "/customers/{name}/statements/2026-11-28/people/person0@example.com"
-  expect finance.get(trace_path).status() == 200
+  for trace_path in ["people/person0@example.com", "trace?email=person0@example.com"] {
+    expect finance.get("/customers/{name}/statements/2026-11-28/{trace_path}").status() == 200
+  }
 
   Customer {
     people: [admin, finance],

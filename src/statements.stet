@@ -18,7 +18,8 @@ import ./terms { Period }
 pub fn add_routes(edit router: http.Router<Text>) {
   router.read("GET /customers/:customer/statements", list)
   router.read("GET /customers/:customer/statements/:quarter", show)
-  router.read("GET /customers/:customer/statements/:quarter/people/:person*", trace_person)
+  router.read("GET /customers/:customer/statements/:quarter/trace", trace_by_query)
+  router.read("GET /customers/:customer/statements/:quarter/people/:person*", trace_by_path)
   router.with(http.Options { slow: :cut }, group => {
     group.read("GET /customers/:customer/statements/:quarter/people.csv", download)
   })
@@ -105,15 +106,39 @@ fn download(
 data BillableDay is Json { day: time.Date, is_extra: Bool, evidence: List<Activity> }
 data Trace is Json { person: LineView, days: List<BillableDay> }
 
-// Lists each of a person's billable days in the quarter, with the activity that made it so.
-fn trace_person(
+// This isn't an `email.Address`, because normalizing one can make it longer than that allows.
+data Whose is http.Query { email: Text }
+
+// A query can carry any address. A path can't have a control character or a part such as `/../`.
+fn trace_by_query(
+  caller: SignedIn<Text>,
+  request: Request,
+  customer: Str,
+  quarter: time.Date,
+  whose: Whose,
+) -> Trace {
+  trace_person(caller, request, customer, quarter, whose.email)
+}
+
+fn trace_by_path(
   caller: SignedIn<Text>,
   request: Request,
   customer: Str,
   quarter: time.Date,
   person: http.WithSlashes,
 ) -> Trace {
-  address = email.normalize(person.text)
+  trace_person(caller, request, customer, quarter, person.text)
+}
+
+// Lists each of a person's billable days in the quarter, with the activity that made it so.
+fn trace_person(
+  caller: SignedIn<Text>,
+  request: Request,
+  customer: Str,
+  quarter: time.Date,
+  person: Str,
+) -> Trace {
+  address = email.normalize(person)
   database.read(request, state => {
     viewer = access.viewer(state, caller, customer, :billing)
     period = issued(state, viewer, quarter).quarter

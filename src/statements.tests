@@ -90,6 +90,42 @@ test "each of a person's billable days traces to their activity" with scenarios 
   })
 }
 
+// Bills these people for one day, and asks for a trace under each name that the statement lists.
+fn expect_everyone_traces(names: [Text]) {
+  add_customer("acme")
+  for name in names { _ = send_events("acme", [event(name, "2027-02-27")]) }
+  expect put_contract("acme", "2026-11-28", seats: 0).status() == 201
+  scenarios.wait(10s)
+
+  statement = "/customers/acme/statements/2026-11-28"
+  shown = operator().get(statement)
+  expect shown.int_at("people.size") == names.size
+  expect shown.int_at("statement.totals.charged_days") == names.size
+  for i in 0..names.size {
+    address = shown.text_at("people.{i}.email")
+    traced = operator().get("{statement}/trace?email={address.percent_encode()}")
+    expect traced.text_at("person.email") == address and traced.int_at("days.size") == 1
+  }
+}
+
+test "whoever is charged can be traced, however odd their address" with scenarios {
+  unfit_for_a_path: List<Text> = [
+    "a\u{0}b",
+    "a\nb",
+    "a\u{7f}b",
+    "a/../b",
+    "a/./b",
+    "../b",
+    "a/..;/b",
+    "a\\..\\b",
+  ]
+  special_in_a_query: List<Text> = ["a+b", "a b", "a&email=b", "a#b", "a%41"]
+  changed_by_normalizing: List<Text> = ["\u{a0}A", "J\u{30c}", "ẞ", "İ".repeat(154)]
+  with_server(
+    () => expect_everyone_traces(unfit_for_a_path + special_in_a_query + changed_by_normalizing)
+  )
+}
+
 test "a statement downloads as a sheet, in which an address can't run as a formula" with scenarios {
   with_server(() => {
     run_a_quarter()

@@ -23,6 +23,9 @@ pub fn Headcount.add(edit self, class: Class) -> Bool {
   // Each extra seat is some full member's, and nobody else adds to the bill.
   claim @extra_seats() == (old self).extra_seats() + if result { 1 } else { 0 }
   claim @full_members == old @full_members + if class is :full_member { 1 } else { 0 }
+  claim @free_guests == old @free_guests + if class is :free_guest { 1 } else { 0 }
+  claim @dormant == old @dormant + if class is :dormant { 1 } else { 0 }
+  claim @seats == old @seats
   claim if result { class is :full_member and @full_members > @seats }
 
   match class {
@@ -40,6 +43,9 @@ pub type Level = below | near | over
 pub fn Headcount.level(self, warn_at_percent: Percent) -> Level {
   // No day has an extra seat without being over.
   claim (result is :over) == (@extra_seats() > 0)
+
+  claim (result is :near)
+    == (0 < @full_members <= @seats and @full_members >= (@seats * warn_at_percent).ceil_div(100))
 
   // Even a contract so small that the percentage falls between two seats is near before it's over.
   claim if @full_members == @seats and @seats > 0 { result is :near }

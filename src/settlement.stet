@@ -31,6 +31,13 @@ pub fn settle(
   claim result.prepaid_days == days.sum(day => day.seats)
   claim result.billable_days == days.sum(day => day.full_members)
   claim result.extra_days == days.sum(day => max(day.full_members - day.seats, 0))
+  claim result.unused_days == days.sum(day => max(day.seats - day.full_members, 0))
+  claim result.credit_days_before == credit
+
+  // Someone who has only the statement finds that its numbers balance.
+  claim result.billable_days - result.extra_days == result.prepaid_days - result.unused_days
+  claim result.extra_days - result.charged_days
+    == result.credit_days_before + result.unused_days - result.credit_days_after
 
   // A seat-day that was prepaid is never charged, and every other one is.
   claim result.charged_days == max(result.billable_days - result.prepaid_days - credit, 0)

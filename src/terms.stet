@@ -43,8 +43,28 @@ pub fn contract_year(starts: time.Date) -> Period { months_of(starts, 0, 12) }
 
 // Returns the quarter that has `day`, which has to be in the contract's year.
 pub fn quarter_of(starts: time.Date, day: time.Date) -> Period {
+  claim result.has(day)
+  claim result == months_of(starts, 0, 3)
+    or result == months_of(starts, 3, 6)
+    or result == months_of(starts, 6, 9)
+    or result == months_of(starts, 9, 12)
+  claim starts <= result.first_day and result.last_day <= contract_year(starts).last_day
+
   quarters = [0, 3, 6, 9].map(month => months_of(starts, month, month + 3))
   quarters.first_where(it => it.has(day)) else panic("the day is in the contract's year")
+}
+
+// No day is in two of a contract's quarters, so it can't be on two statements.
+pub proof fn quarters_never_overlap(starts: StartDate, day: time.Date, other: time.Date) {
+  claim if quarter_of(starts, day) returns one {
+    if quarter_of(starts, other) returns another { one == another or not one.overlaps(another) }
+  }
+
+  prove months_of(starts, 0, 3).last_day < months_of(starts, 3, 6).first_day
+  prove months_of(starts, 3, 6).last_day < months_of(starts, 6, 9).first_day
+  prove months_of(starts, 6, 9).last_day < months_of(starts, 9, 12).first_day
+  prove months_of(starts, 3, 6).first_day < months_of(starts, 6, 9).first_day
+  prove months_of(starts, 6, 9).first_day < months_of(starts, 9, 12).first_day
 }
 
 // Both ends are counted from the start, so a short month doesn't move the quarters after it.

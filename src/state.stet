@@ -263,6 +263,11 @@ pub State is saved_state.Stored {
       audit.windows_move_forward(before, after),
     )
 
+    tx.guard_rule(
+      "a day is counted under its contract's terms",
+      audit.days_follow_terms(before, after),
+    )
+
     has_evidence = entries.all_changes(before.entries, ((customer, _, person), _, now) => {
       entry = now else return true
       entry.standing.evidence.all(
@@ -271,6 +276,10 @@ pub State is saved_state.Stored {
     })
 
     tx.guard_rule("a person is billed only on their own reported activity", has_evidence)
+    tx.guard_rule(
+      "a person is billed only on activity that's recent and enough",
+      audit.evidence_is_enough(before, after),
+    )
 
     billable = entries.total_change(before.entries, it => Int(it.standing.class is :full_member))
     extra = entries.total_change(before.entries, it => Int(it.is_extra))

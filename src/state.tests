@@ -2,6 +2,7 @@
 // would notice if a rule were weakened or removed.
 
 import ./closing
+import ./standing { Class }
 
 // Returns the first rule that a caller with this role would break by the edit.
 fn broken_rule(before: State, role: Int, make_edit: fn(edit State)) -> Text? {
@@ -153,6 +154,56 @@ test "a person is billed only on their own reported activity" {
 
   expect broken_by_job(with_contract(), state => state.entries.put(("a", march_1, "bo"), billed))
     == "a person is billed only on their own reported activity"
+}
+
+test "a person is billed only on activity that's recent and enough" {
+  rule = "a person is billed only on activity that's recent and enough"
+  oldest = Activity { ..an_edit(), at: an_edit().at - 24h * 29 }
+  latest = Activity { ..an_edit(), at: an_edit().at + 24h - 1ms }
+  edits = ["p", "q", "r"].map(project => Activity { ..an_edit(), role: :guest, project })
+  with_third = edits[..2] + [Activity { ..edits[0], workspace: "other" }]
+  for enough in [[oldest], [latest], copy edits, with_third] { expect billing_on(enough) is none }
+
+  expect billing_on([Activity { ..oldest, at: oldest.at - 1ms }]) == rule
+  expect billing_on([Activity { ..latest, at: latest.at + 1ms }]) == rule
+  expect billing_on(edits[..2]) == rule
+  for third in [
+    Activity { ..edits[0], at: oldest.at },
+    Activity { ..edits[2], action: :view },
+    Activity { ..edits[2], at: oldest.at - 1ms },
+  ] {
+    expect billing_on(edits[..2] + [third]) == rule
+  }
+
+  free = Entry { standing: Standing { class: each(Class.dormant, :free_guest) }, is_extra: true }
+  expect broken_by_job(with_contract(), state => state.entries.put(("a", march_1, "bo"), free))
+    == rule
+}
+
+// Returns the rule that's broken if Ann's day is closed on this activity, which really is hers.
+fn billing_on(evidence: [Activity]) -> Text? {
+  var before = with_contract()
+  for it in evidence { before.activity.put(activity_key("a", "ann", it), it) }
+  broken_by_job(before, state => {
+    close_a_day(edit state)
+    _ = state.entries.update(("a", march_1, "ann"), it => { it.standing.evidence = evidence })
+  })
+}
+
+test "a day is counted under its contract's terms" {
+  agreed = a_day(30)
+  other = each(
+    DayRecord { ..agreed, count: Headcount(0) },
+    DayRecord { ..agreed, warn_at_percent: 100 },
+    DayRecord { ..agreed, policy: Policy { ..agreed.policy, free_guest_projects: 1 } },
+    a_day(31),
+  )
+
+  var before = with_contract()
+  expect broken_by_job(before, state => state.days.put(("a", march_1), agreed)) is none
+  if each(false, true) { before.days.put(("a", march_1), agreed) }
+  expect broken_by_job(before, state => state.days.put(("a", march_1), other))
+    == "a day is counted under its contract's terms"
 }
 
 test "a day's count is of named people" {

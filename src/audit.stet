@@ -3,8 +3,8 @@
 // or settlement.stet's code, so that one slip can't change both.
 import time
 import ./standing { Activity, Policy }
-import ./state { Contract, State }
-import ./terms { contract_year }
+import ./state { Contract, DayRecord, Entry, Line, State }
+import ./terms { contract_year, quarter_of }
 
 // Activity that has stopped counting never counts again. Days aren't always saved in order, so a
 // day is compared with the nearest on either side.
@@ -69,4 +69,72 @@ fn is_enough(evidence: [Activity], policy: Policy, day: time.Date) -> Bool {
 
   edited = Set.of(evidence.filter(it => it.action is :edit).map(it => (it.workspace, it.project)))
   edited.size > policy.free_guest_projects
+}
+
+// Each day's count moves by just that day's entries, at that customer.
+pub fn counts_match_entries(before: State, after: State) -> Bool {
+  var unmatched = Map<(Text, time.Date), Line>()
+  _ = after.entries.all_changes(before.entries, ((customer, day, _), was, now) => {
+    add_change(edit unmatched, (customer, day), was.map(days_of_entry), now.map(days_of_entry))
+  })
+
+  _ = after.days.all_changes(before.days, (key, was, now) => {
+    add_change(edit unmatched, key, now.map(days_of_record), was.map(days_of_record))
+  })
+
+  unmatched.all((_, days) => days == Line {})
+}
+
+// Each line moves by just that person's entries, in that quarter and at that customer.
+pub fn lines_match_entries(before: State, after: State) -> Bool {
+  var unmatched = Map<(Text, time.Date, Text), Line>()
+  all_under_contract = after.entries.all_changes(
+    before.entries,
+    ((customer, day, person), was, now) => {
+      (starts, _) = after.contract_on(customer, day) else return false
+      key = (customer, quarter_of(starts, day).first_day, person)
+      add_change(edit unmatched, key, was.map(days_of_entry), now.map(days_of_entry))
+    },
+  )
+
+  _ = after.lines.all_changes(
+    before.lines,
+    (key, was, now) => add_change(edit unmatched, key, now, was),
+  )
+  all_under_contract and unmatched.all((_, days) => days == Line {})
+}
+
+fn days_of_entry(entry: Entry) -> Line {
+  class = entry.standing.class
+  Line {
+    billable_days: Int(class is :full_member),
+    extra_days: Int(entry.is_extra),
+    free_guest_days: Int(class is :free_guest),
+    dormant_days: Int(class is :dormant),
+  }
+}
+
+fn days_of_record(record: DayRecord) -> Line {
+  Line {
+    billable_days: record.count.full_members,
+    extra_days: max(record.count.full_members - record.count.seats, 0),
+    free_guest_days: record.count.free_guests,
+    dormant_days: record.count.dormant,
+  }
+}
+
+// Adds `to` less `from` to the total under `key`. It returns true, so that `all_changes` goes on.
+fn add_change<K: Key + Copy + Owned>(
+  edit totals: Map<K, Line>,
+  key: K,
+  from: Line?,
+  to: Line?,
+) -> Bool {
+  (less, more) = (from else Line {}, to else Line {})
+  edit total = totals.get_or_insert(key, Line {})
+  total.billable_days += more.billable_days - less.billable_days
+  total.extra_days += more.extra_days - less.extra_days
+  total.free_guest_days += more.free_guest_days - less.free_guest_days
+  total.dormant_days += more.dormant_days - less.dormant_days
+  true
 }

@@ -287,6 +287,7 @@ pub State is saved_state.Stored {
       and days.total_change(before.days, it => it.count.extra_seats()) == extra
 
     tx.guard_rule("a day's count is of named people", days_add_up)
+    tx.guard_rule("a person is counted on their own day", audit.counts_match_entries(before, after))
 
     statements_are_final = statements.all_old_rows(before.statements, _ => false)
       and lines.all_changes(before.lines, ((customer, quarter, _), _, _) => {
@@ -299,5 +300,6 @@ pub State is saved_state.Stored {
       and lines.total_change(before.lines, it => it.extra_days) == extra
 
     tx.guard_rule("a statement's lines add up to its days", lines_add_up)
+    tx.guard_rule("a day goes on its own person's line", audit.lines_match_entries(before, after))
   }
 }

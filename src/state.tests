@@ -218,6 +218,52 @@ test "a day's count is of named people" {
   }) == "a day's count is of named people"
 }
 
+test "a person is counted on their own day" {
+  var before = with_contract()
+  before.contracts.insert(("b", march_1), a_contract())
+
+  // Ann is counted at the other customer.
+  expect broken_by_job(before, state => {
+    count_ann(edit state)
+    state.days.put(("b", march_1), state.days.get(("a", march_1)) else panic("it's begun"))
+    state.days.put(("a", march_1), a_day(30))
+  }) == "a person is counted on their own day"
+
+  expect broken_by_job(before, state => {
+    count_ann(edit state)
+    _ = state.days.update(("a", march_1), it => { _ = it.count.add(each(:dormant, :free_guest)) })
+  }) == "a person is counted on their own day"
+}
+
+// Closes the first day, but puts the contract back as if more people were still to be counted.
+fn count_ann(edit state: State) {
+  close_a_day(edit state)
+  state.contracts.put(("a", march_1), a_contract())
+  state.warnings.remove(("a", march_1))
+}
+
+test "a day goes on its own person's line" {
+  anns = ("a", march_1, "ann")
+  june_1 = time.Date { ..march_1, month: 6 }
+  wrong = each(("a", march_1, "bo"), ("b", march_1, "ann"), ("a", june_1, "ann"))
+  expect broken_by_job(with_contract(), state => {
+    close_a_day(edit state)
+    state.lines.put(wrong, state.lines.get(anns) else panic("she was counted"))
+    state.lines.remove(anns)
+  }) == "a day goes on its own person's line"
+}
+
+test "nor can a day be moved to another line later, or a free day be made up" {
+  expect broken_by_job(with_closed_day(), state => {
+    state.lines.put(("a", march_1, "ann"), Line {})
+    state.lines.put(("a", march_1, "bo"), Line { billable_days: 1 })
+  }) == "a day goes on its own person's line"
+
+  free = each(Line { free_guest_days: 1 }, Line { dormant_days: 1 })
+  expect broken_by_job(with_closed_day(), state => state.lines.put(("a", march_1, "bo"), free))
+    == "a day goes on its own person's line"
+}
+
 fn with_statement() -> State {
   var state = with_contract()
   while state.statements.size() == 0 { close_a_day(edit state) }

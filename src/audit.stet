@@ -2,6 +2,7 @@
 // `before` to `after` is allowed. They work out their own answers, and don't share closing.stet's
 // or settlement.stet's code, so that one slip can't change both.
 import time
+import ./headcount { Level }
 import ./standing { Activity, Policy }
 import ./state { Contract, DayRecord, Entry, Line, State }
 import ./terms { contract_year, quarter_of }
@@ -137,4 +138,60 @@ fn add_change<K: Key + Copy + Owned>(
   total.free_guest_days += more.free_guest_days - less.free_guest_days
   total.dormant_days += more.dormant_days - less.dormant_days
   true
+}
+
+// A contract begins at its first day, and moves past a day only when everyone has been counted.
+pub fn days_close_in_turn(before: State, after: State) -> Bool {
+  after.contracts.all_changes(before.contracts, ((customer, starts), was, now) => {
+    later = now else return true
+    earlier = was else return later.open_day == starts and later.next_person == 0
+    day = earlier.open_day
+    people =
+      after.people.all_by(it => it.number).under(customer).from((customer, earlier.next_person))
+    passed = match time.days_between(day, later.open_day) {
+      0 => people.before((customer, later.next_person)).to_list()
+      1 if later.next_person == 0 and after.days.has((customer, day)) => people.to_list()
+      else => return false
+    }
+
+    passed.all(((key, it)) => day < it.first_day or after.entries.has((customer, day, key.1)))
+  })
+}
+
+// Returns whether `rule` is true of each day that the change closed, given its customer and the
+// first day of its contract.
+fn all_closed_days(
+  before: State,
+  after: State,
+  rule: fn(Str, time.Date, time.Date) -> Bool,
+) -> Bool {
+  after.contracts.all_changes(before.contracts, ((customer, starts), was, now) => {
+    earlier = was else return true
+    now?.open_day == some(earlier.open_day)
+      or now is none
+      or rule(customer, starts, earlier.open_day)
+  })
+}
+
+fn closes(before: State, after: State, customer: Str, day: time.Date) -> Bool {
+  not before.is_closed(customer, day) and after.is_closed(customer, day)
+}
+
+// A warning is issued as its day closes, if and only if it's due, and never changes.
+pub fn warnings_match_days(before: State, after: State) -> Bool {
+  are_timely = after.warnings.all_changes(before.warnings, ((customer, day), was, _) => {
+    was is none and closes(before, after, customer, day)
+  })
+
+  are_timely and all_closed_days(before, after, (customer, starts, day) => {
+    record = after.days.get((customer, day)) else return false
+    day_before = after.days.get((customer, day.plus_days(-1) else return false))
+    level_before = if day == starts { Level.below } else { day_before?.level() else return false }
+    is_due = Int(record.level()) > Int(level_before)
+    warning = after.warnings.get((customer, day)) else return not is_due
+    is_due
+      and warning.level == record.level()
+      and warning.seats == record.count.seats
+      and warning.full_members == record.count.full_members
+  })
 }

@@ -192,7 +192,7 @@ pub State is saved_state.Stored {
       activity,
       days,
       entries,
-      warnings: _,
+      warnings: _,  // audit.stet checks these.
       statements,
       lines,
     } = after
@@ -301,5 +301,13 @@ pub State is saved_state.Stored {
 
     tx.guard_rule("a statement's lines add up to its days", lines_add_up)
     tx.guard_rule("a day goes on its own person's line", audit.lines_match_entries(before, after))
+    tx.guard_rule(
+      "days close in turn, with everyone counted",
+      audit.days_close_in_turn(before, after),
+    )
+    tx.guard_rule(
+      "a day has a warning just if its level rose",
+      audit.warnings_match_days(before, after),
+    )
   }
 }

@@ -286,3 +286,59 @@ test "a statement's lines add up to its days" {
   expect broken_by_job(with_contract(), state => state.lines.put(("a", march_1, "bo"), line))
     == "a statement's lines add up to its days"
 }
+
+test "days close in turn, with everyone counted" {
+  rule = "days close in turn, with everyone counted"
+  begun_late = each(
+    Contract { ..a_contract(), open_day: march_2 },
+    Contract { ..a_contract(), next_person: 1 },
+  )
+  expect broken_rule(
+    with_ann(),
+    operator_role,
+    state => state.contracts.put(("a", march_1), begun_late),
+  ) == rule
+
+  // Either way, Ann is passed over.
+  expect broken_by_job(with_contract(), state => {
+    state.days.put(("a", march_1), a_day(30))
+    state.contracts.put(("a", march_1), begun_late)
+  }) == rule
+
+  change = each(0..3)
+  expect broken_by_job(with_contract(), state => {
+    close_a_day(edit state)
+    _ = state.contracts.update(("a", march_1), it => match change {
+      0 => it.open_day = time.Date { ..march_1, day: 3 }
+      1 => it.next_person = 1
+      else => it.open_day = time.Date { ..march_1, year: 2028 }
+    })
+  }) == rule
+}
+
+test "a day has a warning just if its level rose" {
+  rule = "a day has a warning just if its level rose"
+  near = Warning { level: :near, seats: 1, full_members: 1, issued_at: Moment.epoch() }
+  expect with_closed_day().warnings.get(("a", march_1)) == some(near)
+
+  wrong: Warning? = each(
+    none,
+    some(Warning { ..near, level: :over }),
+    some(Warning { ..near, seats: 2 }),
+    some(Warning { ..near, full_members: 2 }),
+  )
+
+  // That's refused whether it's done as the day closes, or afterward.
+  is_afterward = each(false, true)
+  expect broken_by_job(if is_afterward { with_closed_day() } else { with_contract() }, state => {
+    if not is_afterward { close_a_day(edit state) }
+    state.warnings.remove(("a", march_1))
+    if wrong is some(warning) { state.warnings.put(("a", march_1), warning) }
+  }) == rule
+
+  expect broken_by_job(with_contract(), state => state.warnings.put(("a", march_1), near)) == rule
+  expect broken_by_job(with_closed_day(), state => {
+    close_a_day(edit state)
+    state.warnings.put(("a", march_2), near)
+  }) == rule
+}

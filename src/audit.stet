@@ -4,7 +4,7 @@
 import time
 import ./headcount { Level }
 import ./standing { Activity, Policy }
-import ./state { Contract, DayRecord, Entry, Line, State }
+import ./state { Contract, DayRecord, Entry, Line, State, Statement }
 import ./terms { contract_year, quarter_of }
 
 // Activity that has stopped counting never counts again. Days aren't always saved in order, so a
@@ -194,4 +194,63 @@ pub fn warnings_match_days(before: State, after: State) -> Bool {
       and warning.seats == record.count.seats
       and warning.full_members == record.count.full_members
   })
+}
+
+// Each quarter gets one statement, as its last day closes.
+pub fn statements_are_timely(before: State, after: State) -> Bool {
+  none_is_early = after.statements.all_changes(
+    before.statements,
+    ((customer, first_day), _, now) => {
+      quarter = now?.quarter else return true
+      (starts, _) = after.contract_on(customer, first_day) else return false
+      quarter == quarter_of(starts, first_day)
+        and quarter.first_day == first_day
+        and closes(before, after, customer, quarter.last_day)
+    },
+  )
+
+  none_is_early and all_closed_days(before, after, (customer, starts, day) => {
+    quarter = quarter_of(starts, day)
+    day < quarter.last_day or after.statements.has((customer, quarter.first_day))
+  })
+}
+
+pub fn statements_follow_from_days(before: State, after: State) -> Bool {
+  after.statements.all_changes(before.statements, ((customer, first_day), _, now) => {
+    Statement { quarter, currency, seat_price_cents, days_in_year, totals, .. } =
+      now else return true
+    (starts, Contract { terms, .. }) = before.contract_on(customer, first_day) else return false
+    records =
+      after.days.all().from((customer, first_day)).through((customer, quarter.last_day)).values()
+    counts = records.map(it => it.count)
+    credit = credit_before(after, customer, starts, first_day)
+    owed = totals.billable_days - totals.prepaid_days - credit
+
+    counts.size == quarter.days()
+      and totals.prepaid_days == counts.sum(it => it.seats)
+      and totals.billable_days == counts.sum(it => it.full_members)
+      and totals.extra_days == counts.sum(it => max(it.full_members - it.seats, 0))
+      and totals.unused_days == counts.sum(it => max(it.seats - it.full_members, 0))
+      and totals.credit_days_before == credit
+      and totals.credit_days_after == max(-owed, 0)
+      and totals.charged_days == max(owed, 0)
+      and currency == terms.currency
+      and seat_price_cents == terms.seat_price_cents
+      and days_in_year == contract_year(starts).days()
+      and totals.amount_due_cents == totals.charged_days * seat_price_cents / days_in_year
+  })
+}
+
+// Otherwise a wrong credit would go unnoticed until it held up the next statement.
+pub fn credit_is_carried(before: State, after: State) -> Bool {
+  after.contracts.all_changes(before.contracts, ((customer, starts), _, now) => {
+    contract = now else return true
+    contract.credit_days == credit_before(after, customer, starts, contract.open_day)
+  })
+}
+
+// Returns what was left over by the contract's last statement to begin before `day`.
+fn credit_before(state: State, customer: Str, starts: time.Date, day: time.Date) -> Int {
+  issued = state.statements.all().from((customer, starts)).before((customer, day)).values()
+  issued.last()?.totals.credit_days_after else 0
 }

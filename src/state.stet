@@ -309,5 +309,18 @@ pub State is saved_state.Stored {
       "a day has a warning just if its level rose",
       audit.warnings_match_days(before, after),
     )
+
+    tx.guard_rule(
+      "a statement is issued as its quarter closes",
+      audit.statements_are_timely(before, after),
+    )
+    tx.guard_rule(
+      "a statement follows from its days and the one before",
+      audit.statements_follow_from_days(before, after),
+    )
+    tx.guard_rule(
+      "a contract's credit is what its last statement left",
+      audit.credit_is_carried(before, after),
+    )
   }
 }

@@ -2,6 +2,7 @@
 // would notice if a rule were weakened or removed.
 
 import ./closing
+import ./history
 import ./standing { Class }
 
 // Returns the first rule that a caller with this role would break by the edit.
@@ -118,6 +119,7 @@ test "a closed day never changes" {
 }
 
 const march_2 = time.Date { ..march_1, day: 2 }
+const june_1 = time.Date { ..march_1, month: 6 }
 
 fn a_day(dormant_after_days: Int) -> DayRecord {
   policy = Policy { dormant_after_days, free_guest_projects: 2 }
@@ -244,7 +246,6 @@ fn count_ann(edit state: State) {
 
 test "a day goes on its own person's line" {
   anns = ("a", march_1, "ann")
-  june_1 = time.Date { ..march_1, month: 6 }
   wrong = each(("a", march_1, "bo"), ("b", march_1, "ann"), ("a", june_1, "ann"))
   expect broken_by_job(with_contract(), state => {
     close_a_day(edit state)
@@ -341,4 +342,82 @@ test "a day has a warning just if its level rose" {
     close_a_day(edit state)
     state.warnings.put(("a", march_2), near)
   }) == rule
+}
+
+// The first quarter left 62 days of credit. Three people are then billable for 30 days, and the
+// second quarter's last day is the next to close.
+fn before_second_statement() -> State {
+  var state = with_statement()
+  for name in ["bo", "cy", "di"] {
+    _ = history.record(edit state, "a", "{name}@a.example", Activity {
+      ..an_edit(),
+      at: june_1.start_of_day(),
+    })
+  }
+
+  for _ in 0..91 { close_a_day(edit state) }
+  state
+}
+
+test "a statement is issued as its quarter closes" {
+  (rule, before) = ("a statement is issued as its quarter closes", before_second_statement())
+  var after = copy before
+  close_a_day(edit after)
+  issued = after.statements.get(("a", june_1)) else panic("that closed the quarter")
+
+  expect broken_by_job(before, close_a_day) is none
+  expect broken_by_job(before, state => state.statements.put(("a", june_1), issued)) == rule
+  expect broken_by_job(before, state => {
+    close_a_day(edit state)
+    state.statements.remove(("a", june_1))
+  }) == rule
+
+  // A second statement for the same days would charge them twice.
+  june_2 = time.Date { ..june_1, day: 2 }
+  for first_day in [june_1, june_2] {
+    again = Statement { ..issued, quarter: Period { ..issued.quarter, first_day } }
+    expect broken_by_job(before, state => {
+      close_a_day(edit state)
+      state.statements.put(("a", june_2), again)
+    }) == rule
+  }
+}
+
+test "a statement follows from its days and the one before" {
+  before = before_second_statement()
+  for change in 0..12 {
+    expect broken_by_job(before, state => {
+      close_a_day(edit state)
+      _ = state.statements.update(("a", june_1), it => match change {
+        0 => {
+          it.totals.prepaid_days += 1
+          it.totals.credit_days_after += 1
+        }
+        1 => {
+          it.totals.billable_days += 1
+          it.totals.credit_days_after -= 1
+        }
+        2 => it.totals.extra_days += 1
+        3 => it.totals.unused_days += 1
+        4 => it.totals.credit_days_before += 1
+        5 => it.totals.credit_days_after += 1
+        6 => it.totals.charged_days += 1
+        7 => it.totals.amount_due_cents += 1
+        8 => it.currency = "EUR"
+        9 => it.seat_price_cents += 1
+        10 => it.days_in_year = 365
+        else => {
+          // This adds up, but loses the first quarter's credit.
+          it.totals.credit_days_after -= it.totals.credit_days_before
+          it.totals.credit_days_before = 0
+        }
+      })
+    }) == "a statement follows from its days and the one before"
+  }
+}
+
+test "a contract's credit is what its last statement left" {
+  expect broken_by_job(with_statement(), state => {
+    _ = state.contracts.update(("a", march_1), it => { it.credit_days = each(0, 61, 63) })
+  }) == "a contract's credit is what its last statement left"
 }

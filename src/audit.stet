@@ -1,11 +1,32 @@
-// The checks that `State.rules` makes on days and bills, each of which says whether a change from
-// `before` to `after` is allowed. They work out their own answers, and don't share closing.stet's
-// or settlement.stet's code, so that one slip can't change both.
+// The checks that `State.rules` makes on people, days and bills, each of which says whether a
+// change from `before` to `after` is allowed. They work out their own answers, and don't share
+// closing.stet's or settlement.stet's code, so that one slip can't change both.
 import time
+import ./email
 import ./headcount { Level }
 import ./standing { Activity, Policy }
-import ./state { Contract, DayRecord, Entry, Line, State, Statement }
+import ./state { Contract, DayRecord, Entry, Line, State, Statement, activity_key }
 import ./terms { contract_year, quarter_of }
+
+// Two rows for one address would be counted twice, and a gap in the numbers would stall a day.
+pub fn people_are_listed_once(before: State, after: State) -> Bool {
+  after.people.all_changes(before.people, ((customer, address), was, now) => {
+    person = now else return true
+    if was is some(known) { return person.first_day <= known.first_day }
+    address == email.normalize(address) and 0 <= person.number < after.people.count_under(customer)
+  })
+}
+
+// A person is classed by the activity under certain keys, and only from their first day on.
+pub fn activity_can_be_found(before: State, after: State) -> Bool {
+  after.activity.all_changes(before.activity, (key, _, now) => {
+    activity = now else return true
+    (customer, address, _, day, _, _) = key
+    key == activity_key(customer, address, activity)
+      and after.people.get((customer, address)) is some(person)
+      and person.first_day <= day
+  })
+}
 
 // Activity that has stopped counting never counts again. Days aren't always saved in order, so a
 // day is compared with the nearest on either side.

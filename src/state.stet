@@ -239,6 +239,11 @@ pub State is saved_state.Stored {
     })
 
     tx.guard_rule("a person keeps their number", same_numbers)
+    tx.guard_rule("a person is listed once", audit.people_are_listed_once(before, after))
+    tx.guard_rule(
+      "activity is kept where it's looked for",
+      audit.activity_can_be_found(before, after),
+    )
 
     days_are_final = days.all_changes(before.days, ((customer, day), _, _) => {
       before.is_open_day(customer, day)

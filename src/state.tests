@@ -48,7 +48,11 @@ fn with_ann() -> State {
 
 test "only the product adds activity, and nobody alters it" {
   (role, key) = (each(0..=operator_role), activity_key("a", "ann", an_edit()))
-  is_added = is_allowed(State {}, role, state => state.activity.put(key, an_edit()))
+  is_added = is_allowed(State {}, role, state => {
+    state.people.put(("a", "ann"), Person { number: 0, first_day: march_1 })
+    state.activity.put(key, an_edit())
+  })
+
   expect is_added == (role == product_role)
   expect not is_allowed(with_ann(), role, state => state.activity.remove(key))
 }
@@ -61,6 +65,34 @@ test "a person keeps their number" {
     state => state.people.put(("a", "ann"), renumbered),
   )
   expect not is_allowed(with_ann(), product_role, state => state.people.remove(("a", "ann")))
+}
+
+test "a person is listed once" {
+  (address, number, first_day) = each(
+    ("Ann", 1, march_1),
+    ("ann ", 1, march_1),
+    ("bo", 2, march_1),
+    ("bo", -1, march_1),
+    ("ann", 0, march_2),
+  )
+
+  expect broken_rule(with_ann(), product_role, state => {
+    state.people.put(("a", address), Person { number, first_day })
+  }) == "a person is listed once"
+}
+
+test "activity is kept where it's looked for" {
+  guests = Activity { ..an_edit(), role: :guest }
+  too_soon = Activity { ..an_edit(), at: an_edit().at - 1ms }
+  for (key, activity) in [
+    (activity_key("a", "ann", guests), an_edit()),
+    (activity_key("a", "bo", guests), guests),
+    (activity_key("b", "ann", guests), guests),
+    (activity_key("a", "ann", too_soon), too_soon),
+  ] {
+    expect broken_rule(with_ann(), product_role, state => state.activity.put(key, activity))
+      == "activity is kept where it's looked for"
+  }
 }
 
 fn a_contract() -> Contract {

@@ -71,6 +71,12 @@ fn is_billable(everything: [Done], terms: Terms, person: Int, day: Int) -> Bool 
   recent.any(it => it.role is :member) or edited.size > terms.free_guest_projects
 }
 
+// The people who were first reported before this one, and so get a prepaid seat first.
+fn reported_before(everything: [Done], person: Int) -> Set<Int> {
+  in_order = everything.sorted_by(it => it.week * 7 + it.days_late).map(it => it.person)
+  Set.of(in_order[..in_order.find(person) else panic("they've been reported")])
+}
+
 test "a year's statements agree with the model" (
   everything: List<Done>,
   seats: Few,
@@ -93,13 +99,19 @@ test "a year's statements agree with the model" (
   for length in quarter_days {
     var billable = 0
     for person in 0..=3 {
-      var days = 0
+      var days = 0, extra_days = 0
       for day in first..first + length {
-        if is_billable(everything, terms, person, day) { days += 1 }
+        if not is_billable(everything, terms, person, day) { continue }
+        days += 1
+        ahead = reported_before(everything, person)
+        if ahead.count(other => is_billable(everything, terms, other, day)) >= seats {
+          extra_days += 1
+        }
       }
 
       line = state.lines.get(("acme", date_of(first), "person{person}@example.com"))
       expect (line?.billable_days else 0) == days
+      expect (line?.extra_days else 0) == extra_days
       billable += days
     }
 

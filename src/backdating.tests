@@ -1,0 +1,139 @@
+// Adds, amends and closes three years' contracts in any order. The daily job must never be held up
+// by `State.rules`, and nobody who's dormant may be billed before they return.
+import time
+import server/saved_state
+import ./closing
+import ./history
+import ./standing { Activity }
+import ./state { Contract, State, operator_role }
+import ./terms { Terms, contract_year }
+
+// The second year follows the first at once, and there's a gap before the third.
+table Year | starts: Str {
+  first    | "2023-01-01"
+  second   | "2024-01-01"
+  third    | "2025-01-20"
+}
+
+table Window | days: Int {
+  a_day      | 1
+  a_month    | 30
+  a_quarter  | 90
+  a_year     | 365
+}
+
+table Run       | steps: Int {
+  not_yet       | 0
+  half_a_day    | 1
+  a_week        | 14
+  all_but_a_day | 728
+  to_the_end    | 732
+}
+
+type Seats = Int where 0 <= it <= 2
+
+// An operator adds or amends a year's contract, and the job then takes some steps on it.
+data Move { year: Year, window: Window, seats: Seats = 0, run: Run }
+type Moves = List<Move> where 2 <= it.size <= 6
+
+fn date(text: Str) -> time.Date { time.Date.parse(text) else panic("that's a date") }
+
+// All that the two people ever do.
+const active_days: List<(Text, Text)> = [
+  ("ann@example.com", "2022-12-31"),
+  ("ann@example.com", "2023-11-01"),
+  ("ann@example.com", "2024-12-15"),
+  ("bo@example.com", "2022-06-01"),
+  ("bo@example.com", "2023-12-30"),
+  ("bo@example.com", "2024-10-20"),
+]
+
+// Makes the change as the store would, or returns the rule that it breaks.
+fn change(edit state: State, role: Int, make_edit: fn(edit State)) -> Text? {
+  var after = copy state, tx = saved_state.fake_tx("someone", Moment.epoch(), role: role)
+  make_edit(edit after)
+  saved_state.run_rules(state, after, edit tx)
+  if tx.broken_rule is some(rule) { return "{rule.text()}" }
+  state = after
+  none
+}
+
+fn agree(edit state: State, year: Year, window: Window, seats: Int) {
+  starts = date(year.starts)
+  terms = Terms { seats, seat_price_cents: 100, currency: "USD", dormant_after_days: window.days }
+  known = state.contracts.get(("acme", starts)) else Contract { terms, open_day: starts }
+  refusal = change(edit state, operator_role, it => {
+    it.contracts.put(("acme", starts), Contract { ..known, terms })
+  })
+
+  // Only a later day with a longer window is a reason to refuse.
+  later = state.days.all().after(("acme", contract_year(starts).last_day)).limit(1).values()
+  expect refusal is none or later.any(it => it.policy.dormant_after_days > window.days)
+}
+
+fn close(edit state: State, year: Year, run: Run) {
+  starts = date(year.starts)
+  ends = contract_year(starts).last_day
+  for done in 0..run.steps {
+    day = state.contracts.get(("acme", starts))?.open_day else return
+    if day > ends { return }
+
+    // The rules are slow in a test, so they're run where a move or another year can matter.
+    if done >= 4 and day < ends {
+      _ = closing.step(edit state, "acme", starts, Moment.epoch(), batch: 1)
+      continue
+    }
+
+    refusal = change(edit state, 0, it => {
+      _ = closing.step(edit it, "acme", starts, Moment.epoch(), batch: 1)
+    })
+
+    expect refusal is none
+  }
+}
+
+fn play(moves: [Move]) {
+  var state = State {}
+  for (person, day) in active_days {
+    at = date(day).start_of_day()
+    activity = Activity { at, workspace: "w", project: "p", role: :member, action: :view }
+    _ = history.record(edit state, "acme", person, activity)
+  }
+
+  for move in moves {
+    agree(edit state, move.year, move.window, move.seats)
+    close(edit state, move.year, move.run)
+  }
+
+  for year in Year.all { close(edit state, year, :to_the_end) }
+
+  var dormant_on = Map<Text, time.Date>()
+  for ((_, day, person), entry) in state.entries.all().to_list() {
+    if entry.standing.class is :dormant {
+      dormant_on[person] = day
+    } else if dormant_on.get(person) is some(since) {
+      expect active_days.any(((who, when)) => who == person and since < date(when) <= day)
+    }
+  }
+}
+
+test "in any order, a dormant person isn't billed until they return" (moves: Moves) {
+  set_time_limit(120s)
+  play(moves)
+}
+
+test "a window that's shortened after the next year has begun doesn't bring anyone back" {
+  play([
+    Move { year: :first, window: :a_quarter, run: each(Run.half_a_day, :all_but_a_day) },
+    Move { year: :second, window: :a_year, run: :half_a_day },
+    Move { year: :first, window: :a_month, run: :not_yet },
+  ])
+}
+
+test "nor does a year that's added between two others" {
+  play([
+    Move { year: :first, window: :a_month, run: :not_yet },
+    Move { year: :third, window: :a_year, run: :half_a_day },
+    Move { year: :second, window: each(Window.a_month, :a_year), run: :not_yet },
+  ])
+}

@@ -1,8 +1,11 @@
 // What the product has reported about each person.
+part history_proofs
+
 import time
+import server/store
 import ./email
-import ./standing { Activity, Policy, Standing, classify }
-import ./state { ActivityKind, Person, State, activity_key }
+import ./standing { Activity, Policy, Standing, classify, counts, has_edit_of, projects_edited }
+import ./state { ActivityKey, ActivityKind, Person, State, activity_key, kind_of }
 
 // Returns false if the person is already known to have done this in that project on that day. So a
 // report can be repeated, or overlap another, without changing anything.
@@ -12,6 +15,27 @@ pub fn record(
   address: email.Address,
   activity: Activity,
 ) -> Bool {
+  // It joins the history of this address at this customer, whatever its workspace, and no other.
+  claim every whose: (Text, Text) {
+    every everything: List<Activity> {
+      if is_stored(old state, whose.0, whose.1, everything) {
+        is_theirs = whose.0 == customer and whose.1 == email.normalize(address)
+        is_stored(
+          state,
+          whose.0,
+          whose.1,
+          if is_theirs { everything + [activity] } else { everything },
+        )
+      }
+    }
+  }
+
+  // A repeat changes nothing.
+  claim result
+    == ((old state).activity.row(activity_key(customer, email.normalize(address), activity))
+      is none)
+  claim result or identical(state, old state)
+
   person = email.normalize(address)
   key = activity_key(customer, person, activity)
   if state.activity.has(key) { return false }
@@ -38,6 +62,15 @@ pub fn standing_of(
   policy: Policy,
   day: time.Date,
 ) -> Standing? {
+  claim (result is none) == (day < person.first_day)
+
+  // Only a few rows are read, but all that was ever reported would give the same class.
+  claim every everything: List<Activity> {
+    if result is some(found) and is_readable(state, key.0, key.1, policy, day, everything) {
+      found.class == classify(policy, day, everything).class
+    }
+  }
+
   if day < person.first_day { return none }
   classify(policy, day, relevant_activity(state, key.0, key.1, policy, day))
 }
@@ -57,23 +90,96 @@ fn relevant_activity(
   policy: Policy,
   day: time.Date,
 ) -> List<Activity> {
-  since = time.date(policy.window(day).from)
-
-  // Any activity of an earlier kind here makes the later kinds irrelevant.
-  for (kind, enough) in [
-    (ActivityKind.as_member, 1),
-    (ActivityKind.guest_edit, enough_edits(policy)),
-    (:guest_view, 1),
-  ] {
-    found = state.activity.all()
-      .from((customer, person, kind.name, since))
-      .through((customer, person, kind.name, day))
-      .reversed()
-      .limit(enough)
-      .values()
-
-    if not found.is_empty() { return found }
+  claim every everything: List<Activity> {
+    if is_readable(state, customer, person, policy, day, everything) {
+      classify(policy, day, result).class == classify(policy, day, everything).class
+    }
   }
 
-  []
+  // Any activity of an earlier kind here makes the later kinds irrelevant.
+  as_member = latest_of_kind(state, customer, person, policy, day, :as_member, limit: 1)
+  if not as_member.is_empty() { return as_member }
+
+  edits = latest_of_kind(state, customer, person, policy, day, :guest_edit, enough_edits(policy))
+  if not edits.is_empty() {
+    prove every everything: List<Activity> {
+      if is_readable(state, customer, person, policy, day, everything) {
+        (projects_edited(edits.filter(it => counts(policy, day, it))) > policy.free_guest_projects)
+          == (projects_edited(everything.filter(it => counts(policy, day, it)))
+            > policy.free_guest_projects)
+      }
+    } by {
+      sample_has_enough_projects(edits, everything, policy, day)
+    }
+
+    return edits
+  }
+
+  views = latest_of_kind(state, customer, person, policy, day, :guest_view, limit: 1)
+  prove every everything: List<Activity> {
+    if is_readable(state, customer, person, policy, day, everything) {
+      projects_edited(everything.filter(it => counts(policy, day, it))) == 0
+        and projects_edited(views.filter(it => counts(policy, day, it))) == 0
+    }
+  } by {
+    no_more_projects(everything.filter(it => counts(policy, day, it)), [])
+    no_more_projects(views.filter(it => counts(policy, day, it)), [])
+  }
+
+  views
+}
+
+fn latest_of_kind(
+  state: State,
+  customer: Str,
+  person: Str,
+  policy: Policy,
+  day: time.Date,
+  kind: ActivityKind,
+  limit: Int,
+) -> List<Activity> {
+  require 1 <= limit <= 100_000
+  claim every everything: List<Activity> {
+    if is_readable(state, customer, person, policy, day, everything) {
+      is_sample(result, everything, policy, day, kind, limit)
+    }
+  }
+
+  since = time.date(policy.window(day).from)
+  rows = state.activity.all()
+    .from((customer, person, kind.name, since))
+    .through((customer, person, kind.name, day))
+    .reversed()
+    .limit(limit)
+    .to_list()
+
+  prove every (key, it) in rows {
+    state.activity.row(key) == some(it)
+      and is_between((customer, person, kind.name, since), (customer, person, kind.name, day), key)
+  }
+
+  prove rows.all_distinct(it => it.0)
+  prove if rows.size < limit {
+    every key: ActivityKey {
+      if state.activity.row(key) is some(it)
+          and is_between(
+            (customer, person, kind.name, since),
+            (customer, person, kind.name, day),
+            key,
+          ) {
+        rows.has((key, it))
+      }
+    }
+  }
+
+  found = rows.map(row => row.1)
+  prove every everything: List<Activity> {
+    if is_readable(state, customer, person, policy, day, everything) {
+      is_sample(found, everything, policy, day, kind, limit)
+    }
+  } by {
+    rows_are_a_sample(state, customer, person, policy, day, kind, limit, rows, everything)
+  }
+
+  found
 }

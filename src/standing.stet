@@ -125,13 +125,13 @@ fn one_edit_per_project(history: [Activity], at_most: Size) -> List<Activity> {
 }
 
 // Whether the activity was on `day`, or so few days before it that it still counts.
-spec fn counts(policy: Policy, day: time.Date, activity: Activity) -> Bool {
+pub spec fn counts(policy: Policy, day: time.Date, activity: Activity) -> Bool {
   days_ago = day.day_number() - activity.at.ms().floor_div(86_400_000)
   0 <= days_ago < policy.dormant_after_days
 }
 
 // How many different projects were edited.
-spec fn projects_edited(history: [Activity]) -> Int {
+pub spec fn projects_edited(history: [Activity]) -> Int {
   claim 0 <= result <= history.size
 
   last = history.last() else return 0
@@ -140,7 +140,7 @@ spec fn projects_edited(history: [Activity]) -> Int {
   projects_edited(earlier) + if is_new { 1 } else { 0 }
 }
 
-spec fn has_edit_of(history: [Activity], other: Activity) -> Bool {
+pub spec fn has_edit_of(history: [Activity], other: Activity) -> Bool {
   history.any(
     it => it.action is :edit and it.workspace == other.workspace and it.project == other.project
   )

@@ -90,7 +90,7 @@ pub PersonIndexes is store.Indexes<(Text, Text), Person> {
 // through views that make no difference.
 pub type ActivityKind = as_member | guest_edit | guest_view
 
-table kind_of(role: standing.Role, action: standing.Action) -> ActivityKind {
+pub table kind_of(role: standing.Role, action: standing.Action) -> ActivityKind {
   :member | _     => :as_member
   :guest  | :edit => :guest_edit
   :guest  | :view => :guest_view

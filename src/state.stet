@@ -181,7 +181,7 @@ pub State is saved_state.Stored {
   }
 
   // This runs after every change, whichever route or job made it. If a rule is broken, nothing is
-  // saved. state.tests breaks each one.
+  // saved. state.tests breaks each one. A `keeps_rule` is also proved of every route and job.
   fn rules(before: State, after: State, edit tx: Tx) {
     // A new table won't compile until it's listed here.
     State {
@@ -238,12 +238,13 @@ pub State is saved_state.Stored {
       was is none or was?.number == now?.number
     })
 
-    tx.guard_rule("a person keeps their number", same_numbers)
+    kept_same_numbers = tx.keeps_rule("a person keeps their number", same_numbers)
+    proved require kept_same_numbers
     tx.guard_rule("a person is listed once", audit.people_are_listed_once(before, after))
-    tx.guard_rule(
-      "activity is kept where it's looked for",
-      audit.activity_can_be_found(before, after),
-    )
+
+    can_be_found = audit.activity_can_be_found(before, after)
+    kept_can_be_found = tx.keeps_rule("activity is kept where it's looked for", can_be_found)
+    proved require kept_can_be_found
 
     days_are_final = days.all_changes(before.days, ((customer, day), _, _) => {
       before.is_open_day(customer, day)
@@ -291,20 +292,25 @@ pub State is saved_state.Stored {
     days_add_up = days.total_change(before.days, it => it.count.full_members) == billable
       and days.total_change(before.days, it => it.count.extra_seats()) == extra
 
-    tx.guard_rule("a day's count is of named people", days_add_up)
+    kept_days_add_up = tx.keeps_rule("a day's count is of named people", days_add_up)
+    proved require kept_days_add_up
     tx.guard_rule("a person is counted on their own day", audit.counts_match_entries(before, after))
 
     statements_are_final = statements.all_old_rows(before.statements, _ => false)
-      and lines.all_changes(before.lines, ((customer, quarter, _), _, _) => {
-        not before.statements.has((customer, quarter))
-      })
+    kept_statements_are_final = tx.keeps_rule("a statement never changes", statements_are_final)
+    proved require kept_statements_are_final
 
-    tx.guard_rule("a statement never changes", statements_are_final)
+    lines_are_final = lines.all_changes(before.lines, ((customer, quarter, _), _, _) => {
+      not before.statements.has((customer, quarter))
+    })
+
+    tx.guard_rule("an issued statement's lines never change", lines_are_final)
 
     lines_add_up = lines.total_change(before.lines, it => it.billable_days) == billable
       and lines.total_change(before.lines, it => it.extra_days) == extra
 
-    tx.guard_rule("a statement's lines add up to its days", lines_add_up)
+    kept_lines_add_up = tx.keeps_rule("a statement's lines add up to its days", lines_add_up)
+    proved require kept_lines_add_up
     tx.guard_rule("a day goes on its own person's line", audit.lines_match_entries(before, after))
     tx.guard_rule(
       "days close in turn, with everyone counted",

@@ -311,7 +311,12 @@ test "a statement never changes" {
     else => state.lines.put(("a", march_1, "bo"), Line { dormant_days: 1 })
   })
 
-  expect broken == "a statement never changes"
+  expect broken
+    == if change < 2 {
+      "a statement never changes"
+    } else {
+      "an issued statement's lines never change"
+    }
 }
 
 test "a statement's lines add up to its days" {

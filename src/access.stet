@@ -4,7 +4,10 @@ import error
 import server/auth
 import server/config
 import server/http { SignedIn }
-import ./state { KeyRole, State, customer_role, database, operator_role, product_role }
+import server/store
+import ./state {
+  Customer, Key, KeyRole, State, customer_role, database, operator_role, product_role,
+}
 
 // The vendor's own credentials, which come from the settings.
 pub data VendorTokens { operators: config.Tokens, product: config.Tokens }
@@ -57,6 +60,15 @@ pub fn viewer(state: State, caller: SignedIn<Text>, customer: Str, subject: Subj
       and (key.role is :admin or subject is :billing)
   }
 
+  // The product's token never passes, even if its name is a key's id, and a fitting key always
+  // does.
+  claim if succeeds { caller.role == operator_role or caller.role == customer_role }
+  claim if caller.role == customer_role
+      and state.keys.row((customer, caller.id)) is some(key)
+      and (key.role is :admin or subject is :billing) {
+    succeeds
+  }
+
   if caller.role == operator_role {
     if not state.customers.has(customer) { fail error.not_found() }
     return Viewer { customer }
@@ -66,4 +78,31 @@ pub fn viewer(state: State, caller: SignedIn<Text>, customer: Str, subject: Subj
   key = error.found(state.keys.get((customer, caller.id)))
   if not may_see(key.role, subject) { fail error.forbidden(code: "not_allowed") }
   Viewer { customer }
+}
+
+type Outcome = admitted(Text) | refused(error.Error)
+
+fn outcome_of(state: State, caller: SignedIn<Text>, customer: Str, subject: Subject) -> Outcome {
+  admitted = viewer(state, caller, customer, subject) catch refusal { return :refused(refusal) }
+  :admitted(admitted.customer)
+}
+
+// To anyone but an operator, the check's answer says nothing of which customers exist, or of other
+// people's keys. Nothing calls this: it's here to be proved.
+pub fn refusal_reveals_nothing(
+  edit state: State,
+  caller: SignedIn<Text>,
+  customer: Str,
+  subject: Subject,
+  take other_customers: store.Table<Text, Customer>,
+  key_id: (Text, Text),
+  other_key: Key?,
+) -> ProofOnly<Bool> fails nothing {
+  claim result
+
+  if caller.role == operator_role or key_id.1 == caller.id { return proof_only(true) }
+  before = outcome_of(state, caller, customer, subject)
+  state.customers = other_customers
+  if other_key is some(key) { state.keys.put(key_id, key) } else { state.keys.remove(key_id) }
+  proof_only(identical(before, outcome_of(state, caller, customer, subject)))
 }

@@ -1,0 +1,69 @@
+// These tests compare all that outsiders are sent, with a secret and without it.
+import server/scenarios { TestClient, anonymous }
+import server/two_worlds
+import ./scenes { add_customer, event, issue_key, operator, put_contract, send_events, with_server }
+
+test "an outsider can't tell that we're a customer" with scenarios {
+  set_time_limit(5m)
+  two_worlds.run(with_server, worlds => {
+    add_customer("bolt")
+    outsider = issue_key("bolt", "al", "admin").client
+    _ = worlds.secretly(operator(), [outsider], () => {
+      operator().post("/customers", `{"id":"acme","name":"Acme"}`)
+    })
+
+    // two_worlds can't make these writes up by itself.
+    _ = outsider.post("/customers/acme/activity", `{"events":[]}`)
+    terms = `{"seats":1,"seat_price_cents":1,"currency":"USD"}`
+    _ = outsider.put("/customers/acme/contracts/2027-03-01", terms)
+  })
+}
+
+// Gives the customer these people, a warning and a statement.
+fn bill(customer: Str, people: [Str], active_on: Str, seats: Int) {
+  expect send_events(customer, people.map(name => event(name, active_on))).status() == 200
+  expect put_contract(customer, "2026-11-28", seats).status() == 201
+  scenarios.wait(10s)
+}
+
+// The replies to these don't have a time or the customer's name in them.
+const reads_of_people: List<Text> = [
+  "today",
+  "people",
+  "days",
+  "days/2027-02-27",
+  "statements/2026-11-28/people.csv",
+  "statements/2026-11-28/people/ann@example.com",
+  "statements/2026-11-28/trace?email=ann@example.com",
+  "statements/2026-11-28/trace?email=di@example.com",
+]
+
+fn replies(client: TestClient, customer: Str, paths: [Text]) -> List<(Int, Text)> {
+  paths.map(path => {
+    reply = client.get("/customers/{customer}/{path}")
+    (reply.status(), "{reply.body}")
+  })
+}
+
+// two_worlds would try every word of this scene in every part of a path, which is too many
+// requests.
+test "nor who we have or what we owe, even if we have some of their people" with scenarios {
+  with_server(() => {
+    for id in ["acme", "bolt", "cork"] { add_customer(id) }
+    bill("bolt", ["ann", "bo"], "2027-02-20", seats: 1)
+    outsiders =
+      ["admin", "finance"].map(role => issue_key("bolt", role, role).client) + [anonymous()]
+    paths =
+      reads_of_people + ["contracts", "keys", "warnings", "statements", "statements/2026-11-28"]
+    before = outsiders.map(it => replies(it, "acme", paths) + replies(it, "bolt", paths))
+
+    bill("acme", ["di", "bo", "ann"], "2027-02-10", seats: 0)
+    expect replies(operator(), "acme", paths).all(((status, _)) => status == 200)
+    expect outsiders.map(it => replies(it, "acme", paths) + replies(it, "bolt", paths)) == before
+
+    // Someone who comes after Acme is billed just as Bolt was before it.
+    bill("cork", ["ann", "bo"], "2027-02-20", seats: 1)
+    expect replies(operator(), "cork", reads_of_people)
+      == replies(operator(), "bolt", reads_of_people)
+  })
+}

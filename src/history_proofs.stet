@@ -120,7 +120,6 @@ proof fn rows_are_a_sample(
 
   claim is_sample(rows.map(row => row.1), everything, policy, day, kind, limit)
 
-  unfold is_readable(state, customer, person, policy, day, everything)
   found = rows.map(row => row.1)
   since = time.date(policy.window(day).from)
   prove every (key, _) in rows {
@@ -131,27 +130,19 @@ proof fn rows_are_a_sample(
     key == activity_key(customer, person, it) and everything.has(it)
   }
 
-  prove every (_, it) in rows { kind_of(it.role, it.action) == kind }
   prove every (key, it) in rows {
     counts(policy, day, it) and day_of(it) == key.3.day_number()
   } by {
     counts_by_date(policy, day, it)
   }
 
-  prove found.all_distinct(it => (day_of(it), project_of(it)))
   prove every it in everything {
     if rows.size < limit and kind_of(it.role, it.action) == kind and counts(policy, day, it) {
       found.any(other => project_of(other) == project_of(it))
     }
   } by {
-    counts_by_date(policy, day, it)
     key = activity_key(customer, person, it)
-    prove is_between((customer, person, kind.name, since), (customer, person, kind.name, day), key)
-    if state.activity.row(key) is some(kept) {
-      prove rows.has((key, kept))
-      prove found.has(kept)
-      prove project_of(kept) == project_of(it)
-    }
+    if state.activity.row(key) is some(kept) { prove found.has(kept) }
   }
 }
 
@@ -221,8 +212,5 @@ proof fn one_row_a_day(found: [Activity], among: [(Text, Text)], policy: Policy,
   earlier = among[..among.size - 1]
   one_row_a_day(found, earlier, policy, day)
   of_last = found.filter(it => project_of(it) == last)
-  prove of_last.all_distinct(it => (day_of(it), project_of(it)))
   pigeonhole_in_range(of_last, it => day.day_number() - day_of(it), 0, policy.dormant_after_days)
-  prove found.count(it => among.has(project_of(it)))
-    <= found.count(it => earlier.has(project_of(it))) + found.count(it => project_of(it) == last)
 }

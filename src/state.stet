@@ -171,8 +171,6 @@ pub fn State.begin_day(self, customer: Str, day: time.Date, terms: Terms) -> Day
   // Backdated contracts close side by side, so some earlier days may not have been saved yet.
   contracts = @contracts.all().under(customer).to_list()
   for done, ((_, starts), contract) in contracts {
-    invariant policy.free_guest_projects == terms.free_guest_projects
-    invariant policy.dormant_after_days <= terms.dormant_after_days
     invariant every (key, earlier) in contracts[..done] {
       if contract_year(key.1) returns year {
         if year.last_day < day and @days.row((customer, year.last_day)) is none {

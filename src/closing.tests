@@ -128,6 +128,22 @@ test "nor when two backdated contracts are added one straight after the other" w
   })
 }
 
+test "when both come at once, the earlier is refused or the dormant person stays so"
+    with scenarios {
+  set_time_limit(120s)
+  with_server(() => {
+    add_customer("acme")
+    _ = send_events("acme", [event("ann", "2026-12-01")])
+    (earlier, later) = simulate(only: [], () => {
+      tasks.all(() => put_window("2026-02-01", 30), () => put_window("2027-02-01", 90))
+    })
+
+    scenarios.wait(1m)
+    expect later.status() == 201
+    expect (earlier.status(), class_on("2027-02-01")[..]) is (201, "dormant") | (409, "full_member")
+  })
+}
+
 test "an earlier contract can't make someone dormant before a day that they were billed for"
     with scenarios {
   with_server(() => {

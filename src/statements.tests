@@ -72,6 +72,25 @@ test "credit carries from quarter to quarter, and ends with the contract's year"
   })
 }
 
+test "a new price applies to the whole open quarter, and new seats to its open days"
+    with scenarios {
+  with_server(() => {
+    run_a_quarter()
+    scenarios.wait(10s)
+    terms = `{"seats":3,"seat_price_cents":73000,"currency":"EUR"}`
+    expect operator().put("/customers/acme/contracts/2026-12-02", terms).status() == 200
+
+    // The last day has a seat for Bo, and a spare one that cancels another extra day.
+    skip_to("2027-03-02T06:00:00Z")
+    shown = operator().get(path)
+    expect shown.text_at("statement.currency") == "EUR"
+    expect shown.int_at("statement.seat_price_cents") == 73_000
+    expect shown.int_at("statement.days_in_year") == 365
+    expect shown.json_at("statement.totals")
+      == `{"prepaid_days":92,"billable_days":132,"extra_days":41,"unused_days":1,"credit_days_before":0,"credit_days_after":0,"charged_days":40,"amount_due_cents":8000}`
+  })
+}
+
 test "each of a person's billable days traces to their activity" with scenarios {
   with_server(() => {
     run_a_quarter()

@@ -59,3 +59,16 @@ test "administrators are warned once each time the count gets near the seats, or
     expect shown == ["2027-02-20 near 2", "2027-01-10 over 3", "2027-01-05 near 2"]
   })
 }
+
+test "a renewal that's still over gets a warning of its own" with scenarios {
+  with_server(() => {
+    add_customer("acme")
+    _ = send_events("acme", [event("ann", "2027-02-20")])
+    for starts in ["2026-02-25", "2027-02-25"] { _ = put_contract("acme", starts, seats: 0) }
+    scenarios.wait(1m)
+
+    listed = scenes.operator().get("/customers/acme/warnings")
+    expect listed.int_at("warnings.size") == 2
+    expect [0, 1].map(i => listed.text_at("warnings.{i}.day")) == ["2027-02-25", "2027-02-20"]
+  })
+}

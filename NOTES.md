@@ -13,7 +13,8 @@ SPEC.md is a brief, so these were decided here. The owner should confirm them.
   views and edits, so here they're a member until their last activity as one is too old to count.
 - **May an earlier year be added after a later one has been billed?** Here it gets 409 if its
   `dormant_after_days` is so short that someone could be dormant on its last day, and yet billed on a
-  later day without returning. That later day is final, so add backdated contracts oldest first.
+  later day without returning, since that later day is final. So does an amendment, until the earlier
+  year's last day has begun to close.
 
 ## Rules that must always hold
 1. A person is counted once a day, however many of our workspaces they're in, and however often
@@ -38,8 +39,8 @@ SPEC.md is a brief, so these were decided here. The owner should confirm them.
 - Amended terms apply to the days that haven't begun to close. A new price or currency applies to the
   whole of each quarter whose statement hasn't been issued. Seats that are added count as prepaid, so
   invoicing them, like invoicing the prepayment, is up to the vendor.
-- When `dormant_after_days` is raised, the window grows by one day each day, so that nobody who was
-  dormant becomes billable without returning.
+- When `dormant_after_days` is raised, by an amendment or a later contract, the window grows by one day
+  each day, so that nobody who was dormant becomes billable without returning.
 - A warning is issued when a day's level is higher than the day before's, or on a contract's first day
   if it's already near or over.
 - Mail goes to each address that had a key of that role when the warning or statement was issued, and

@@ -33,7 +33,7 @@ seat's annual price divided by the days in the contract's year, and the total is
 | `SMTP`, `MAIL_FROM`, `SMTP_LOGIN` | A relay's `host:port` (or `log`), the sender, and `user:password@host` if it needs one. Without `SMTP`, warnings and statements are only in the API |
 
 This bills a year that has passed. **Report the history before you add a contract that has already
-started,** because its past days close at once.
+started,** because its past days close at once. Add such contracts oldest first.
 
     api() { token=$1 path=$2; shift 2; curl -s "127.0.0.1:8080$path" -H "Authorization: Bearer $token" "$@"; echo; }
     api an-operator-secret /customers --json '{"id":"acme","name":"Acme"}'
@@ -54,7 +54,7 @@ goes on at `?cursor=NEXT`, and takes a `limit` of up to 1,000.
 |-|-|-|
 | `POST /customers`, `GET /customers` | operator | `{id, name}` |
 | `POST C/keys`, `GET C/keys`, `DELETE C/keys/:id` | operator | `{email, role}`, where the role is `admin` or `finance`. The token is shown once, and mail goes to that address |
-| `PUT C/contracts/:first_day` | operator | `{seats, seat_price_cents, currency}`, and optionally `dormant_after_days` (30), `free_guest_projects` (2) and `warn_at_percent` (90). Sending it again replaces all of the terms |
+| `PUT C/contracts/:first_day` | operator | `{seats, seat_price_cents, currency}`, and optionally `dormant_after_days` (30), `free_guest_projects` (2) and `warn_at_percent` (90). Sending it again replaces all of the terms. It gets 409 if it overlaps another, or if a later contract was billed with a window that these terms are too short for |
 | `DELETE C/contracts/:first_day` | operator | Only until its first day closes |
 | `POST C/activity` | product | Up to 1,000 `events` in 2 MB. `role` is `member` or `guest`, and `action` is `view` or `edit`. It's safe to repeat |
 | `GET C/today`, `GET C/people` | admin | Today's count and classes so far |
@@ -68,29 +68,63 @@ goes on at `?cursor=NEXT`, and takes a `limit` of up to 1,000.
 On four cores, it took in 25,000 events a second, and closed a day of 50,000 people in about 5 seconds.
 
 ## What's proved, and what isn't
-**Proved**
-- Given a person's activity, they're classed as the table above says. A full member's evidence is
-  part of that activity, is recent enough, and would make them billable by itself. Finding their
-  activity in the store is only tested.
-- Someone who was dormant stays dormant until they do something, even if the terms change. That each
-  day's terms are worked out from the day before's is only tested.
-- Counting a person adds an extra seat only if they're a full member and the seats are taken, and a
-  day is `over` exactly when it has an extra seat. Issuing the warning is only tested.
-- Given a quarter's daily counts and its credit, exactly the days that weren't prepaid are charged, no
-  credit is lost, and rounding favors the customer by less than a cent. Gathering those counts and
-  carrying the credit to the next quarter are only tested.
-- Apart from an operator, only someone with a key at a customer passes the check for reading its data,
-  and a finance key passes only for billing. That each route makes the check is only tested.
+The numbers are those of the rules in NOTES.md. The proofs are about calls that return, and take the
+store's word for what its tables do.
 
-**Checked on every change to the data,** which isn't saved if it breaks one of these
-- Closed days, statements and reported activity never change, and no day is under two contracts.
-- A person is in a day at most once, and their evidence is their own reported activity.
-- The billable and extra days of named people grow by as much as the daily counts and the statements'
-  lines do.
+**Proved**
+- (1) Recording an event adds it to the history of its normalized address at that customer, whatever
+  its workspace, and to no other. A repeat changes nothing. Which spellings are the same address is
+  only tested.
+- (2, 3) Given a person's activity, they're classed as the table above says. A full member's evidence
+  is part of that activity, is recent enough, and would make them billable by itself.
+- (2, 3) The few rows that are read from the store class a person as all of their reported activity
+  would, on any day in the years 2000 to 3000. This assumes that the store keeps those rows in order
+  of date, which is only tested.
+- (2) Someone who was dormant is so on a later day too, unless they did something in between, provided
+  that day's window starts no sooner. That proviso is checked on every saved day. The proof compares
+  the two days on the same activity, so a late report can still show that someone wasn't dormant.
+- (2, 5) A day begins with its contract's seats and terms, and a window that's no longer than agreed.
+  It reaches no further back than an earlier contract that's still closing will on its last day.
+- (4) Counting a person adds an extra seat only if they're a full member and the seats are taken. A
+  day is `over` exactly when it has an extra seat, and otherwise `near` exactly when it has a full
+  member and has reached the percentage.
+- (5) Given a quarter's daily counts and its credit, its prepaid, billable, extra and unused days are
+  the sums of those counts, and it shows the credit that it was given. Exactly the days that weren't
+  prepaid are charged, no credit is lost, and rounding favors the customer by less than a cent.
+- (5) A day's quarter has that day in it, and a contract's quarters don't overlap.
+- (7) Apart from an operator, exactly the holders of a customer's keys pass the check for reading its
+  data, and a finance key passes only for billing. The check's answer to them doesn't depend on which
+  customers exist, or on other people's keys. That each route makes the check, and then reads only
+  that customer's rows, is only tested.
+
+**Proved of every route and job,** and checked on every change too
+- (6) A statement's dates, price and totals are never edited or removed.
+- (1) A person keeps their number, and each event is stored under its own kind, day and project, for a
+  person who's listed by then.
+- (4) The billable and extra days of named people grow by as much as the daily counts and the
+  statements' lines do. That's in total, and whose they are is only checked.
+
+**Checked on every change to the data,** which isn't saved if it breaks one of these. Rows that were
+saved before a check was added aren't checked again.
+- (1) An address has one row, and is in a day at most once. A day closes only when everyone has been
+  counted, and a contract's days close in turn.
+- (2) A day's window never starts before an earlier day's, in whatever order the contracts close.
+- (2, 3, 4) A full member's evidence is their own reported activity, is in that day's window, and is
+  enough to make them billable. Nobody else has an extra day.
+- (4) Each person's day is in that day's count, and on their own line for that quarter. Nothing else is.
+- (5) No day is under two contracts, and a day keeps the terms that it began with.
+- (5) Each quarter gets one statement, as its last day closes. Its totals are those of its saved days,
+  its credit is what the contract's statement before left, and its amount follows from those and the
+  contract's price.
+- (6) Closed days, an issued statement's lines, warnings and reported activity never change.
+- A day has a warning exactly when its level rose, and the warning has that day's numbers.
 - Only the product adds activity, and only an operator sets up customers, keys and terms.
 
 **Only tested**
-- That one person's addresses and workspaces are merged, and that whole years of statements agree with
-  a plain model.
-- The dates of quarters, the replies, the mail, and that no route shows another customer's data.
+- That the daily job passes the checks that aren't proved, with contracts added and amended in any
+  order. If it didn't, that day would stay open, and the log would name the rule.
+- That whole years of statements agree with a plain model, including who gets the prepaid seats.
+- (4) That any address which is charged can be traced by `trace?email=`.
+- (7) That no route shows another customer's data, or changes its reply because of that data.
+- The dates of quarters, the replies and the mail.
 - That a crash, a power loss or a full disk while a day closes doesn't lose it or count it twice.

@@ -1,3 +1,4 @@
+import json
 import server/scenarios {
   checkpoint, last_as_reply, mail_relay_address, power_loss, set_peer, start, wait,
 }
@@ -55,5 +56,32 @@ test "mail outlasts an outage and a power failure, but not its reader's key" wit
     wait(3m)
     expect since.outgoing_calls("MAIL al@acme.example").size == 1
     expect since.outgoing_calls("MAIL").size == 1
+  })
+}
+
+// Asks for an administrator's key for each address, and then brings a warning. Returns the
+// addresses that got a key, and those that got the mail.
+fn keyed_and_mailed(addresses: [Text]) -> (Set<Text>, Set<Text>) {
+  add_customer("acme")
+  var keyed = Set<Text>()
+  for address in addresses {
+    body = json.object().put("email", address).put("role", "admin").finish()
+    status = operator().post("/customers/acme/keys", body).status()
+    expect status is 201 | 400
+    if status == 201 { keyed.add(address) }
+  }
+
+  since = checkpoint()
+  _ = send_events("acme", [event("ann", "2027-02-28")])
+  _ = put_contract("acme", "2027-02-28", seats: 0)
+  wait(1m)
+  mailed = since.outgoing_calls("MAIL").map(it => "{it.text.trim_prefix("MAIL ").cut(' ').0}")
+  (keyed, Set.of(mailed))
+}
+
+test "Strauß's mail doesn't go to Strauss" with scenarios {
+  with_mail(() => {
+    (_, mailed) = keyed_and_mailed(["strauß@acme.example"])
+    expect mailed.keys() == ["strauß@acme.example"]
   })
 }

@@ -1,4 +1,5 @@
 import json
+import unicode
 import server/scenarios {
   checkpoint, last_as_reply, mail_relay_address, power_loss, set_peer, start, wait,
 }
@@ -83,5 +84,21 @@ test "Strauß's mail doesn't go to Strauss" with scenarios {
   with_mail(() => {
     (_, mailed) = keyed_and_mailed(["strauß@acme.example"])
     expect mailed.keys() == ["strauß@acme.example"]
+  })
+}
+
+// The Latin, Greek and Cyrillic letters, with their accents.
+type NameCode = Int where 0xc0 <= it < 0x500
+type Name = List<NameCode> where 1 <= it.size <= 8
+
+test "whatever its letters, mail goes to a key's own address" (names: List<Name>) with scenarios {
+  addresses = names.map(name => {
+    letters = name.filter_map(code => Char.of(u32(code))).filter(unicode.is_letter)
+    "x{letters.map(it => "{it}").join("")}@acme.example"
+  })
+
+  with_mail(() => {
+    (keyed, mailed) = keyed_and_mailed(addresses)
+    expect keyed == Set.of(addresses) and mailed == keyed
   })
 }

@@ -53,7 +53,7 @@ data KeyView is Json { id: Text, email: Text, role: KeyRole }
 
 fn issue_key(caller: Staff<Text>, request: Request, customer: Str, new: NewKey) -> Response {
   token = auth.new_token()
-  key = Key { email: email.normalize(new.email), role: new.role, hash: codec.hex(token.hash) }
+  key = Key { email: email.for_mail(new.email), role: new.role, hash: codec.hex(token.hash) }
   database.write(request, caller, (state, tx) => {
     if not state.customers.has(customer) { fail error.not_found() }
     id = tx.new_id()

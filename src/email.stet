@@ -9,8 +9,13 @@ fn is_address(text: Str) -> Bool {
   text.size <= 320 and not local.is_empty() and domain is some(name) and not name.is_empty()
 }
 
-// Returns the one spelling under which an address is stored and shown.
+// Returns the one spelling under which a person is stored and shown. Don't send mail to it, since
+// it may be someone else's address: ß becomes ss, for one.
 pub fn normalize(address: Str) -> Text { unicode.name_key(address) }
+
+// Returns the spelling to send mail to. Mail servers ignore the case of A to Z, but not always of
+// other letters.
+pub fn for_mail(address: Str) -> Text { unicode.trim(address).lower_ascii() }
 
 expect normalize(" Ann@Example.COM ") == "ann@example.com"
 expect normalize("ÉVA@example.com") == normalize("e\u{301}va@example.com")

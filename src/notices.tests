@@ -102,3 +102,15 @@ test "whatever its letters, mail goes to a key's own address" (names: List<Name>
     expect keyed == Set.of(addresses) and mailed == keyed
   })
 }
+
+test "a key isn't issued to an address that its mail can't be sent to" with scenarios {
+  with_mail(() => {
+    (keyed, mailed) = keyed_and_mailed([
+      "Al <al@acme.example>",
+      "al@acme.example, bo@acme.example",
+      "cy@acme.example",
+    ])
+
+    expect keyed.keys() == ["cy@acme.example"] and mailed == keyed
+  })
+}

@@ -114,3 +114,22 @@ test "a key isn't issued to an address that its mail can't be sent to" with scen
     expect keyed.keys() == ["cy@acme.example"] and mailed == keyed
   })
 }
+
+// A well-formed address, with a printable ASCII character other than a capital put in somewhere.
+type SlipAt = Int where 0 <= it <= 15
+type SlipByte = u8 where ' ' <= it <= '~' and it is not 'A'..='Z'
+data Slip { at: SlipAt, byte: SlipByte }
+
+test "whatever is typed, a key is refused or gets its mail" (slips: List<Slip>) with scenarios {
+  addresses = slips.map(slip => {
+    var address: Text = "al@acme.example"
+    address.insert(slip.at, "{Char(slip.byte)}")
+    address
+  })
+
+  with_mail(() => {
+    (keyed, mailed) = keyed_and_mailed(addresses + ["bo@acme.example"])
+    expect keyed.has("bo@acme.example")
+    expect mailed == Set.of(keyed.map(it => "{it.trim()}"))
+  })
+}

@@ -53,7 +53,7 @@ goes on at `?cursor=NEXT`, and takes a `limit` of up to 1,000.
 | Route | Who | |
 |-|-|-|
 | `POST /customers`, `GET /customers` | operator | `{id, name}` |
-| `POST C/keys`, `GET C/keys`, `DELETE C/keys/:id` | operator | `{email, role}`, where the role is `admin` or `finance`. The token is shown once, and mail goes to that address |
+| `POST C/keys`, `GET C/keys`, `DELETE C/keys/:id` | operator | `{email, role}`, where the role is `admin` or `finance`. The token is shown once, and mail goes to that address, which gets 400 if it can't be mailed |
 | `PUT C/contracts/:first_day` | operator | `{seats, seat_price_cents, currency}`, and optionally `dormant_after_days` (30), `free_guest_projects` (2) and `warn_at_percent` (90). Sending it again replaces all of the terms. It gets 409 if it overlaps another, or if a later contract was billed with a window that these terms are too short for |
 | `DELETE C/contracts/:first_day` | operator | Only until its first day closes |
 | `POST C/activity` | product | Up to 1,000 `events` in 2 MB. `role` is `member` or `guest`, and `action` is `view` or `edit`. It's safe to repeat |

@@ -48,7 +48,7 @@ fn show(caller: SignedIn<Text>, request: Request, customer: Str) -> NamedCustome
   })
 }
 
-data NewKey is Json { email: email.Address, role: KeyRole }
+data NewKey is Json { email: email.Mailable, role: KeyRole }
 data KeyView is Json { id: Text, email: Text, role: KeyRole }
 
 fn issue_key(caller: Staff<Text>, request: Request, customer: Str, new: NewKey) -> Response {

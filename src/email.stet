@@ -1,4 +1,6 @@
-// Email addresses, which are how a person is recognized across workspaces.
+// Email addresses, which are how a person is recognized across workspaces, and where a key's mail
+// goes.
+import smtp
 import unicode
 
 // An address as someone wrote it. The product has already accepted it, so this is lenient.
@@ -12,6 +14,11 @@ fn is_address(text: Str) -> Bool {
 // Returns the one spelling under which a person is stored and shown. Don't send mail to it, since
 // it may be someone else's address: ß becomes ss, for one.
 pub fn normalize(address: Str) -> Text { unicode.name_key(address) }
+
+// An address that mail can be sent to.
+pub type Mailable = Text
+  where smtp.Address.parse_international(for_mail(it)) is not none,
+    "must be one plain email address, such as ann@example.com"
 
 // Returns the spelling to send mail to. Mail servers ignore the case of A to Z, but not always of
 // other letters.

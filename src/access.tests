@@ -1,6 +1,7 @@
 // These tests compare all that outsiders are sent, with a secret and without it.
 import server/scenarios { TestClient, anonymous }
 import server/two_worlds
+import ./main
 import ./scenes { add_customer, event, issue_key, operator, put_contract, send_events, with_server }
 
 test "an outsider can't tell that we're a customer" with scenarios {
@@ -65,5 +66,19 @@ test "nor who we have or what we owe, even if we have some of their people" with
     bill("cork", ["ann", "bo"], "2027-02-20", seats: 1)
     expect replies(operator(), "cork", reads_of_people)
       == replies(operator(), "bolt", reads_of_people)
+  })
+}
+
+test "the server doesn't start if the product has an operator's token or name" with scenarios {
+  product_tokens =
+    each("app:the-operator-secret", "app:the-product-secret,olga:a-third-long-secret")
+  settings: List<Text> = [
+    "OPERATOR_TOKENS=olga:the-operator-secret",
+    "PRODUCT_TOKENS={product_tokens}",
+  ]
+
+  scenarios.run(main.main, autostart: false, settings: settings.map(it => it[..]), () => {
+    process = scenarios.start_command("")
+    expect process.wait_for_exit(10s) == 2
   })
 }

@@ -28,7 +28,7 @@ seat's annual price divided by the days in the contract's year, and the total is
 
 | Setting | |
 |-|-|
-| `OPERATOR_TOKENS`, `PRODUCT_TOKENS` | The vendor's staff, and the product. Each is `name:token` pairs with commas between. Don't put a name or a token in both |
+| `OPERATOR_TOKENS`, `PRODUCT_TOKENS` | The vendor's staff, and the product. Each is `name:token` pairs with commas between. The server won't start if a name or a token is in both |
 | `HOST`, `PORT`, `DATA` | 127.0.0.1, 8080 and the folder data/, by default |
 | `SMTP`, `MAIL_FROM`, `SMTP_LOGIN` | A relay's `host:port` (or `log`), the sender, and `user:password@host` if it needs one. Without `SMTP`, warnings and statements are only in the API |
 

@@ -1,6 +1,7 @@
 // Who is calling, and what they may do. Handlers don't test the caller themselves.
 import codec
 import error
+import settings
 import server/auth
 import server/config
 import server/http { SignedIn }
@@ -13,10 +14,15 @@ import ./state {
 pub data VendorTokens { operators: config.Tokens, product: config.Tokens }
 
 pub fn read_vendor_tokens() -> VendorTokens {
-  VendorTokens {
-    operators: config.tokens_from_env("OPERATOR_TOKENS"),
-    product: config.tokens_from_env("PRODUCT_TOKENS"),
+  operators = config.tokens_from_env("OPERATOR_TOKENS")
+  product = config.tokens_from_env("PRODUCT_TOKENS")
+
+  // A token in both would make the product an operator, and a name in both would be one caller.
+  if product.overlaps(operators) or product.names().any(name => operators.has(name)) {
+    fail settings.invalid("PRODUCT_TOKENS", "it can't share a name or a token with OPERATOR_TOKENS")
   }
+
+  VendorTokens { operators, product }
 }
 
 // Someone at a customer signs in with a key, and their id is the key's.

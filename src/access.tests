@@ -77,7 +77,7 @@ test "the server doesn't start if the product has an operator's token or name" w
     "PRODUCT_TOKENS={product_tokens}",
   ]
 
-  scenarios.run(main.main, autostart: false, settings: settings.map(it => it[..]), () => {
+  scenarios.run(main.main, autostart: false, settings: settings, () => {
     process = scenarios.start_command("")
     expect process.wait_for_exit(10s) == 2
   })

@@ -3,9 +3,10 @@
 import time
 import server/saved_state
 import ./closing
+import ./headcount { Headcount }
 import ./history
 import ./standing { Activity }
-import ./state { Contract, State, operator_role }
+import ./state { Contract, DayRecord, State, operator_role }
 import ./terms { Terms, contract_year }
 
 // The second year follows the first at once, and there's a gap before the third.
@@ -58,13 +59,16 @@ fn change(edit state: State, role: Int, make_edit: fn(edit State)) -> Text? {
   none
 }
 
-fn agree(edit state: State, year: Year, window: Window, seats: Int) {
+fn put_terms(edit state: State, year: Year, window: Window, seats: Int) {
   starts = date(year.starts)
   terms = Terms { seats, seat_price_cents: 100, currency: "USD", dormant_after_days: window.days }
   known = state.contracts.get(("acme", starts)) else Contract { terms, open_day: starts }
-  refusal = change(edit state, operator_role, it => {
-    it.contracts.put(("acme", starts), Contract { ..known, terms })
-  })
+  state.contracts.put(("acme", starts), Contract { ..known, terms })
+}
+
+fn agree(edit state: State, year: Year, window: Window, seats: Int) {
+  starts = date(year.starts)
+  refusal = change(edit state, operator_role, it => put_terms(edit it, year, window, seats))
 
   // Only a later day with a longer window is a reason to refuse.
   later = state.days.all().after(("acme", contract_year(starts).last_day)).limit(1).values()
@@ -92,7 +96,7 @@ fn close(edit state: State, year: Year, run: Run) {
   }
 }
 
-fn play(moves: [Move]) {
+fn with_activity() -> State {
   var state = State {}
   for (person, day) in active_days {
     at = date(day).start_of_day()
@@ -100,6 +104,11 @@ fn play(moves: [Move]) {
     _ = history.record(edit state, "acme", person, activity)
   }
 
+  state
+}
+
+fn play(moves: [Move]) {
+  var state = with_activity()
   for move in moves {
     agree(edit state, move.year, move.window, move.seats)
     close(edit state, move.year, move.run)
@@ -135,5 +144,41 @@ test "nor does a year that's added between two others" {
     Move { year: :first, window: :a_month, run: :not_yet },
     Move { year: :third, window: :a_year, run: :half_a_day },
     Move { year: :second, window: each(Window.a_month, :a_year), run: :not_yet },
+  ])
+}
+
+// An earlier release didn't check windows against each other, so its days may have any that was
+// agreed. These moves are saved in that way, and then the job has to finish each year.
+fn finish_after_upgrade(moves: [Move]) {
+  var state = with_activity()
+  for move in moves {
+    put_terms(edit state, move.year, move.window, move.seats)
+    starts = date(move.year.starts)
+    for _ in 0..move.run.steps {
+      Contract { terms, open_day, .. } =
+        state.contracts.get(("acme", starts)) else panic("it's put")
+      if not contract_year(starts).has(open_day) { break }
+      if not state.days.has(("acme", open_day)) {
+        record = DayRecord {
+          policy: terms.policy(),
+          warn_at_percent: terms.warn_at_percent,
+          count: Headcount(terms.seats),
+        }
+
+        state.days.put(("acme", open_day), record)
+      }
+
+      _ = closing.step(edit state, "acme", starts, Moment.epoch(), batch: 1)
+    }
+  }
+
+  for move in moves { close(edit state, move.year, :to_the_end) }
+  expect state.statements.size() == 4 * state.contracts.size()
+}
+
+test "a year that was still closing at an upgrade gets its last statement" {
+  finish_after_upgrade([
+    Move { year: :second, window: :a_quarter, run: :a_week },
+    Move { year: :first, window: :a_month, run: :all_but_a_day },
   ])
 }

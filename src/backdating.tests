@@ -182,3 +182,8 @@ test "a year that was still closing at an upgrade gets its last statement" {
     Move { year: :first, window: :a_month, run: :all_but_a_day },
   ])
 }
+
+test "whatever windows were saved before an upgrade, every year is settled" (moves: Moves) {
+  set_time_limit(120s)
+  finish_after_upgrade(moves)
+}

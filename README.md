@@ -81,7 +81,7 @@ store's word for what its tables do.
   would, on any day in the years 2000 to 3000. This assumes that the store keeps those rows in order
   of date, which is only tested.
 - (2) Someone who was dormant is so on a later day too, unless they did something in between, provided
-  that day's window starts no sooner. That proviso is checked on every saved day. The proof compares
+  that day's window starts no sooner. The checks on windows, below, see to that. The proof compares
   the two days on the same activity, so a late report can still show that someone wasn't dormant.
 - (2, 5) A day begins with its contract's seats and terms, and a window that's no longer than agreed.
   It reaches no further back than an earlier contract that's still closing will on its last day.
@@ -108,7 +108,9 @@ store's word for what its tables do.
 saved before a check was added aren't checked again.
 - (1) An address has one row, and is in a day at most once. A day closes only when everyone has been
   counted, and a contract's days close in turn.
-- (2) A day's window never starts before an earlier day's, in whatever order the contracts close.
+- (2) A new day's window starts no sooner than the day before's, or than that of the last day of an
+  earlier contract that's still closing. It's shorter than agreed only as far as that requires. An
+  earlier contract can't be given a window that would start after a later day's.
 - (2, 3, 4) A full member's evidence is their own reported activity, is in that day's window, and is
   enough to make them billable. Nobody else has an extra day.
 - (4) Each person's day is in that day's count, and on their own line for that quarter. Nothing else is.

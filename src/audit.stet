@@ -29,30 +29,57 @@ pub fn activity_can_be_found(before: State, after: State) -> Bool {
 }
 
 // Activity that has stopped counting never counts again. Days aren't always saved in order, so a
-// day is compared with the nearest on either side.
+// new day allows for the earlier ones that are still to come, as well as those that are saved.
 pub fn windows_move_forward(before: State, after: State) -> Bool {
-  after.days.all_changes(before.days, ((customer, day), _, now) => {
-    record = now else return true
-    earlier = after.days.all().under(customer).before((customer, day)).reversed().limit(1).to_list()
-    earlier.all((((_, was), it)) => it.policy.window(was).from <= record.policy.window(day).from)
-      and suits_next_day(after, customer, day, record.policy)
+  all_new_days(before, after, (customer, day, record) => {
+    earlier_window_starts(after, customer, day).all(it => it <= record.policy.window(day).from)
   })
 }
 
-// Terms that would go on to break that rule are refused, since the days after them are final.
+// A shorter window would leave people unbilled, and could start after a later day's.
+pub fn windows_are_cut_only_as_needed(before: State, after: State) -> Bool {
+  all_new_days(before, after, (customer, day, record) => {
+    (_, contract) = before.contract_on(customer, day) else return false
+    record.policy.dormant_after_days == contract.terms.dormant_after_days
+      or earlier_window_starts(after, customer, day).has(record.policy.window(day).from)
+  })
+}
+
+// A day's window is only checked as it begins, since it can't be changed after that.
+fn all_new_days(before: State, after: State, rule: fn(Str, time.Date, DayRecord) -> Bool) -> Bool {
+  after.days.all_changes(before.days, ((customer, day), was, now) => {
+    record = now else return true
+    was is not none or rule(customer, day, record)
+  })
+}
+
+// Returns where the window starts for the latest day that's saved before `day`, and for the last
+// day of each earlier contract that's still closing.
+fn earlier_window_starts(state: State, customer: Str, day: time.Date) -> List<Moment> {
+  saved = state.days.all().under(customer).before((customer, day)).reversed().limit(1).to_list()
+  var found = saved.map((((_, was), it)) => it.policy.window(was).from)
+  for ((_, starts), contract) in state.contracts.all().under(customer).to_list() {
+    ends = contract_year(starts).last_day
+    if ends < day and not state.days.has((customer, ends)) {
+      found.push(contract.terms.policy().window(ends).from)
+    }
+  }
+
+  found
+}
+
+// Terms are refused if their last day's window would start after that of a later day that's saved,
+// since that day is final.
 pub fn terms_suit_later_days(before: State, after: State) -> Bool {
   after.contracts.all_changes(before.contracts, ((customer, starts), was, now) => {
     contract = now else return true
     ends = contract_year(starts).last_day
-    was?.terms == some(contract.terms)
-      or after.days.has((customer, ends))
-      or suits_next_day(after, customer, ends, contract.terms.policy())
-  })
-}
+    if was?.terms == some(contract.terms) or after.days.has((customer, ends)) { return true }
 
-fn suits_next_day(state: State, customer: Str, day: time.Date, policy: Policy) -> Bool {
-  later = state.days.all().under(customer).after((customer, day)).limit(1).to_list()
-  later.all((((_, next), it)) => policy.window(day).from <= it.policy.window(next).from)
+    from = contract.terms.policy().window(ends).from
+    later = after.days.all().under(customer).after((customer, ends)).limit(1).to_list()
+    later.all((((_, next), it)) => from <= it.policy.window(next).from)
+  })
 }
 
 // A day begins with its contract's terms, and keeps them even if the contract is then amended.

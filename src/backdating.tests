@@ -116,6 +116,8 @@ fn play(moves: [Move]) {
 
   for year in Year.all { close(edit state, year, :to_the_end) }
 
+  expect state.days.all().map(row => row.value().policy.window(row.key().1).from).is_sorted()
+
   var dormant_on = Map<Text, time.Date>()
   for ((_, day, person), entry) in state.entries.all().to_list() {
     if entry.standing.class is :dormant {

@@ -307,6 +307,11 @@ pub State is saved_state.Stored {
       audit.days_follow_terms(before, after),
     )
 
+    tx.guard_rule(
+      "a day's window is cut short only as far as an earlier day's requires",
+      audit.windows_are_cut_only_as_needed(before, after),
+    )
+
     has_evidence = entries.all_changes(before.entries, ((customer, _, person), _, now) => {
       entry = now else return true
       entry.standing.evidence.all(

@@ -163,9 +163,27 @@ test "a day's window never starts before an earlier day's" {
   expect broken_by_job(with_closed_day(), state => state.days.put(("a", march_2), a_day(32)))
     == rule
 
-  var with_later_day = with_contract()
-  with_later_day.days.insert(("a", march_2), a_day(32))
-  expect broken_by_job(with_later_day, close_a_day) == rule
+  expect beginning_renewal_with(32) == rule
+}
+
+test "a day's window is cut short only as far as an earlier day's requires" {
+  rule = "a day's window is cut short only as far as an earlier day's requires"
+  for (before, day) in [(with_contract(), march_1), (with_closed_day(), march_2)] {
+    expect broken_by_job(before, state => state.days.put(("a", day), a_day(29))) == rule
+  }
+
+  expect beginning_renewal_with(30) == rule
+  expect beginning_renewal_with(31) is none
+}
+
+// Returns the rule that's broken if a renewal with 90 days begins with this window, while the year
+// before, which has 30, is still to be closed.
+fn beginning_renewal_with(dormant_after_days: Int) -> Text? {
+  var before = with_contract()
+  starts = time.Date { ..march_1, year: 2028 }
+  terms = Terms { ..a_contract().terms, dormant_after_days: 90 }
+  before.contracts.insert(("a", starts), Contract { terms, open_day: starts })
+  broken_by_job(before, state => state.days.put(("a", starts), a_day(dormant_after_days)))
 }
 
 test "a contract's terms suit the days that were billed after it" {

@@ -8,13 +8,30 @@ SPEC.md is a brief, so these were decided here. The owner should confirm them.
   it ends with the year.
 - **What is "work", for a guest?** Editing. A guest may view any number of projects for free.
 - **What makes two accounts one person?** The same email address, whatever its case. Someone who
-  changes address is two people until the old one goes dormant.
+  changes address is two people until the old one goes dormant. Case follows Unicode, so `strauß@`
+  and `strauss@` are one person, listed as the second, while `İPEK@` and `ipek@` are two, as are
+  `ann@münchen.de` and `ann@xn--mnchen-3ya.de`.
 - **Should someone who is removed, or made a guest, stop costing at once?** The product only reports
   views and edits, so here they're a member until their last activity as one is too old to count.
 - **May an earlier year be added after a later one has been billed?** Here it gets 409 if its
   `dormant_after_days` is so short that someone could be dormant on its last day, and yet billed on a
   later day without returning, since that later day is final. So does an amendment, until the earlier
   year's last day has begun to close.
+- **Should days wait for the product after an outage?** Here they close as soon as the server is back,
+  before the product can send what it was holding, so people who arrived or returned meanwhile are
+  free for those days. The alternative is to wait until the product says that a day is complete.
+- **Can a contract with a mistyped first day be undone?** Not here, if that day has passed. It's billed
+  at once, and the right contract then gets 409 for overlapping it. The alternative is a way to void
+  statements, which rule 6 forbids.
+- **May an amendment lower the seats?** Here it may, and the customer is then charged for seats that
+  they had prepaid, unless the vendor refunds those. The alternative is 409 once billing has begun.
+- **Does a late report end someone's dormancy?** Here it does if the activity is still in the window,
+  so someone who was listed as dormant yesterday can be billed today without having come back. The
+  alternative is to ignore activity from before the last day that they were listed so.
+- **Should a charge be split among people?** Here a statement names the person behind each extra day,
+  but credit cancels extra days only in total, so nobody has an amount of their own.
+- **Should one bad event sink a report?** Here it does, even for a project's name of over 200 bytes,
+  which is 67 Chinese characters. The alternative is to record the rest, and list what was refused.
 
 ## Rules that must always hold
 1. A person is counted once a day, however many of our workspaces they're in, and however often
@@ -45,4 +62,6 @@ SPEC.md is a brief, so these were decided here. The owner should confirm them.
   if it's already near or over.
 - Mail goes to each address that had a key of that role when the warning or statement was issued, and
   still has when it's sent. A statement's mail has the totals, and no names.
+- A key's address is kept as it was typed, but with A to Z in lower case. If the part before its @
+  isn't ASCII, its mail is dropped unless the relay offers SMTPUTF8.
 - Nothing is ever deleted but keys and contracts that haven't been billed.

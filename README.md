@@ -56,7 +56,7 @@ goes on at `?cursor=NEXT`, and takes a `limit` of up to 1,000.
 | `POST C/keys`, `GET C/keys`, `DELETE C/keys/:id` | operator | `{email, role}`, where the role is `admin` or `finance`. The token is shown once, and mail goes to that address, which gets 400 if it can't be mailed |
 | `PUT C/contracts/:first_day` | operator | `{seats, seat_price_cents, currency}`, and optionally `dormant_after_days` (30), `free_guest_projects` (2) and `warn_at_percent` (90). Sending it again replaces all of the terms. It gets 409 if it overlaps another, or if a later contract was billed with a window that these terms are too short for |
 | `DELETE C/contracts/:first_day` | operator | Only until its first day closes |
-| `POST C/activity` | product | Up to 1,000 `events` in 2 MB. `role` is `member` or `guest`, and `action` is `view` or `edit`. It's safe to repeat |
+| `POST C/activity` | product | Up to 1,000 `events` in 2 MB. `role` is `member` or `guest`, and `action` is `view` or `edit`. `workspace` and `project` take up to 200 bytes. Send ids that don't change, since a renamed project counts as another. It's safe to repeat |
 | `GET C/today`, `GET C/people` | admin | Today's count and classes so far |
 | `GET C/days`, `GET C/days/:day` | admin | The closed days, and who was counted on one |
 | `GET C/warnings` | admin | Latest first |
@@ -94,8 +94,8 @@ store's word for what its tables do.
 - (5) A day's quarter has that day in it, and a contract's quarters don't overlap.
 - (7) Apart from an operator, exactly the holders of a customer's keys pass the check for reading its
   data, and a finance key passes only for billing. The check's answer to them doesn't depend on which
-  customers exist, or on other people's keys. That each route makes the check, and then reads only
-  that customer's rows, is only tested.
+  customers exist, or on other people's keys. Which key a token belongs to, and that each route
+  makes the check and then reads only that customer's rows, are only tested.
 
 **Proved of every route and job,** and checked on every change too
 - (6) A statement's dates, price and totals are never edited or removed.
@@ -124,9 +124,11 @@ saved before a check was added aren't checked again.
 
 **Only tested**
 - That the daily job passes the checks that aren't proved, with contracts added and amended in any
-  order. If it didn't, that day would stay open, and the log would name the rule.
-- That whole years of statements agree with a plain model, including who gets the prepaid seats.
+  order, and on days that an earlier release saved. If it didn't, that day would stay open. The log
+  would name the rule, but `/healthz` would still say `ok`.
+- That whole years of statements agree with a plain model, including who gets the prepaid seats. The
+  checks above wouldn't notice if the job saved a full member as free or dormant.
 - (4) That any address which is charged can be traced by `trace?email=`.
 - (7) That no route shows another customer's data, or changes its reply because of that data.
-- The dates of quarters, the replies and the mail.
+- The dates of quarters, the replies and the mail, including that it goes to each key's own address.
 - That a crash, a power loss or a full disk while a day closes doesn't lose it or count it twice.

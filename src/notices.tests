@@ -76,8 +76,12 @@ fn keyed_and_mailed(addresses: [Text]) -> (Set<Text>, Set<Text>) {
   _ = send_events("acme", [event("ann", "2027-02-28")])
   _ = put_contract("acme", "2027-02-28", seats: 0)
   wait(1m)
-  mailed = since.outgoing_calls("MAIL").map(it => "{it.text.trim_prefix("MAIL ").cut(' ').0}")
-  (keyed, Set.of(mailed))
+  (keyed, Set.of(since.outgoing_calls("MAIL").map(recipient_of)))
+}
+
+// SMTP puts quotes around a name such as .al, and they aren't part of the address.
+fn recipient_of(mail: scenarios.OutgoingCall) -> Text {
+  mail.text.trim_prefix("MAIL ").cut(' ').0.replace("\"", "")
 }
 
 test "Strauß's mail doesn't go to Strauss" with scenarios {

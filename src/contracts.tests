@@ -1,6 +1,8 @@
 import tasks
 import server/scenarios
-import ./scenes { add_customer, issue_key, operator, put_contract, with_server }
+import ./scenes {
+  add_customer, event, issue_key, operator, put_contract, send_events, skip_to, with_server,
+}
 
 test "an operator adds, amends and withdraws a contract, which the customer can read"
     with scenarios {
@@ -53,5 +55,55 @@ test "a contract's numbers and dates have to be in range" with scenarios {
     expect put_contract("acme", "2027-04-01", seats: -1).status() == 400
     expect put_contract("acme", "9999-12-31", seats: 1).status() == 404
     expect put_contract("bolt", "2027-04-01", seats: 1).status() == 404
+  })
+}
+
+// It's noon on 6 January. Acme has 10 seats, 8 full members and five closed days.
+fn bill_five_days() {
+  skip_to("2027-01-06T12:00:00Z")
+  add_customer("acme")
+  _ = send_events("acme", List.filled_by(8, i => event("person{i}", "2027-01-01", at: "12:00:00")))
+  expect put_contract("acme", "2027-01-01", seats: 10).status() == 201
+  scenarios.wait(10s)
+  expect operator().get("/customers/acme/days").int_at("days.size") == 5
+}
+
+test "seats that were prepaid can't be taken away" with scenarios {
+  with_server(() => {
+    bill_five_days()
+    refused = put_contract("acme", "2027-01-01", seats: 5, price: 40_000)
+    expect refused.status() == 409 and refused.text_at("error") == "seats_prepaid"
+    expect refused.text_at("message").contains("10")
+
+    listed = operator().get("/customers/acme/contracts")
+    expect listed.int_at("contracts.0.terms.seats") == 10
+    expect listed.int_at("contracts.0.terms.seat_price_cents") == 36_500
+
+    today = operator().get("/customers/acme/today")
+    expect today.int_at("seats") == 10 and today.int_at("extra_seats") == 0
+  })
+}
+
+test "a raise can be taken back until a day has used it" with scenarios {
+  with_server(() => {
+    bill_five_days()
+    statuses = [100, 10, 9, 12].map(seats => put_contract("acme", "2027-01-01", seats).status())
+    expect statuses == [200, 200, 409, 200]
+
+    skip_to("2027-01-07T06:00:00Z")
+    expect put_contract("acme", "2027-01-01", seats: 11).status() == 409
+    expect put_contract("acme", "2027-01-01", seats: 12, price: 40_000).status() == 200
+  })
+}
+
+test "seats can be lowered until the first day begins to close" with scenarios {
+  with_server(() => {
+    skip_to("2027-01-06T12:00:00Z")
+    add_customer("acme")
+    expect put_contract("acme", "2027-01-06", seats: 10).status() == 201
+    expect put_contract("acme", "2027-01-06", seats: 5).status() == 200
+
+    skip_to("2027-01-07T05:59:00Z")
+    expect put_contract("acme", "2027-01-06", seats: 4).status() == 200
   })
 }

@@ -43,13 +43,14 @@ pub fn issue_key(customer: Str, name: Str, role: Str) -> Holder {
   }
 }
 
-// NAME@example.com at 08:00 on that day, as JSON. `project` is written workspace/name.
+// NAME@example.com on that day, as JSON. `project` is written workspace/name, and `at` is in UTC.
 pub fn event(
   name: Str,
   day: Str,
   role: Str = "member",
   action: Str = "edit",
   project: Str = "design/logo",
+  at: Str = "08:00:00",
 ) -> Text {
   (workspace, project_name) = project.cut('/')
   json.object()
@@ -58,7 +59,7 @@ pub fn event(
     .put("project", project_name else panic("a project is written workspace/name"))
     .put("role", role)
     .put("action", action)
-    .put("at", "{day}T08:00:00Z")
+    .put("at", "{day}T{at}Z")
     .finish()
 }
 
@@ -67,12 +68,12 @@ pub fn send_events(customer: Str, events: [Text]) -> Reply {
 }
 
 // A seat costs $365 a year, which is $1 a day unless the year has a leap day.
-pub fn put_contract(customer: Str, starts: Str, seats: Int) -> Reply {
-  terms = json.object().put("seats", seats).put("seat_price_cents", 36_500).put("currency", "USD")
+pub fn put_contract(customer: Str, starts: Str, seats: Int, price: Int = 36_500) -> Reply {
+  terms = json.object().put("seats", seats).put("seat_price_cents", price).put("currency", "USD")
   operator().put("/customers/{customer}/contracts/{starts}", terms.finish())
 }
 
-// Moves the clock forward to an RFC 3339 time, and lets the daily job catch up.
+// Moves the clock to an RFC 3339 time, and lets the daily job catch up.
 pub fn skip_to(moment: Str) {
   target = time.parse(moment) else panic("that's a time")
   move_clock(target - Moment.from_ms(checkpoint().at))

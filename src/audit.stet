@@ -82,6 +82,23 @@ pub fn terms_suit_later_days(before: State, after: State) -> Bool {
   })
 }
 
+// The seats that a day was counted with have been paid for, to the end of the contract's year.
+pub fn counted_seats_are_kept(before: State, after: State) -> Bool {
+  after.contracts.all_changes(before.contracts, ((customer, starts), was, now) => {
+    contract = now else return true
+    if was?.terms == some(contract.terms) { return true }
+
+    // The latest day to be counted is the open one, if that has begun, or else the one before.
+    day_before = contract.open_day.plus_days(-1) else return false
+    counted = [day_before, contract.open_day]
+      .filter(day => contract_year(starts).has(day))
+      .filter_map(day => after.days.get((customer, day)))
+
+    latest = counted.last() else return true
+    latest.count.seats <= contract.terms.seats
+  })
+}
+
 // A day begins with its contract's terms, and keeps them even if the contract is then amended.
 pub fn days_follow_terms(before: State, after: State) -> Bool {
   after.days.all_changes(before.days, ((customer, day), was, now) => {

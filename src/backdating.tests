@@ -68,7 +68,15 @@ fn put_terms(edit state: State, year: Year, window: Window, seats: Int) {
 
 fn agree(edit state: State, year: Year, window: Window, seats: Int) {
   starts = date(year.starts)
-  refusal = change(edit state, operator_role, it => put_terms(edit it, year, window, seats))
+  days = state.days.all().from(("acme", starts)).through(("acme", contract_year(starts).last_day))
+  prepaid = days.map(row => row.value().count.seats).max() else 0
+  var refusal = change(edit state, operator_role, it => put_terms(edit it, year, window, seats))
+
+  // The operator is refused if that's too few seats, and sends the rest of the terms again.
+  if seats < prepaid {
+    expect refusal is not none
+    refusal = change(edit state, operator_role, it => put_terms(edit it, year, window, prepaid))
+  }
 
   // Only a later day with a longer window is a reason to refuse.
   later = state.days.all().after(("acme", contract_year(starts).last_day)).limit(1).values()

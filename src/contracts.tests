@@ -107,3 +107,63 @@ test "seats can be lowered until the first day begins to close" with scenarios {
     expect put_contract("acme", "2027-01-06", seats: 4).status() == 200
   })
 }
+
+type Few = Int where 0 <= it <= 3
+
+// An operator sends these seats for one of two years, and then some days pass.
+data Amendment { is_renewal: Bool, seats: Few, days: Few }
+type Amendments = List<Amendment> where it.size <= 8
+
+test "an amendment is refused just if one of its contract's days had more seats" (
+  amendments: Amendments,
+) with scenarios {
+  set_time_limit(120s)
+  with_server(() => {
+    add_customer("acme")
+
+    // The first year ends on 2 March, so days that close soon belong to one or the other.
+    years = ["2026-03-03", "2027-03-03"]
+    for starts in years {
+      expect put_contract("acme", starts, seats: 1).status() == 201
+    }
+
+    scenarios.wait(10s)
+
+    var agreed = [1, 1], counted = [1, 0], today = 1
+    for it in amendments {
+      year = Int(it.is_renewal)
+      reply = put_contract("acme", years[year], it.seats)
+      if it.seats < counted[year] {
+        expect reply.status() == 409 and reply.text_at("error") == "seats_prepaid"
+        expect reply.text_at("message").contains("at least {counted[year]}")
+      } else {
+        expect reply.status() == 200
+        agreed[year] = it.seats
+      }
+
+      for day in today..today + it.days { counted[Int(day >= 3)] = agreed[Int(day >= 3)] }
+      today += it.days
+      scenarios.move_clock(24h * it.days)
+      scenarios.wait(10s)
+    }
+  })
+}
+
+test "when a raise is taken back as a day closes, the day and the contract agree" with scenarios {
+  with_server(() => {
+    bill_five_days()
+    expect put_contract("acme", "2027-01-01", seats: 100).status() == 200
+    skip_to("2027-01-07T05:59:45Z")
+
+    delay = each(4s, 5s, 8s)
+    reply = simulate(only: [], () => {
+      scenarios.wait(delay)
+      put_contract("acme", "2027-01-01", seats: 10)
+    })
+
+    scenarios.wait(10s)
+    counted = operator().get("/customers/acme/days/2027-01-06").int_at("totals.seats")
+    agreed = operator().get("/customers/acme/contracts").int_at("contracts.0.terms.seats")
+    expect (reply.status(), counted, agreed) is (200, 10, 10) | (409, 100, 100)
+  })
+}

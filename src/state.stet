@@ -260,6 +260,11 @@ pub State is saved_state.Stored {
       message: "A later contract has been billed with a longer dormant_after_days, so these terms could charge for someone who was dormant.",
     )
 
+    tx.guard_rule(
+      "no amendment takes away a seat that a day was counted with",
+      audit.counted_seats_are_kept(before, after),
+    )
+
     by_product = activity.all_changes(before.activity, (_, was, _) => {
       was is none and tx.role == product_role
     })

@@ -198,6 +198,26 @@ test "a contract's terms suit the days that were billed after it" {
   expect is_amended == (window >= 30)
 }
 
+test "no amendment takes away a seat that a day was counted with" {
+  // The first day is closed, or has only begun to close.
+  var before = with_contract()
+  if each(false, true) { close_a_day(edit before) } else { count_ann(edit before) }
+
+  seats = each(0, 1, 2)
+  broken = broken_rule(before, operator_role, state => {
+    _ = state.contracts.update(("a", march_1), it => { it.terms.seats = seats })
+  })
+
+  rule = "no amendment takes away a seat that a day was counted with"
+  expect if seats == 0 { broken == rule } else { broken is none }
+}
+
+test "seats that an earlier release let be lowered don't hold up the job" {
+  var before = with_closed_day()
+  _ = before.contracts.update(("a", march_1), it => { it.terms.seats = 0 })
+  expect broken_by_job(before, close_a_day) is none
+}
+
 test "a person is billed only on their own reported activity" {
   billed = Entry {
     standing: Standing { class: :full_member, evidence: [an_edit()] },

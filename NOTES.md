@@ -23,8 +23,6 @@ SPEC.md is a brief, so these were decided here. The owner should confirm them.
 - **Can a contract with a mistyped first day be undone?** Not here, if that day has passed. It's billed
   at once, and the right contract then gets 409 for overlapping it. The alternative is a way to void
   statements, which rule 6 forbids.
-- **May an amendment lower the seats?** Here it may, and the customer is then charged for seats that
-  they had prepaid, unless the vendor refunds those. The alternative is 409 once billing has begun.
 - **Does a late report end someone's dormancy?** Here it does if the activity is still in the window,
   so someone who was listed as dormant yesterday can be billed today without having come back. The
   alternative is to ignore activity from before the last day that they were listed so.
@@ -42,6 +40,7 @@ SPEC.md is a brief, so these were decided here. The owner should confirm them.
 5. We're never charged for seat-days that we prepaid, and no day is charged twice.
 6. A statement never changes once it's issued, and nor do the days behind it.
 7. Nobody at another customer sees our people or our bills.
+8. Once billing has begun, no amendment takes away a seat that a day was counted with.
 
 ## Other rules
 - Activity that's reported after its day has closed counts only on the days that are still open.
@@ -56,6 +55,8 @@ SPEC.md is a brief, so these were decided here. The owner should confirm them.
 - Amended terms apply to the days that haven't begun to close. A new price or currency applies to the
   whole of each quarter whose statement hasn't been issued. Seats that are added count as prepaid, so
   invoicing them, like invoicing the prepayment, is up to the vendor.
+- The fewest seats that an amendment may have are those of the contract's latest day to have begun
+  closing, even if an earlier release let that day have fewer than the days before it.
 - When `dormant_after_days` is raised, by an amendment or a later contract, the window grows by one day
   each day, so that nobody who was dormant becomes billable without returning.
 - A warning is issued when a day's level is higher than the day before's, or on a contract's first day

@@ -54,7 +54,7 @@ goes on at `?cursor=NEXT`, and takes a `limit` of up to 1,000.
 |-|-|-|
 | `POST /customers`, `GET /customers` | operator | `{id, name}` |
 | `POST C/keys`, `GET C/keys`, `DELETE C/keys/:id` | operator | `{email, role}`, where the role is `admin` or `finance`. The token is shown once, and mail goes to that address, which gets 400 if it can't be mailed |
-| `PUT C/contracts/:first_day` | operator | `{seats, seat_price_cents, currency}`, and optionally `dormant_after_days` (30), `free_guest_projects` (2) and `warn_at_percent` (90). Sending it again replaces all of the terms. It gets 409 if it overlaps another, or if a later contract was billed with a window that these terms are too short for |
+| `PUT C/contracts/:first_day` | operator | `{seats, seat_price_cents, currency}`, and optionally `dormant_after_days` (30), `free_guest_projects` (2) and `warn_at_percent` (90). Sending it again replaces all of the terms, but gets 409 `seats_prepaid` if it has fewer seats than the contract's latest day to have begun closing. It gets 409 if it overlaps another, or if a later contract was billed with a window that these terms are too short for |
 | `DELETE C/contracts/:first_day` | operator | Only until its first day closes |
 | `POST C/activity` | product | Up to 1,000 `events` in 2 MB. `role` is `member` or `guest`, and `action` is `view` or `edit`. `workspace` and `project` take up to 200 bytes. Send ids that don't change, since a renamed project counts as another. It's safe to repeat |
 | `GET C/today`, `GET C/people` | admin | Today's count and classes so far |
@@ -119,6 +119,7 @@ saved before a check was added aren't checked again.
   its credit is what the contract's statement before left, and its amount follows from those and the
   contract's price.
 - (6) Closed days, an issued statement's lines, warnings and reported activity never change.
+- (8) An amendment has at least the seats of its contract's latest day to have begun closing.
 - A day has a warning exactly when its level rose, and the warning has that day's numbers.
 - Only the product adds activity, and only an operator sets up customers, keys and terms.
 

@@ -5,7 +5,7 @@ import time
 import server/http { Request, Response, SignedIn, Staff }
 import server/verbs { Verbs }
 import ./access
-import ./state { Contract, database }
+import ./state { Contract, State, database }
 import ./terms { StartDate, Terms, contract_year }
 
 pub fn add_routes(edit router: http.Router<Text>) {
@@ -37,13 +37,29 @@ fn put(
     if not state.customers.has(customer) { fail error.not_found() }
     known = state.contracts.get((customer, starts))
     contract = match known {
-      some(amended) => Contract { ..amended, terms }
+      some(amended) => {
+        check_seats(state, customer, starts, terms.seats)
+        Contract { ..amended, terms }
+      }
       none => Contract { terms, open_day: starts }
     }
 
     state.contracts.put((customer, starts), contract)
     http.json_of(if known is none { 201 } else { 200 }, view(starts, contract))
   })
+}
+
+// The seats of the contract's latest day to have begun closing are paid for, and so have to stay.
+fn check_seats(state: State, customer: Str, starts: time.Date, seats: Int) {
+  ends = contract_year(starts).last_day
+  begun = state.days.all().from((customer, starts)).through((customer, ends))
+  prepaid = begun.reversed().limit(1).values().first()?.count.seats else return
+  if seats < prepaid {
+    fail error.conflict(
+      "seats must be at least {prepaid}, since a day has been counted with that many",
+      code: "seats_prepaid",
+    )
+  }
 }
 
 data ContractList is Json { contracts: List<ContractView> }

@@ -137,6 +137,16 @@ fn is_enough(evidence: [Activity], policy: Policy, day: time.Date) -> Bool {
   edited.size > policy.free_guest_projects
 }
 
+// No day lists a full member as dormant between any of their evidence and the day that it bills.
+pub fn evidence_follows_dormancy(before: State, after: State) -> Bool {
+  after.entries.all_changes(before.entries, ((customer, day, person), _, now) => {
+    entry = now else return true
+    oldest = entry.standing.evidence.map(it => time.date(it.at)).min() else return true
+    dormant = after.entries.all_with_key(it => it.dormant, person)
+    dormant.from((customer, oldest)).before((customer, day)).limit(1).keys().is_empty()
+  })
+}
+
 // Each day's count moves by just that day's entries, at that customer.
 pub fn counts_match_entries(before: State, after: State) -> Bool {
   var unmatched = Map<(Text, time.Date), Line>()

@@ -1,5 +1,11 @@
 // Once a day has listed someone as dormant, what they did until then counts on no later day.
+import time
 import server/scenarios { kill, start }
+import ./closing
+import ./history
+import ./standing { Action, Activity, Class, Policy, Role, Standing }
+import ./state { Contract, Entry, State }
+import ./terms { Terms }
 import ./scenes { add_customer, event, operator, put_contract, send_events, skip_to, with_server }
 
 const noon = "12:00:00"
@@ -100,4 +106,145 @@ test "it still counts on earlier days that weren't closed" with scenarios {
     expect last_quarter() == (42, 4200)
     expect classes("people") == ["dormant"]
   })
+}
+
+// The rest of these tests count days from 1 January 2027, where one contract follows another.
+const new_year = time.Date { year: 2027, month: 1, day: 1 }
+const last_year = time.Date { ..new_year, year: 2026 }
+const people: List<Text> = ["al@example.com", "bo@example.com"]
+
+fn date_of(day: Int) -> time.Date { new_year.plus_days(day) else panic("that's near 2027") }
+
+type Few = Int where 0 <= it <= 2
+type Person = Int where 0 <= it <= 1
+type Day = Int where -8 <= it <= 8
+type Window = Int where 2 <= it <= 8
+
+data Done { person: Person, day: Day, is_at_night: Bool, project: Few, role: Role, action: Action }
+
+fn Done.activity(self) -> Activity {
+  at = date_of(@day).start_of_day() + if @is_at_night { 24h - 1ms } else { 0s }
+  Activity { at, workspace: "w", project: "{@project}", role: @role, action: @action }
+}
+
+// The product reports something, and the job then counts some people under each contract.
+data Turn { done: Done, steps_last_year: Few, steps_this_year: Few }
+type Turns = List<Turn> where 4 <= it.size <= 16
+
+// Both people did something long ago, and the last four days of 2026 are still to be closed.
+fn near_new_year(terms: Terms) -> State {
+  var state = State {}
+  for starts in [last_year, new_year] {
+    state.contracts.insert(("acme", starts), Contract { terms, open_day: starts })
+  }
+
+  for _ in 0..361 {
+    _ = closing.step(edit state, "acme", last_year, Moment.epoch(), batch: 1)
+  }
+
+  done = Done { person: 0, day: 0, is_at_night: false, project: 0, role: :member, action: :view }
+  for person in people {
+    long_ago = Activity { ..done.activity(), at: last_year.start_of_day() }
+    _ = history.record(edit state, "acme", person, long_ago)
+  }
+
+  state
+}
+
+fn dormant_days(state: State, person: Str) -> List<time.Date> {
+  state.entries.all().to_list().filter_map((((_, day, whose), entry)) => {
+    if whose == person and entry.standing.class is :dormant { day } else { none }
+  })
+}
+
+// Expects the standing that README.md's words give, from what's been reported and listed so far.
+fn expect_standing(state: State, reported: [Done], terms: Terms, person: Int, day: time.Date) {
+  listed = dormant_days(state, people[person])
+  counting = reported.filter(it => {
+    it.person == person
+      and 0 <= time.days_between(date_of(it.day), day) < terms.dormant_after_days
+      and not listed.any(dormant => date_of(it.day) <= dormant < day)
+  })
+
+  edited = Set.of(counting.filter(it => it.action is :edit).map(it => it.project))
+  is_billable = counting.any(it => it.role is :member) or edited.size > terms.free_guest_projects
+  class: Class = if is_billable {
+    :full_member
+  } else if counting.is_empty() {
+    :dormant
+  } else {
+    :free_guest
+  }
+
+  found = state.entries.get(("acme", day, people[person]))?.standing
+    else so_far(state, people[person], terms, day)
+  expect found.class == class
+  expect found.evidence.all(shown => counting.any(it => it.activity() == shown))
+}
+
+// How the person would be shown if `day` were today.
+fn so_far(state: State, person: Str, terms: Terms, day: time.Date) -> Standing {
+  known = state.people.get(("acme", person)) else panic("they've been reported")
+  history.standing_of(state, ("acme", person), known, terms.policy(), day) else panic("long ago")
+}
+
+test "however reports and two years' days are mixed, only what follows dormancy counts" (
+  turns: Turns,
+  window: Window,
+  free_guest_projects: Few,
+) {
+  set_time_limit(120s)
+  terms = Terms {
+    seats: 0,
+    seat_price_cents: 100,
+    currency: "USD",
+    dormant_after_days: window,
+    free_guest_projects,
+  }
+
+  var state = near_new_year(terms), reported = List<Done>()
+  for turn in turns {
+    _ = history.record(edit state, "acme", people[turn.done.person], turn.done.activity())
+    reported.push(turn.done)
+
+    for (starts, steps) in [(last_year, turn.steps_last_year), (new_year, turn.steps_this_year)] {
+      for _ in 0..steps {
+        contract = state.contracts.get(("acme", starts)) else panic("it's been added")
+        if contract.open_day.year > starts.year { break }
+        _ = closing.step(edit state, "acme", starts, Moment.epoch(), batch: 1)
+        expect_standing(state, reported, terms, contract.next_person, contract.open_day)
+      }
+    }
+
+    today =
+      state.contracts.get(("acme", new_year))?.open_day.plus_days(1) else panic("it's been added")
+    expect_standing(state, reported, terms, turn.done.person, today)
+  }
+
+  // That holds in the end too, even of a dormant day that was closed after the one that bills them.
+  for ((_, day, person), entry) in state.entries.all().to_list() {
+    for dormant in dormant_days(state, person).filter(it => it < day) {
+      expect entry.standing.evidence.all(it => dormant < time.date(it.at))
+    }
+  }
+}
+
+test "someone whom an earlier release billed on a late report is dormant again" {
+  terms = Terms { seats: 0, seat_price_cents: 100, currency: "USD" }
+  late = Done { person: 0, day: -8, is_at_night: false, project: 0, role: :member, action: :edit }
+  var state = State {}
+  _ = history.record(edit state, "acme", people[0], late.activity())
+
+  // Being dormant at one customer makes no difference at another.
+  dormant_at = each("acm", "acme", "bolt")
+  dormant = Entry { standing: Standing { class: :dormant }, is_extra: false }
+  state.entries.insert((dormant_at, date_of(-1), people[0]), dormant)
+
+  standing = Standing { class: :full_member, evidence: [late.activity()] }
+  for day in 0..5 {
+    state.entries.insert(("acme", date_of(day), people[0]), Entry { standing, is_extra: true })
+  }
+
+  class = so_far(state, people[0], terms, date_of(5)).class
+  expect if dormant_at == "acme" { class is :dormant } else { class is :full_member }
 }

@@ -61,14 +61,22 @@ fn run_year(everything: [Done], terms: Terms, batch: Int) -> State {
   state
 }
 
-fn is_billable(everything: [Done], terms: Terms, person: Int, day: Int) -> Bool {
-  recent = everything.filter(it => {
-    it.person == person
-      and it.week * 7 + it.days_late <= day < it.week * 7 + terms.dormant_after_days
-  })
+// Returns whether the person is billable, for each day of the year.
+fn billable_days(everything: [Done], terms: Terms, person: Int) -> List<Bool> {
+  var billable = List<Bool>(), dormant_days = List<Int>()
+  for day in 0..365 {
+    known = everything.filter(it => it.person == person and it.week * 7 + it.days_late <= day)
+    recent = known.filter(it => {
+      day < it.week * 7 + terms.dormant_after_days
+        and not (dormant_days.last() is some(listed) and it.week * 7 <= listed)
+    })
 
-  edited = Set.of(recent.filter(it => it.action is :edit).map(it => (it.workspace, it.project)))
-  recent.any(it => it.role is :member) or edited.size > terms.free_guest_projects
+    edited = Set.of(recent.filter(it => it.action is :edit).map(it => (it.workspace, it.project)))
+    billable.push(recent.any(it => it.role is :member) or edited.size > terms.free_guest_projects)
+    if recent.is_empty() and not known.is_empty() { dormant_days.push(day) }
+  }
+
+  billable
 }
 
 // The people who were first reported before this one, and so get a prepaid seat first.
@@ -95,18 +103,17 @@ test "a year's statements agree with the model" (
   state = run_year(everything, terms, batch + 1)
   expect state.statements.size() == 4
 
+  is_billable = List.filled_by(4, person => billable_days(everything, terms, person))
   var first = 0, credit = 0
   for length in quarter_days {
     var billable = 0
     for person in 0..=3 {
       var days = 0, extra_days = 0
       for day in first..first + length {
-        if not is_billable(everything, terms, person, day) { continue }
+        if not is_billable[person][day] { continue }
         days += 1
         ahead = reported_before(everything, person)
-        if ahead.count(other => is_billable(everything, terms, other, day)) >= seats {
-          extra_days += 1
-        }
+        if ahead.count(other => is_billable[other][day]) >= seats { extra_days += 1 }
       }
 
       line = state.lines.get(("acme", date_of(first), "person{person}@example.com"))

@@ -57,6 +57,15 @@ pub data Warning { level: Level, seats: Int, full_members: Int, issued_at: Momen
 // One person's part in a day.
 pub data Entry { standing: Standing, is_extra: Bool }
 
+// `dormant` finds the days on which an address was listed as dormant, by customer and then by date.
+pub data EntryIndexes { dormant: store.Index<Text> }
+
+pub EntryIndexes is store.Indexes<(Text, time.Date, Text), Entry> {
+  fn add_keys(edit self, key: (Text, time.Date, Text), entry: Entry) {
+    if entry.standing.class is :dormant { @dormant.add(key.2) }
+  }
+}
+
 pub data Statement {
   quarter: Period,
   issued_at: Moment,
@@ -125,7 +134,8 @@ pub type State {
 
   // By customer and day, and then by person, so nobody can be in a day twice.
   pub days: store.Table<(Text, time.Date), DayRecord> = store.Table(),
-  pub entries: store.Table<(Text, time.Date, Text), Entry, store.OnDisk> = store.Table(),
+  pub entries: store.Table<(Text, time.Date, Text), Entry, store.OnDisk, EntryIndexes> =
+    store.Table(),
   pub warnings: store.Table<(Text, time.Date), Warning> = store.Table(),
 
   // By customer and the quarter's first day, and then by person.
@@ -328,6 +338,11 @@ pub State is saved_state.Stored {
     tx.guard_rule(
       "a person is billed only on activity that's recent and enough",
       audit.evidence_is_enough(before, after),
+    )
+
+    tx.guard_rule(
+      "someone who was dormant is billed only on what they did afterward",
+      audit.evidence_follows_dormancy(before, after),
     )
 
     billable = entries.total_change(before.entries, it => Int(it.standing.class is :full_member))

@@ -253,13 +253,35 @@ test "a person is billed only on activity that's recent and enough" {
 }
 
 // Returns the rule that's broken if Ann's day is closed on this activity, which really is hers.
-fn billing_on(evidence: [Activity]) -> Text? {
+// `dormant` is the key of an entry that already lists someone as that.
+fn billing_on(evidence: [Activity], dormant: (Text, time.Date, Text)? = none) -> Text? {
   var before = with_contract()
+  if dormant is some(key) {
+    before.entries.put(key, Entry { standing: Standing { class: :dormant }, is_extra: false })
+  }
+
   for it in evidence { before.activity.put(activity_key("a", "ann", it), it) }
   broken_by_job(before, state => {
     close_a_day(edit state)
     _ = state.entries.update(("a", march_1, "ann"), it => { it.standing.evidence = evidence })
   })
+}
+
+test "someone who was dormant is billed only on what they did afterward" {
+  rule = "someone who was dormant is billed only on what they did afterward"
+  dormant_on = time.Date { ..march_1, month: 2, day: 20 }
+  too_soon = Activity { ..an_edit(), at: dormant_on.start_of_day() + 24h - 1ms }
+  afterward = Activity { ..an_edit(), at: dormant_on.start_of_day() + 24h }
+  edits = ["p", "q"].map(project => Activity { ..an_edit(), role: :guest, project })
+  with_third = edits + [Activity { ..too_soon, role: :guest, project: "r" }]
+
+  anns = ("a", dormant_on, "ann")
+  expect billing_on([afterward], dormant: anns) is none
+  expect billing_on([too_soon], dormant: anns) == rule
+  expect billing_on(with_third, dormant: anns) == rule
+  for other in [("a", dormant_on, "anna"), ("b", dormant_on, "ann"), ("a", march_2, "ann")] {
+    expect billing_on([too_soon], dormant: other) is none
+  }
 }
 
 test "a day is counted under its contract's terms" {

@@ -23,9 +23,6 @@ SPEC.md is a brief, so these were decided here. The owner should confirm them.
 - **Can a contract with a mistyped first day be undone?** Not here, if that day has passed. It's billed
   at once, and the right contract then gets 409 for overlapping it. The alternative is a way to void
   statements, which rule 6 forbids.
-- **Does a late report end someone's dormancy?** Here it does if the activity is still in the window,
-  so someone who was listed as dormant yesterday can be billed today without having come back. The
-  alternative is to ignore activity from before the last day that they were listed so.
 - **Should a charge be split among people?** Here a statement names the person behind each extra day,
   but credit cancels extra days only in total, so nobody has an amount of their own.
 - **Should one bad event sink a report?** Here it does, even for a project's name of over 200 bytes,
@@ -34,7 +31,8 @@ SPEC.md is a brief, so these were decided here. The owner should confirm them.
 ## Rules that must always hold
 1. A person is counted once a day, however many of our workspaces they're in, and however often
    their activity is reported.
-2. Someone who has gone dormant costs us nothing further until they return.
+2. Someone who has gone dormant costs us nothing further until they return. After a closed day lists
+   them as dormant, no later day bills them unless they did something after it.
 3. A guest is free until they work in too many projects.
 4. Every extra charge traces to named accounts, and to the activity that made them billable.
 5. We're never charged for seat-days that we prepaid, and no day is charged twice.
@@ -44,6 +42,7 @@ SPEC.md is a brief, so these were decided here. The owner should confirm them.
 
 ## Other rules
 - Activity that's reported after its day has closed counts only on the days that are still open.
+- A day that's still closing has listed someone as dormant as soon as it has counted them so.
 - A report is refused whole if any event is malformed, or more than five minutes in the future.
 - Activity is kept once for each person, day, project and kind (as a member, a guest's edit, a guest's
   view). The evidence shows the first such event that was reported.

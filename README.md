@@ -17,6 +17,10 @@ A day closes at 06:00 UTC the next morning, and is then final. Its prepaid seats
 members who were first reported earliest, and each of the others has an *extra day*. Administrators
 are warned when a closed day gets `near` the contracted number (90%), and when it goes `over`.
 
+Once a closed day has listed someone as dormant, their activity from that day or before counts on no
+later day, under any contract. If it's reported late, it's still recorded, and counts on any earlier
+days that aren't closed yet.
+
 A statement is issued when a quarter's last day closes. Prepaid days that weren't used, in that
 quarter or an earlier one of the contract, cancel extra days. Each extra day that remains costs the
 seat's annual price divided by the days in the contract's year, and the total is rounded down.
@@ -81,8 +85,11 @@ store's word for what its tables do.
   would, on any day in the years 2000 to 3000. This assumes that the store keeps those rows in order
   of date, which is only tested.
 - (2) Someone who was dormant is so on a later day too, unless they did something in between, provided
-  that day's window starts no sooner. The checks on windows, below, see to that. The proof compares
-  the two days on the same activity, so a late report can still show that someone wasn't dormant.
+  that day's window starts no sooner. The checks on windows, below, see to that. This compares the
+  two days on the same activity.
+- (2) Given the last day that listed someone as dormant, just the part of their window that's after
+  it counts, and none of their evidence is older, whatever has been reported since. Finding that day
+  is only tested.
 - (2, 5) A day begins with its contract's seats and terms, and a window that's no longer than agreed.
   It reaches no further back than an earlier contract that's still closing will on its last day.
 - (4) Counting a person adds an extra seat only if they're a full member and the seats are taken. A
@@ -113,6 +120,8 @@ saved before a check was added aren't checked again.
   earlier contract can't be given a window that would start after a later day's.
 - (2, 3, 4) A full member's evidence is their own reported activity, is in that day's window, and is
   enough to make them billable. Nobody else has an extra day.
+- (2) No earlier day lists a full member as dormant on or after the date of any of their evidence.
+  This finds those days by the same index as the job does.
 - (4) Each person's day is in that day's count, and on their own line for that quarter. Nothing else is.
 - (5) No day is under two contracts, and a day keeps the terms that it began with.
 - (5) Each quarter gets one statement, as its last day closes. Its totals are those of its saved days,

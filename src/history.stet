@@ -4,7 +4,9 @@ part history_proofs
 import time
 import server/store
 import ./email
-import ./standing { Activity, Policy, Standing, classify, counts, has_edit_of, projects_edited }
+import ./standing {
+  Activity, Policy, Standing, classify, counts, has_edit_of, is_since, projects_edited,
+}
 import ./state { ActivityKey, ActivityKind, Person, State, activity_key, kind_of }
 
 // Returns false if the person is already known to have done this in that project on that day. So a
@@ -64,15 +66,40 @@ pub fn standing_of(
 ) -> Standing? {
   claim (result is none) == (day < person.first_day)
 
+  if day < person.first_day { return none }
+  standing_since(state, key.0, key.1, policy, day, last_dormant_day(state, key.0, key.1, day))
+}
+
+// Returns the latest day before `day` to list the person as dormant, under any contract. That day
+// may still be closing, but its entries are already final.
+fn last_dormant_day(state: State, customer: Str, person: Str, day: time.Date) -> time.Date? {
+  listed = state.entries.all_with_key(it => it.dormant, person).under(customer)
+  (_, was, _) = try listed.before((customer, day)).reversed().limit(1).keys().first()
+  was
+}
+
+fn standing_since(
+  state: State,
+  customer: Str,
+  person: Str,
+  policy: Policy,
+  day: time.Date,
+  dormant_on: time.Date?,
+) -> Standing {
   // Only a few rows are read, but all that was ever reported would give the same class.
   claim every everything: List<Activity> {
-    if result is some(found) and is_readable(state, key.0, key.1, policy, day, everything) {
-      found.class == classify(policy, day, everything).class
+    if policy.after_dormancy(dormant_on, day) returns own {
+      if is_readable(state, customer, person, own, day, everything) {
+        result.class == classify(own, day, everything).class
+      }
     }
   }
 
-  if day < person.first_day { return none }
-  classify(policy, day, relevant_activity(state, key.0, key.1, policy, day))
+  // Whatever has been reported, nobody is billed on what they did before they were dormant.
+  claim every shown in result.evidence { is_since(dormant_on, shown) }
+
+  own = policy.after_dormancy(dormant_on, day)
+  classify(own, day, relevant_activity(state, customer, person, own, day))
 }
 
 // The most rows that are read to class one person. A project has at most one row a day, so this

@@ -39,6 +39,19 @@ pub fn Policy.following(self, earlier: Policy, days_later: Size) -> Policy {
   }
 }
 
+// Returns the policy to apply on `day` to someone who was last listed as dormant on `dormant_on`.
+// Their window starts after that day, so a late report of what they did until then can't count.
+pub fn Policy.after_dormancy(self, dormant_on: time.Date?, day: time.Date) -> Policy {
+  require if dormant_on is some(was) { was < day } else { true }
+  claim result.free_guest_projects == @free_guest_projects
+  claim every it: Activity {
+    counts(result, day, it) == (counts(self, day, it) and is_since(dormant_on, it))
+  }
+
+  was = dormant_on else return self
+  Policy { ..self, dormant_after_days: min(@dormant_after_days, time.days_between(was, day)) }
+}
+
 // Whatever the terms become, someone who was dormant stays so until they do something.
 pub proof fn dormant_until_they_return(
   earlier: Policy,
@@ -128,6 +141,12 @@ fn one_edit_per_project(history: [Activity], at_most: Size) -> List<Activity> {
 pub spec fn counts(policy: Policy, day: time.Date, activity: Activity) -> Bool {
   days_ago = day.day_number() - activity.at.ms().floor_div(86_400_000)
   0 <= days_ago < policy.dormant_after_days
+}
+
+// Whether the activity came after the whole of the dormant day, if there was one.
+pub spec fn is_since(dormant_on: time.Date?, activity: Activity) -> Bool {
+  was = dormant_on else return true
+  activity.at.ms().floor_div(86_400_000) > was.day_number()
 }
 
 // How many different projects were edited.

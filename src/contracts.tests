@@ -87,12 +87,13 @@ test "seats that were prepaid can't be taken away" with scenarios {
 test "a raise can be taken back until a day has used it" with scenarios {
   with_server(() => {
     bill_five_days()
-    statuses = [100, 10, 9, 12].map(seats => put_contract("acme", "2027-01-01", seats).status())
+    statuses =
+      [100, 10, 9, 12].map(seats => put_contract("acme", "2027-01-01", seats, query: "").status())
     expect statuses == [200, 200, 409, 200]
 
     skip_to("2027-01-07T06:00:00Z")
-    expect put_contract("acme", "2027-01-01", seats: 11).status() == 409
-    expect put_contract("acme", "2027-01-01", seats: 12, price: 40_000).status() == 200
+    expect put_contract("acme", "2027-01-01", seats: 11, query: "").status() == 409
+    expect put_contract("acme", "2027-01-01", seats: 12, price: 40_000, query: "").status() == 200
   })
 }
 
@@ -100,11 +101,11 @@ test "seats can be lowered until the first day begins to close" with scenarios {
   with_server(() => {
     skip_to("2027-01-06T12:00:00Z")
     add_customer("acme")
-    expect put_contract("acme", "2027-01-06", seats: 10).status() == 201
-    expect put_contract("acme", "2027-01-06", seats: 5).status() == 200
+    expect put_contract("acme", "2027-01-06", seats: 10, query: "").status() == 201
+    expect put_contract("acme", "2027-01-06", seats: 5, query: "").status() == 200
 
     skip_to("2027-01-07T05:59:00Z")
-    expect put_contract("acme", "2027-01-06", seats: 4).status() == 200
+    expect put_contract("acme", "2027-01-06", seats: 4, query: "").status() == 200
   })
 }
 
@@ -165,5 +166,32 @@ test "when a raise is taken back as a day closes, the day and the contract agree
     counted = operator().get("/customers/acme/days/2027-01-06").int_at("totals.seats")
     agreed = operator().get("/customers/acme/contracts").int_at("contracts.0.terms.seats")
     expect (reply.status(), counted, agreed) is (200, 10, 10) | (409, 100, 100)
+  })
+}
+
+fn has_nothing(customer: Str) -> Bool {
+  ["contracts", "days", "statements"].all(list => {
+    operator().get("/customers/{customer}/{list}").int_at("{list}.size") == 0
+  })
+}
+
+test "a mistyped first day bills nothing, and doesn't block the right one" with scenarios {
+  with_server(() => {
+    skip_to("2027-01-06T12:00:00Z")
+    add_customer("acme")
+    for (starts, days) in [("2026-10-01", 97), ("2027-01-05", 1), ("2025-01-01", 365)] {
+      for query in ["", "?backdate=false"] {
+        refused = put_contract("acme", starts, seats: 1, query: query)
+        expect refused.status() == 409 and refused.text_at("error") == "would_backdate"
+        for words in [" {days} of ", "billed for good", "?backdate=true"] {
+          expect refused.text_at("message").contains(words)
+        }
+      }
+    }
+
+    expect put_contract("acme", "2026-10-01", seats: 1, query: "?backdate=maybe").status() == 400
+    scenarios.wait(10s)
+    expect has_nothing("acme")
+    expect put_contract("acme", "2027-01-10", seats: 1, query: "").status() == 201
   })
 }

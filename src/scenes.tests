@@ -67,10 +67,17 @@ pub fn send_events(customer: Str, events: [Text]) -> Reply {
   product().post("/customers/{customer}/activity", "\{\"events\":[{events.join(",")}]}")
 }
 
-// A seat costs $365 a year, which is $1 a day unless the year has a leap day.
-pub fn put_contract(customer: Str, starts: Str, seats: Int, price: Int = 36_500) -> Reply {
+// A seat costs $365 a year, which is $1 a day unless the year has a leap day. Most scenes bill days
+// that have passed, so this asks for that unless it's given another `query`.
+pub fn put_contract(
+  customer: Str,
+  starts: Str,
+  seats: Int,
+  price: Int = 36_500,
+  query: Str = "?backdate=true",
+) -> Reply {
   terms = json.object().put("seats", seats).put("seat_price_cents", price).put("currency", "USD")
-  operator().put("/customers/{customer}/contracts/{starts}", terms.finish())
+  operator().put("/customers/{customer}/contracts/{starts}{query}", terms.finish())
 }
 
 // Moves the clock to an RFC 3339 time, and lets the daily job catch up.

@@ -1,4 +1,5 @@
 import tasks
+import time
 import server/scenarios
 import ./scenes {
   add_customer, event, issue_key, operator, put_contract, send_events, skip_to, with_server,
@@ -193,5 +194,55 @@ test "a mistyped first day bills nothing, and doesn't block the right one" with 
     scenarios.wait(10s)
     expect has_nothing("acme")
     expect put_contract("acme", "2027-01-10", seats: 1, query: "").status() == 201
+  })
+}
+
+type DaysAgo = Int where -40 <= it <= 800
+
+// Expects what's right for a new contract that starts `days_ago`, at a customer of its own.
+fn try_first_day(customer: Str, today: time.Date, days_ago: Int, query: Str) {
+  add_customer(customer)
+  starts = today.plus_days(-days_ago) else panic("that's near 2027")
+  reply = put_contract(customer, "{starts}", seats: 1, query: query)
+  if days_ago <= 0 or query == "?backdate=true" {
+    expect reply.status() == 201
+    return
+  }
+
+  renews = starts.plus_months(12) else panic("that's near 2027")
+  past = starts.through(today).count(day => day < today and day < renews)
+  expect reply.status() == 409 and reply.text_at("error") == "would_backdate"
+  expect reply.text_at("message").contains(" {past} of ")
+  expect has_nothing(customer)
+}
+
+test "a first day is in the past only if that's asked for, at any time of day" (
+  days_ago: DaysAgo,
+  is_at_night: Bool,
+) with scenarios {
+  set_time_limit(120s)
+  with_server(() => {
+    today = time.Date { year: 2029, month: 1, day: 6 }
+    skip_to(if is_at_night { "{today}T23:59:00Z" } else { "{today}T00:00:00Z" })
+    for i, query in ["", "?backdate=false", "?backdate=true"] {
+      for j, ago in [days_ago, 0, 1] { try_first_day("c{i}{j}", today, ago, query) }
+    }
+  })
+}
+
+test "backdate is true or false, and an amendment needs neither" with scenarios {
+  with_server(() => {
+    add_customer("acme")
+    for value in ["", "1", "0", "on", "yes", "TRUE", "False", "true%20", "true&backdate=false"] {
+      for starts in ["2027-02-01", "2027-04-01"] {
+        expect put_contract("acme", starts, seats: 1, query: "?backdate={value}").status() == 400
+      }
+    }
+
+    expect has_nothing("acme")
+    expect put_contract("acme", "2027-02-01", seats: 1).status() == 201
+    for query in ["", "?backdate=false", "?backdate=true"] {
+      expect put_contract("acme", "2027-02-01", seats: 2, query: query).status() == 200
+    }
   })
 }

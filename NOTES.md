@@ -20,9 +20,6 @@ SPEC.md is a brief, so these were decided here. The owner should confirm them.
 - **Should days wait for the product after an outage?** Here they close as soon as the server is back,
   before the product can send what it was holding, so people who arrived or returned meanwhile are
   free for those days. The alternative is to wait until the product says that a day is complete.
-- **Can a contract with a mistyped first day be undone?** Not here, if that day has passed. It's billed
-  at once, and the right contract then gets 409 for overlapping it. The alternative is a way to void
-  statements, which rule 6 forbids.
 - **Should a charge be split among people?** Here a statement names the person behind each extra day,
   but credit cancels extra days only in total, so nobody has an amount of their own.
 - **Should one bad event sink a report?** Here it does, even for a project's name of over 200 bytes,
@@ -39,6 +36,7 @@ SPEC.md is a brief, so these were decided here. The owner should confirm them.
 6. A statement never changes once it's issued, and nor do the days behind it.
 7. Nobody at another customer sees our people or our bills.
 8. Once billing has begun, no amendment takes away a seat that a day was counted with.
+9. No contract is added with a first day in the past unless the operator asked for that.
 
 ## Other rules
 - Activity that's reported after its day has closed counts only on the days that are still open.

@@ -37,13 +37,14 @@ seat's annual price divided by the days in the contract's year, and the total is
 | `SMTP`, `MAIL_FROM`, `SMTP_LOGIN` | A relay's `host:port` (or `log`), the sender, and `user:password@host` if it needs one. Without `SMTP`, warnings and statements are only in the API |
 
 This bills a year that has passed. **Report the history before you add a contract that has already
-started,** because its past days close at once. Add such contracts oldest first.
+started,** because its past days close at once, and for good. That's why it needs `?backdate=true`. Add
+such contracts oldest first.
 
     api() { token=$1 path=$2; shift 2; curl -s "127.0.0.1:8080$path" -H "Authorization: Bearer $token" "$@"; echo; }
     api an-operator-secret /customers --json '{"id":"acme","name":"Acme"}'
     api the-product-secret /customers/acme/activity --json '{"events":[{"email":"ann@acme.example",
       "workspace":"design","project":"logo","role":"member","action":"edit","at":"2026-01-15T09:30:00Z"}]}'
-    api an-operator-secret /customers/acme/contracts/2026-01-01 -X PUT \
+    api an-operator-secret '/customers/acme/contracts/2026-01-01?backdate=true' -X PUT \
       --json '{"seats":0,"seat_price_cents":36500,"currency":"USD"}'
     sleep 5
     api an-operator-secret /customers/acme/statements/2026-01-01    # 30 days, so 3000 cents
@@ -58,7 +59,7 @@ goes on at `?cursor=NEXT`, and takes a `limit` of up to 1,000.
 |-|-|-|
 | `POST /customers`, `GET /customers` | operator | `{id, name}` |
 | `POST C/keys`, `GET C/keys`, `DELETE C/keys/:id` | operator | `{email, role}`, where the role is `admin` or `finance`. The token is shown once, and mail goes to that address, which gets 400 if it can't be mailed |
-| `PUT C/contracts/:first_day` | operator | `{seats, seat_price_cents, currency}`, and optionally `dormant_after_days` (30), `free_guest_projects` (2) and `warn_at_percent` (90). Sending it again replaces all of the terms, but gets 409 `seats_prepaid` if it has fewer seats than the contract's latest day to have begun closing. It gets 409 if it overlaps another, or if a later contract was billed with a window that these terms are too short for |
+| `PUT C/contracts/:first_day` | operator | `{seats, seat_price_cents, currency}`, and optionally `dormant_after_days` (30), `free_guest_projects` (2) and `warn_at_percent` (90). A new one whose first day is before today (UTC) gets 409 `would_backdate` unless it has `?backdate=true`. Any value of that but `true` or `false` gets 400. Sending it again replaces all of the terms, but gets 409 `seats_prepaid` if it has fewer seats than the contract's latest day to have begun closing. It gets 409 if it overlaps another, or if a later contract was billed with a window that these terms are too short for |
 | `DELETE C/contracts/:first_day` | operator | Only until its first day closes |
 | `POST C/activity` | product | Up to 1,000 `events` in 2 MB. `role` is `member` or `guest`, and `action` is `view` or `edit`. `workspace` and `project` take up to 200 bytes. Send ids that don't change, since a renamed project counts as another. It's safe to repeat |
 | `GET C/today`, `GET C/people` | admin | Today's count and classes so far |
@@ -103,6 +104,8 @@ store's word for what its tables do.
   data, and a finance key passes only for billing. The check's answer to them doesn't depend on which
   customers exist, or on other people's keys. Which key a token belongs to, and that each route
   makes the check and then reads only that customer's rows, are only tested.
+- (9) The check on a new contract's first day refuses exactly those before the day that it's given as
+  today. That the route makes the check, unless it's asked to backdate, is only tested.
 
 **Proved of every route and job,** and checked on every change too
 - (6) A statement's dates, price and totals are never edited or removed.

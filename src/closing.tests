@@ -92,7 +92,7 @@ fn put_window(starts: Str, dormant_after_days: Int) -> scenarios.Reply {
     .put("currency", "USD")
     .put("dormant_after_days", dormant_after_days)
 
-  operator().put("/customers/acme/contracts/{starts}", terms.finish())
+  operator().put("/customers/acme/contracts/{starts}?backdate=true", terms.finish())
 }
 
 fn class_on(day: Str) -> Text {

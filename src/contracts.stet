@@ -24,6 +24,10 @@ fn view(starts: time.Date, contract: Contract) -> ContractView {
   }
 }
 
+// This isn't a Bool, since a query may spell one of those in other ways too.
+type Backdate = Text where it == "true" or it == "false", "must be true or false"
+data PutOptions is http.Query { backdate: Backdate = "false" }
+
 // Adds a contract, or replaces its terms for what isn't final yet. `State.rules` refuses one that
 // overlaps another.
 fn put(
@@ -31,9 +35,10 @@ fn put(
   request: Request,
   customer: Str,
   starts: StartDate,
+  options: PutOptions,
   terms: Terms,
 ) -> Response {
-  database.write(request, caller, (state, _) => {
+  database.write(request, caller, (state, tx) => {
     if not state.customers.has(customer) { fail error.not_found() }
     known = state.contracts.get((customer, starts))
     contract = match known {
@@ -41,7 +46,10 @@ fn put(
         check_seats(state, customer, starts, terms.seats)
         Contract { ..amended, terms }
       }
-      none => Contract { terms, open_day: starts }
+      none => {
+        if options.backdate != "true" { check_not_past(starts, time.date(tx.now)) }
+        Contract { terms, open_day: starts }
+      }
     }
 
     state.contracts.put((customer, starts), contract)
@@ -60,6 +68,18 @@ fn check_seats(state: State, customer: Str, starts: time.Date, seats: Int) {
       code: "seats_prepaid",
     )
   }
+}
+
+// Days that have passed close at once, and nothing can undo that.
+fn check_not_past(starts: time.Date, today: time.Date) {
+  claim fails == (starts < today)
+
+  if starts >= today { return }
+  past = min(time.days_between(starts, today), contract_year(starts).days())
+  fail error.conflict(
+    "this contract has {past} of its days before today, and they'll be billed for good; to go ahead, send it again with ?backdate=true",
+    code: "would_backdate",
+  )
 }
 
 data ContractList is Json { contracts: List<ContractView> }

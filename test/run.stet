@@ -95,7 +95,7 @@ fn main() {
   starts = time.date(began)
   report_everyone(product, began)
   terms = `{"seats":0,"seat_price_cents":10000000000,"currency":"USD"}`
-  _ = operator.request("/customers/acme/contracts/{starts}", web.Request {
+  _ = operator.request("/customers/acme/contracts/{starts}?backdate=true", web.Request {
     method: "PUT",
     body: :json(terms),
   })

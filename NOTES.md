@@ -1,29 +1,8 @@
 # Notes
 
 ## Open questions
-SPEC.md is a brief, so these were decided here. The owner should confirm them.
-
-- **Does an unused prepaid seat earn anything back?** Here it earns a credit, in seat-days, against
-  extra seats in the same quarter or a later one of the same contract year. It's never paid out, and
-  it ends with the year.
-- **What is "work", for a guest?** Editing. A guest may view any number of projects for free.
-- **What makes two accounts one person?** The same email address, whatever its case. Someone who
-  changes address is two people until the old one goes dormant. Case follows Unicode, so `strauß@`
-  and `strauss@` are one person, listed as the second, while `İPEK@` and `ipek@` are two, as are
-  `ann@münchen.de` and `ann@xn--mnchen-3ya.de`.
-- **Should someone who is removed, or made a guest, stop costing at once?** The product only reports
-  views and edits, so here they're a member until their last activity as one is too old to count.
-- **May an earlier year be added after a later one has been billed?** Here it gets 409 if its
-  `dormant_after_days` is so short that someone could be dormant on its last day, and yet billed on a
-  later day without returning, since that later day is final. So does an amendment, until the earlier
-  year's last day has begun to close.
-- **Should days wait for the product after an outage?** Here they close as soon as the server is back,
-  before the product can send what it was holding, so people who arrived or returned meanwhile are
-  free for those days. The alternative is to wait until the product says that a day is complete.
-- **Should a charge be split among people?** Here a statement names the person behind each extra day,
-  but credit cancels extra days only in total, so nobody has an amount of their own.
-- **Should one bad event sink a report?** Here it does, even for a project's name of over 200 bytes,
-  which is 67 Chinese characters. The alternative is to record the rest, and list what was refused.
+- **Does a request that doesn't need `backdate` ignore a bad value of it too?** Here it doesn't, so
+  `?backdate=maybe` gets 400 even on an amendment, or a contract that starts today or later.
 
 ## Rules that must always hold
 1. A person is counted once a day, however many of our workspaces they're in, and however often
@@ -39,9 +18,23 @@ SPEC.md is a brief, so these were decided here. The owner should confirm them.
 9. No contract is added with a first day in the past unless the operator asked for that.
 
 ## Other rules
-- Activity that's reported after its day has closed counts only on the days that are still open.
+- Credit for unused seats is never paid out, and ends with the contract's year.
+- A guest's work is editing. They may view any number of projects for free.
+- A person is an address, with case as Unicode has it. Someone who changes address is two people until
+  the old one goes dormant. `İPEK@` and `ipek@` are two, as are `ann@münchen.de` and
+  `ann@xn--mnchen-3ya.de`.
+- Someone who is removed, or made a guest, is classed by their views and edits alone. So they're a
+  member until their last activity as one is too old to count.
+- An earlier year gets 409 if its `dormant_after_days` is too short for a later one that's billed,
+  which is when someone could be dormant on its last day, and yet billed on a later day without
+  returning. So does an amendment, until the earlier year's last day has begun to close.
+- Days don't wait for the product after an outage. They close as soon as the server is back.
+- Nobody has an amount of their own. A statement names the person behind each extra day, but credit
+  cancels extra days only in total.
+- Activity that's reported after its day has closed counts only on days that are still open.
 - A day that's still closing has listed someone as dormant as soon as it has counted them so.
-- A report is refused whole if any event is malformed, or more than five minutes in the future.
+- One bad event refuses the whole report, and the reply names it. That's an event that's malformed,
+  has a name that's too long, or is more than five minutes in the future.
 - Activity is kept once for each person, day, project and kind (as a member, a guest's edit, a guest's
   view). The evidence shows the first such event that was reported.
 - Two workspaces' projects are different projects, even if they have the same name.

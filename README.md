@@ -25,6 +25,13 @@ A statement is issued when a quarter's last day closes. Prepaid days that weren'
 quarter or an earlier one of the contract, cancel extra days. Each extra day that remains costs the
 seat's annual price divided by the days in the contract's year, and the total is rounded down.
 
+There are two limits to know of:
+- Addresses are compared without case, as Unicode has it, so `strauß@` and `strauss@` are one person,
+  who's listed as the second.
+- Days don't wait for the product after an outage. Someone whose activity arrives after its days have
+  closed is free for those days, and if one of them listed that person as dormant, until they next do
+  something. The vendor bears that loss.
+
 ## Running it
     stet build
     export OPERATOR_TOKENS=olga:an-operator-secret PRODUCT_TOKENS=app:the-product-secret

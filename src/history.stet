@@ -67,13 +67,26 @@ pub fn standing_of(
   claim (result is none) == (day < person.first_day)
 
   if day < person.first_day { return none }
-  standing_since(state, key.0, key.1, policy, day, last_dormant_day(state, key.0, key.1, day))
+  (customer, address) = key
+
+  // Nearly everyone is either dormant anyway, or wasn't on any day in the window.
+  usual = standing_since(state, customer, address, policy, day, none)
+  if usual.class is :dormant { return usual }
+  dormant_on = last_dormant_day(state, customer, address, policy, day) else return usual
+  standing_since(state, customer, address, policy, day, dormant_on)
 }
 
-// Returns the latest day before `day` to list the person as dormant, under any contract. That day
-// may still be closing, but its entries are already final.
-fn last_dormant_day(state: State, customer: Str, person: Str, day: time.Date) -> time.Date? {
-  listed = state.entries.all_with_key(it => it.dormant, person).under(customer)
+// Returns the latest earlier day in the window to list the person as dormant, under any contract.
+// That day may still be closing, but its entries are already final.
+fn last_dormant_day(
+  state: State,
+  customer: Str,
+  person: Str,
+  policy: Policy,
+  day: time.Date,
+) -> time.Date? {
+  since = time.date(policy.window(day).from)
+  listed = state.entries.all_with_key(it => it.dormant, person).from((customer, since))
   (_, was, _) = try listed.before((customer, day)).reversed().limit(1).keys().first()
   was
 }

@@ -28,9 +28,9 @@ seat's annual price divided by the days in the contract's year, and the total is
 There are two limits to know of:
 - Addresses are compared without case, as Unicode has it, so `strauß@` and `strauss@` are one person,
   who's listed as the second.
-- Days don't wait for the product after an outage. Someone whose activity arrives after its days have
-  closed is free for those days, and if one of them listed that person as dormant, until they next do
-  something. The vendor bears that loss.
+- Days don't wait for the product after an outage, so people who arrived or returned meanwhile are
+  free for the days that close without their activity. If those days list them as dormant, that
+  activity never counts. The vendor bears that loss.
 
 ## Running it
     stet build
@@ -78,6 +78,8 @@ goes on at `?cursor=NEXT`, and takes a `limit` of up to 1,000.
 | `GET C/statements/:first_day/people/:email` | admin, finance | The same, for an address that a path can carry: one with no control character, and no part such as `/../` |
 
 On four cores, it took in 25,000 events a second, and closed a day of 50,000 people in about 5 seconds.
+The first start on data from a release that had no index of dormant days builds one, and requests wait
+for it. That took about 3 seconds for each million rows, where a row is one person's day.
 
 ## What's proved, and what isn't
 The numbers are those of the rules in NOTES.md. The proofs are about calls that return, and take the
@@ -89,15 +91,15 @@ store's word for what its tables do.
   only tested.
 - (2, 3) Given a person's activity, they're classed as the table above says. A full member's evidence
   is part of that activity, is recent enough, and would make them billable by itself.
-- (2, 3) The few rows that are read from the store class a person as all of their reported activity
-  would, on any day in the years 2000 to 3000. This assumes that the store keeps those rows in order
-  of date, which is only tested.
+- (2, 3) The few rows that are read from the store class a person as all of the activity in their
+  window would, on any day in the years 2000 to 3000. This assumes that the store keeps those rows in
+  order of date, which is only tested.
 - (2) Someone who was dormant is so on a later day too, unless they did something in between, provided
   that day's window starts no sooner. The checks on windows, below, see to that. This compares the
   two days on the same activity.
 - (2) Given the last day that listed someone as dormant, just the part of their window that's after
-  it counts, and none of their evidence is older, whatever has been reported since. Finding that day
-  is only tested.
+  it counts, and none of their evidence is older, whatever has been reported since. That the right
+  day is found and used is only tested.
 - (2, 5) A day begins with its contract's seats and terms, and a window that's no longer than agreed.
   It reaches no further back than an earlier contract that's still closing will on its last day.
 - (4) Counting a person adds an extra seat only if they're a full member and the seats are taken. A

@@ -1,8 +1,12 @@
 # Notes
 
 ## Open questions
-- **Does a request that doesn't need `backdate` ignore a bad value of it too?** Here it doesn't, so
-  `?backdate=maybe` gets 400 even on an amendment, or a contract that starts today or later.
+- **May a late removal list someone as dormant before a closed day that bills them?** Here it may. Say
+  that 2027's first days close, a removal from December is then reported, and 2026 is backdated.
+  December's last days list the person as dormant, and January's closed days still bill them, since
+  nothing is refunded. Rule 2 is read as being about the days that count them from then on.
+- **Is a removal whose `workspace` is `null` for all workspaces?** Here it is, as if it were left out.
+  An empty one gets 400.
 
 ## Rules that must always hold
 1. A person is counted once a day, however many of our workspaces they're in, and however often
@@ -16,6 +20,10 @@
 7. Nobody at another customer sees our people or our bills.
 8. Once billing has begun, no amendment takes away a seat that a day was counted with.
 9. No contract is added with a first day in the past unless the operator asked for that.
+10. Once a removal is reported, no day from its date on that has yet to count that person bills them
+    for earlier days' activity which it cancelled.
+11. A removal never raises a count, changes a closed day, or frees a day on which the person worked as
+    a member.
 
 ## Other rules
 - Credit for unused seats is never paid out, and ends with the contract's year.
@@ -23,8 +31,19 @@
 - A person is an address, with case as Unicode has it. Someone who changes address is two people until
   the old one goes dormant. `İPEK@` and `ipek@` are two, as are `ann@münchen.de` and
   `ann@xn--mnchen-3ya.de`.
-- Someone who is removed, or made a guest, is classed by their views and edits alone. So they're a
-  member until their last activity as one is too old to count.
+- Only a removal's UTC day matters, and activity always counts on its own day. On a later day, take
+  the person's removals for its workspace or for all, dated from its day to that one, both included.
+  If any is `removed`, it doesn't count. Otherwise, if any is `made_guest`, activity as a member counts
+  only as a guest's view.
+- A removal can't be undone. It doesn't list a person or give them a place in line for seats, and
+  someone who comes back keeps the place that they had. It applies to activity that's reported later.
+- The first removal that's reported is kept for each person, UTC day, workspace (or all) and change.
+- `member_of` has the workspaces where someone's activity counts as a member's today. So it leaves out
+  what they did before they were last dormant, and has a workspace that they worked in today even if
+  they've since been removed from it.
+- A list of removals gets 400 if its `email` is missing or empty.
+- A value of `backdate` other than `true` or `false` gets 400 on any contract, even an amendment or one
+  that starts today or later.
 - An earlier year gets 409 if its `dormant_after_days` is too short for a later one that's billed,
   which is when someone could be dormant on its last day, and yet billed on a later day without
   returning. So does an amendment, until the earlier year's last day has begun to close.
@@ -34,7 +53,7 @@
 - Activity that's reported after its day has closed counts only on days that are still open.
 - A day that's still closing has listed someone as dormant as soon as it has counted them so.
 - One bad event refuses the whole report, and the reply names it. That's an event that's malformed,
-  has a name that's too long, or is more than five minutes in the future.
+  has a name that's too long, or is more than five minutes in the future. So does one bad removal.
 - Activity is kept once for each person, day, project and kind (as a member, a guest's edit, a guest's
   view). The evidence shows the first such event that was reported.
 - Two workspaces' projects are different projects, even if they have the same name.

@@ -15,6 +15,7 @@ test "an outsider can't tell that we're a customer" with scenarios {
 
     // two_worlds can't make these writes up by itself.
     _ = outsider.post("/customers/acme/activity", `{"events":[]}`)
+    _ = outsider.post("/customers/acme/removals", `{"removals":[]}`)
     terms = `{"seats":1,"seat_price_cents":1,"currency":"USD"}`
     _ = outsider.put("/customers/acme/contracts/2027-03-01", terms)
   })

@@ -5,7 +5,7 @@ import time
 import ./email
 import ./headcount { Level }
 import ./standing { Activity, Policy }
-import ./state { Contract, DayRecord, Entry, Line, State, Statement, activity_key }
+import ./state { Contract, DayRecord, Entry, Line, State, Statement, activity_key, removal_key }
 import ./terms { contract_year, quarter_of }
 
 // Two rows for one address would be counted twice, and a gap in the numbers would stall a day.
@@ -25,6 +25,13 @@ pub fn activity_can_be_found(before: State, after: State) -> Bool {
     key == activity_key(customer, address, activity)
       and after.people.get((customer, address)) is some(person)
       and person.first_day <= day
+  })
+}
+
+pub fn removals_can_be_found(before: State, after: State) -> Bool {
+  after.removals.all_changes(before.removals, (key, _, now) => {
+    removal = now else return true
+    key == removal_key(key.0, email.normalize(key.1), removal)
   })
 }
 

@@ -5,9 +5,9 @@ import time
 import server/store
 import ./email
 import ./standing {
-  Activity, Policy, Standing, classify, counts, has_edit_of, is_since, projects_edited,
+  Activity, Policy, Removal, Standing, classify, counts, has_edit_of, is_since, projects_edited,
 }
-import ./state { ActivityKey, ActivityKind, Person, State, activity_key, kind_of }
+import ./state { ActivityKey, ActivityKind, Person, State, activity_key, kind_of, removal_key }
 
 // Returns false if the person is already known to have done this in that project on that day. So a
 // report can be repeated, or overlap another, without changing anything.
@@ -53,6 +53,27 @@ pub fn record(
     state.people.insert((customer, person), Person { number, first_day: day })
   }
 
+  true
+}
+
+// Returns false if the same change is already known for that person, day and workspace.
+pub fn record_removal(
+  edit state: State,
+  customer: Str,
+  address: email.Address,
+  removal: Removal,
+) -> Bool {
+  // It lists nobody, gives nobody a place in line, and changes no day.
+  claim identical(state, State { ..old state, removals: state.removals })
+
+  // A repeat changes nothing.
+  claim result
+    == ((old state).removals.row(removal_key(customer, email.normalize(address), removal)) is none)
+  claim result or identical(state, old state)
+
+  key = removal_key(customer, email.normalize(address), removal)
+  if state.removals.has(key) { return false }
+  state.removals.insert(key, removal)
   true
 }
 

@@ -4,7 +4,8 @@ import server/access_test { Customer }
 import server/request_search
 import server/scenarios
 import ./scenes {
-  add_customer, event, issue_key, operator, product, put_contract, send_events, with_server,
+  add_customer, event, issue_key, operator, product, put_contract, removal, send_events,
+  send_removals, with_server,
 }
 
 fn set_up_customer(name: Str) -> Customer {
@@ -17,6 +18,7 @@ fn set_up_customer(name: Str) -> Customer {
   third = if name == access_test.names[0] { 1 } else { 2 }
   events = [0, 1, third].map(i => event("person{i}", "2027-02-26", project: "design/{name} plans"))
   expect send_events(name, events).status() == 200
+  expect send_removals(name, [removal("person0", "2027-02-27", "{name} sales")]).status() == 200
   for starts in ["2026-11-28", "2027-11-28", "2028-11-28"] {
     expect put_contract(name, starts, seats: 1).status() == 201
   }
@@ -32,8 +34,11 @@ fn set_up_customer(name: Str) -> Customer {
     people: [admin, finance],
     staff: [operator(), product()],
     staff_only: [
-      "/customers", "/customers/:customer/keys/*", "/customers/:customer/contracts/:starts",
+      "/customers",
+      "/customers/:customer/keys/*",
+      "/customers/:customer/contracts/:starts",
       "/customers/:customer/activity",
+      "POST /customers/:customer/removals",
     ],
     refused: [
       (finance, "/customers/:customer/today"),

@@ -1,4 +1,4 @@
-// The route by which the product reports who viewed or edited which projects.
+// The routes by which the product reports who viewed or edited which projects, and who was removed.
 import error
 import json { Json }
 import server/http { Request, Response, SignedIn }
@@ -6,12 +6,13 @@ import server/verbs { Verbs }
 import ./access
 import ./email
 import ./history
-import ./standing { Action, Activity, Label, Role }
+import ./standing { Action, Activity, Change, Label, Removal, Role }
 import ./state { database }
 
 pub fn add_routes(edit router: http.Router<Text>) {
   router.with(http.Options { max_body: 2_000_000, cpu: 1s }, group => {
     group.write("POST /customers/:customer/activity", report)
+    group.write("POST /customers/:customer/removals", report_removals)
   })
 }
 
@@ -31,6 +32,12 @@ data Receipt is Json { recorded: Int, already_known: Int }
 // How far the product's clock may be ahead of this machine's.
 const max_clock_skew = 5m
 
+fn is_in_the_future(at: Moment, now: Moment) -> Bool { at > now + max_clock_skew }
+
+fn in_the_future(field: Str) -> error.Error {
+  error.with_field(error.bad_request("that time hasn't come yet", code: "in_the_future"), field)
+}
+
 fn report(caller: SignedIn<Text>, request: Request, customer: Str, sent: Report) -> Response {
   access.require_product(caller)
   database.write(request, caller, (state, tx) => {
@@ -39,15 +46,40 @@ fn report(caller: SignedIn<Text>, request: Request, customer: Str, sent: Report)
     var recorded = 0
     for index, event in sent.events {
       Event { email: address, workspace, project, role, action, at } = event
-      if at > tx.now + max_clock_skew {
-        too_early = error.bad_request("that time hasn't come yet", code: "in_the_future")
-        fail error.with_field(too_early, "events[{index}].at")
-      }
+      if is_in_the_future(at, tx.now) { fail in_the_future("events[{index}].at") }
 
       activity = Activity { at, workspace, project, role, action }
       if history.record(edit state, customer, address, activity) { recorded += 1 }
     }
 
     http.json_of(200, Receipt { recorded, already_known: sent.events.size - recorded })
+  })
+}
+
+data SentRemoval { email: email.Address, workspace: Label?, change: Change, at: Moment }
+
+type SentRemovals = List<SentRemoval> where it.size <= 1000, "must have at most 1,000 removals"
+data RemovalReport is Json { removals: SentRemovals }
+
+fn report_removals(
+  caller: SignedIn<Text>,
+  request: Request,
+  customer: Str,
+  sent: RemovalReport,
+) -> Response {
+  access.require_product(caller)
+  database.write(request, caller, (state, tx) => {
+    if not state.customers.has(customer) { fail error.not_found() }
+
+    var recorded = 0
+    for index, item in sent.removals {
+      SentRemoval { email: address, workspace, change, at } = item
+      if is_in_the_future(at, tx.now) { fail in_the_future("removals[{index}].at") }
+
+      removal = Removal { workspace, change, at, reported_at: tx.now }
+      if history.record_removal(edit state, customer, address, removal) { recorded += 1 }
+    }
+
+    http.json_of(200, Receipt { recorded, already_known: sent.removals.size - recorded })
   })
 }

@@ -67,6 +67,24 @@ pub fn send_events(customer: Str, events: [Text]) -> Reply {
   product().post("/customers/{customer}/activity", "\{\"events\":[{events.join(",")}]}")
 }
 
+// A removal of NAME@example.com on that day, as JSON. With no `workspace`, it's for all.
+pub fn removal(
+  name: Str,
+  day: Str,
+  workspace: Str? = none,
+  change: Str = "removed",
+  at: Str = "12:00:00",
+) -> Text {
+  sent =
+    json.object().put("email", "{name}@example.com").put("change", change).put("at", "{day}T{at}Z")
+
+  if workspace is some(named) { sent.put("workspace", named).finish() } else { sent.finish() }
+}
+
+pub fn send_removals(customer: Str, removals: [Text], by: TestClient = product()) -> Reply {
+  by.post("/customers/{customer}/removals", "\{\"removals\":[{removals.join(",")}]}")
+}
+
 // A seat costs $365 a year, which is $1 a day unless the year has a leap day. Most scenes bill days
 // that have passed, so this asks for that unless it's given another `query`.
 pub fn put_contract(

@@ -15,6 +15,13 @@ fn Activity.shares_project(self, other: Activity) -> Bool {
   @workspace == other.workspace and @project == other.project
 }
 
+pub type Change = removed | made_guest
+
+// A person's removal from a workspace, or from being a member of it. With no `workspace`, it's for
+// all of the customer's.
+pub data Removal { workspace: Label?, change: Change, at: Moment, reported_at: Moment }
+pub Removal is Json
+
 pub type DormantAfterDays = Int where 1 <= it <= 365
 pub type FreeGuestProjects = Int where 0 <= it <= 100
 

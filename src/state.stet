@@ -6,7 +6,7 @@ import server/store
 import ./audit
 import ./headcount { Headcount, Level }
 import ./settlement { Settlement }
-import ./standing { Activity, Policy, Standing }
+import ./standing { Activity, Policy, Removal, Standing }
 import ./terms { Percent, Period, Terms, contract_year }
 
 // The operator chooses a customer's id, so that the product can use the one it already has.
@@ -113,6 +113,14 @@ pub fn activity_key(customer: Str, person: Str, activity: Activity) -> ActivityK
   (customer, person, kind.name, time.date(activity.at), activity.workspace, activity.project)
 }
 
+// A customer, a person, a date, a workspace and the name of a Change. No workspace has an empty
+// name, so that stands for all of them.
+pub type RemovalKey = (Text, Text, time.Date, Text, Text)
+
+pub fn removal_key(customer: Str, person: Str, removal: Removal) -> RemovalKey {
+  (customer, person, time.date(removal.at), removal.workspace else "", removal.change.name)
+}
+
 // The roles that sign-in gives to callers.
 pub const customer_role = 1
 pub const product_role = 2
@@ -131,6 +139,9 @@ pub type State {
   // By customer and normalized email address. No workspace is in the key, so a person has one row.
   pub people: store.Table<(Text, Text), Person, store.InMemory, PersonIndexes> = store.Table(),
   pub activity: store.Table<ActivityKey, Activity, store.OnDisk> = store.Table(),
+
+  // An address may have removals without being in `people`.
+  pub removals: store.Table<RemovalKey, Removal, store.OnDisk> = store.Table(),
 
   // By customer and day, and then by person, so nobody can be in a day twice.
   pub days: store.Table<(Text, time.Date), DayRecord> = store.Table(),
@@ -233,6 +244,7 @@ pub State is saved_state.Stored {
       contracts,
       people,
       activity,
+      removals,
       days,
       entries,
       warnings: _,  // audit.stet checks these.
@@ -280,6 +292,16 @@ pub State is saved_state.Stored {
     })
 
     tx.guard_rule("only the product adds activity, and nobody alters it", by_product)
+
+    removals_by_product = removals.all_changes(before.removals, (_, was, _) => {
+      was is none and tx.role == product_role
+    })
+
+    tx.guard_rule("only the product adds a removal, and nobody alters it", removals_by_product)
+    tx.guard_rule(
+      "a removal is kept where it's looked for",
+      audit.removals_can_be_found(before, after),
+    )
 
     // A day is closed by walking the people in order of their numbers, over several changes.
     same_numbers = people.all_changes(before.people, (_, was, now) => {

@@ -57,6 +57,34 @@ test "only the product adds activity, and nobody alters it" {
   expect not is_allowed(with_ann(), role, state => state.activity.remove(key))
 }
 
+fn a_removal() -> Removal {
+  Removal { workspace: "w", change: :removed, at: an_edit().at, reported_at: an_edit().at }
+}
+
+test "only the product adds a removal, and nobody alters it" {
+  (role, key) = (each(0..=operator_role), removal_key("a", "ann", a_removal()))
+  is_added = is_allowed(State {}, role, state => state.removals.put(key, a_removal()))
+  expect is_added == (role == product_role)
+
+  var before = State {}
+  before.removals.insert(key, a_removal())
+  later = Removal { ..a_removal(), at: a_removal().at + 1h }
+  expect not is_allowed(before, role, state => state.removals.put(key, later))
+  expect not is_allowed(before, role, state => state.removals.remove(key))
+}
+
+test "a removal is kept where it's looked for" {
+  for key in [
+    removal_key("a", "Ann", a_removal()),
+    removal_key("a", "ann", Removal { ..a_removal(), workspace: none }),
+    removal_key("a", "ann", Removal { ..a_removal(), change: :made_guest }),
+    removal_key("a", "ann", Removal { ..a_removal(), at: a_removal().at - 1ms }),
+  ] {
+    expect broken_rule(State {}, product_role, state => state.removals.put(key, a_removal()))
+      == "a removal is kept where it's looked for"
+  }
+}
+
 test "a person keeps their number" {
   renumbered = Person { number: 1, first_day: march_1 }
   expect not is_allowed(

@@ -2,7 +2,10 @@
 import server/scenarios { TestClient, anonymous }
 import server/two_worlds
 import ./main
-import ./scenes { add_customer, event, issue_key, operator, put_contract, send_events, with_server }
+import ./scenes {
+  add_customer, event, issue_key, operator, put_contract, removal, send_events, send_removals,
+  with_server,
+}
 
 test "an outsider can't tell that we're a customer" with scenarios {
   set_time_limit(5m)
@@ -24,6 +27,7 @@ test "an outsider can't tell that we're a customer" with scenarios {
 // Gives the customer these people, a warning and a statement.
 fn bill(customer: Str, people: [Str], active_on: Str, seats: Int) {
   expect send_events(customer, people.map(name => event(name, active_on))).status() == 200
+  expect send_removals(customer, [removal(people[1], active_on, "at {active_on}")]).status() == 200
   expect put_contract(customer, "2026-11-28", seats).status() == 201
   scenarios.wait(10s)
 }
@@ -55,8 +59,11 @@ test "nor who we have or what we owe, even if we have some of their people" with
     bill("bolt", ["ann", "bo"], "2027-02-20", seats: 1)
     outsiders =
       ["admin", "finance"].map(role => issue_key("bolt", role, role).client) + [anonymous()]
-    paths =
-      reads_of_people + ["contracts", "keys", "warnings", "statements", "statements/2026-11-28"]
+    paths = reads_of_people + [
+      "contracts", "keys", "warnings", "statements", "statements/2026-11-28",
+      "removals?email=bo@example.com",
+    ]
+
     before = outsiders.map(it => replies(it, "acme", paths) + replies(it, "bolt", paths))
 
     bill("acme", ["di", "bo", "ann"], "2027-02-10", seats: 0)

@@ -13,6 +13,7 @@ import ./closing
 import ./contracts
 import ./customers
 import ./notices { Mailer }
+import ./removals
 import ./reports
 import ./state { database, operator_role }
 import ./statements
@@ -24,6 +25,7 @@ fn add_routes(edit router: http.Router<Text>, mailer: Mailer?) {
   customers.add_routes(edit router)
   contracts.add_routes(edit router)
   reports.add_routes(edit router)
+  removals.add_routes(edit router)
   usage.add_routes(edit router)
   statements.add_routes(edit router)
   closing.add_job(edit router)

@@ -30,6 +30,8 @@ fn set_up_customer(name: Str) -> Customer {
     expect finance.get("/customers/{name}/statements/2026-11-28/{trace_path}").status() == 200
   }
 
+  expect finance.get("/customers/{name}/removals?email=person0@example.com").status() == 200
+
   Customer {
     people: [admin, finance],
     staff: [operator(), product()],

@@ -124,7 +124,7 @@ fn standing_since(
   claim every everything: List<Activity> {
     if policy.after_dormancy(dormant_on, day) returns own {
       if is_readable(state, customer, person, own, day, everything) {
-        result.class == classify(own, day, everything).class
+        result.class == classify(own, day, everything, []).class
       }
     }
   }
@@ -133,7 +133,7 @@ fn standing_since(
   claim every shown in result.evidence { is_since(dormant_on, shown) }
 
   own = policy.after_dormancy(dormant_on, day)
-  classify(own, day, relevant_activity(state, customer, person, own, day))
+  classify(own, day, relevant_activity(state, customer, person, own, day), [])
 }
 
 // The most rows that are read to class one person. A project has at most one row a day, so this
@@ -153,7 +153,7 @@ fn relevant_activity(
 ) -> List<Activity> {
   claim every everything: List<Activity> {
     if is_readable(state, customer, person, policy, day, everything) {
-      classify(policy, day, result).class == classify(policy, day, everything).class
+      classify(policy, day, result, []).class == classify(policy, day, everything, []).class
     }
   }
 

@@ -26,7 +26,7 @@ test "what's stored and read back classes a person as all of their activity woul
   policy = Policy { dormant_after_days: days + 1, free_guest_projects: free_projects }
   for day in first_day.through(time.Date { ..first_day, day: 11 }) {
     found = relevant_activity(state, "acme", "ann@example.com", policy, day)
-    expect classify(policy, day, found).class == classify(policy, day, everything).class
+    expect classify(policy, day, found, []).class == classify(policy, day, everything, []).class
     expect relevant_activity(state, "acm", "ann@example.com", policy, day).is_empty()
     expect relevant_activity(state, "acme", "ann@example.co", policy, day).is_empty()
   }
@@ -51,5 +51,5 @@ test "daily edits of the free projects don't hide an older edit of one more" {
   (policy, day) =
     (Policy { dormant_after_days: 30, free_guest_projects: 2 }, time.Date { ..first_day, day: 30 })
   found = relevant_activity(state, "acme", "ann@example.com", policy, day)
-  expect classify(policy, day, found).class is :full_member
+  expect classify(policy, day, found, []).class is :full_member
 }

@@ -22,6 +22,43 @@ pub type Change = removed | made_guest
 pub data Removal { workspace: Label?, change: Change, at: Moment, reported_at: Moment }
 pub Removal is Json
 
+// What some removals have ended, as of one day: the activity that's before these times. A busy
+// person's rows can be tested against it without going through the removals for each.
+pub type Cutoff { everywhere: Moment? = none, by_workspace: Map<Text, Moment> = Map() }
+
+pub fn Cutoff.new(removals: [Removal], day: time.Date) -> Cutoff {
+  claim every it: Activity { result.ends(it) == is_ended(removals, day, it) }
+
+  var cutoff = Cutoff {}
+  for removal in removals {
+    if removal.at >= day.start_of_day() + 24h { continue }
+
+    // It reaches to the end of its own day, but not to what's done on the day that's being classed.
+    until = min(time.date(removal.at).start_of_day() + 24h, day.start_of_day())
+    if removal.workspace is some(workspace) {
+      cutoff.by_workspace[workspace] = max(until, cutoff.by_workspace.get(workspace) else until)
+    } else {
+      cutoff.everywhere = max(until, cutoff.everywhere else until)
+    }
+  }
+
+  cutoff
+}
+
+pub fn Cutoff.ends(self, activity: Activity) -> Bool {
+  @ends_everywhere(activity.at)
+    or (@by_workspace.get(activity.workspace) is some(until) and activity.at < until)
+}
+
+pub fn Cutoff.ends_everywhere(self, at: Moment) -> Bool {
+  @everywhere is some(until) and at < until
+}
+
+// These end all kinds of activity. The others only stop it from counting as a member's.
+pub fn cancelling(removals: [Removal]) -> List<Removal> {
+  removals.filter(it => it.change is :removed)
+}
+
 pub type DormantAfterDays = Int where 1 <= it <= 365
 pub type FreeGuestProjects = Int where 0 <= it <= 100
 
@@ -66,11 +103,13 @@ pub proof fn dormant_until_they_return(
   was: time.Date,
   day: time.Date,
   history: [Activity],
+  removals: [Removal],
 ) {
   require was < day
   require every it in history { it.at < was.start_of_day() + 24h }
-  claim if classify(earlier, was, history).class is :dormant {
-    classify(agreed.following(earlier, time.days_between(was, day)), day, history).class is :dormant
+  claim if classify(earlier, was, history, removals).class is :dormant {
+    classify(agreed.following(earlier, time.days_between(was, day)), day, history, removals).class
+      is :dormant
   }
 }
 
@@ -81,10 +120,11 @@ pub proof fn dormant_while_windows_move_forward(
   was: time.Date,
   day: time.Date,
   history: [Activity],
+  removals: [Removal],
 ) {
   require was < day and earlier.window(was).from <= later.window(day).from
-  claim if classify(earlier, was, history).class is :dormant
-      and classify(later, day, history).class is not :dormant {
+  claim if classify(earlier, was, history, removals).class is :dormant
+      and classify(later, day, history, removals).class is not :dormant {
     history.any(it => was.start_of_day() + 24h <= it.at < day.start_of_day() + 24h)
   }
 }
@@ -95,16 +135,23 @@ pub type Class = full_member | free_guest | dormant
 pub data Standing { class: Class, evidence: List<Activity> = [] }
   where (class is :full_member) == (evidence.size > 0)
 
-// `history` is the person's activity in all of a customer's workspaces, in any order.
-pub fn classify(policy: Policy, day: time.Date, history: [Activity]) -> Standing {
-  claim (result.class is :dormant) == not history.any(it => counts(policy, day, it))
+// `history` and `removals` are the person's in all of a customer's workspaces, in any order.
+pub fn classify(
+  policy: Policy,
+  day: time.Date,
+  history: [Activity],
+  removals: [Removal],
+) -> Standing {
+  claim (result.class is :dormant) == not history.any(it => is_left(policy, day, removals, it))
   claim (result.class is :full_member)
-    == (history.any(it => counts(policy, day, it) and it.role is :member)
-      or projects_edited(history.filter(it => counts(policy, day, it)))
+    == (history.any(it => counts_in_full(policy, day, removals, it) and it.role is :member)
+      or projects_edited(history.filter(it => counts_in_full(policy, day, removals, it)))
         > policy.free_guest_projects)
 
-  // Nobody is billed on evidence that's made up, stale or from a later day,
-  claim every shown in result.evidence { history.has(shown) and counts(policy, day, shown) }
+  // Nobody is billed on evidence that's made up, stale, from a later day, cancelled or reduced,
+  claim every shown in result.evidence {
+    history.has(shown) and counts_in_full(policy, day, removals, shown)
+  }
 
   // or on evidence that wouldn't be enough by itself.
   claim if result.class is :full_member {
@@ -113,14 +160,18 @@ pub fn classify(policy: Policy, day: time.Date, history: [Activity]) -> Standing
   }
 
   window = policy.window(day)
-  recent = history.filter(it => window.from <= it.at < window.until)
-  if recent.is_empty() { return Standing { class: :dormant } }
+  cancelled = Cutoff(cancelling(removals), day)
+  left = history.filter(it => window.from <= it.at < window.until and not cancelled.ends(it))
+  if left.is_empty() { return Standing { class: :dormant } }
 
-  if recent.filter(it => it.role is :member).max_by(it => it.at) is some(latest) {
+  // What's been reduced to a guest's view can't make them billable.
+  reduced = Cutoff(removals, day)
+  in_full = left.filter(it => it.role is :guest or not reduced.ends(it))
+  if in_full.filter(it => it.role is :member).max_by(it => it.at) is some(latest) {
     return Standing { class: :full_member, evidence: [latest] }
   }
 
-  edits = one_edit_per_project(recent, at_most: policy.free_guest_projects + 1)
+  edits = one_edit_per_project(in_full, at_most: policy.free_guest_projects + 1)
   if edits.size <= policy.free_guest_projects { return Standing { class: :free_guest } }
   Standing { class: :full_member, evidence: edits }
 }
@@ -148,6 +199,43 @@ fn one_edit_per_project(history: [Activity], at_most: Size) -> List<Activity> {
 pub spec fn counts(policy: Policy, day: time.Date, activity: Activity) -> Bool {
   days_ago = day.day_number() - activity.at.ms().floor_div(86_400_000)
   0 <= days_ago < policy.dormant_after_days
+}
+
+// Whether the removal bears on the activity when `day` is classed. Only their UTC days matter.
+pub spec fn applies(removal: Removal, day: time.Date, activity: Activity) -> Bool {
+  done_on = activity.at.ms().floor_div(86_400_000)
+  (removal.workspace is none or removal.workspace == some(activity.workspace))
+    and done_on < day.day_number()
+    and done_on <= removal.at.ms().floor_div(86_400_000) <= day.day_number()
+}
+
+pub spec fn is_ended(removals: [Removal], day: time.Date, activity: Activity) -> Bool {
+  removals.any(it => applies(it, day, activity))
+}
+
+pub spec fn is_cancelled(removals: [Removal], day: time.Date, activity: Activity) -> Bool {
+  removals.any(it => it.change is :removed and applies(it, day, activity))
+}
+
+// Whether it counts, if only as a guest's view.
+pub spec fn is_left(
+  policy: Policy,
+  day: time.Date,
+  removals: [Removal],
+  activity: Activity,
+) -> Bool {
+  counts(policy, day, activity) and not is_cancelled(removals, day, activity)
+}
+
+// Whether it counts as what it was. Being made a guest leaves what they did as one alone.
+pub spec fn counts_in_full(
+  policy: Policy,
+  day: time.Date,
+  removals: [Removal],
+  activity: Activity,
+) -> Bool {
+  is_left(policy, day, removals, activity)
+    and not (activity.role is :member and is_ended(removals, day, activity))
 }
 
 // Whether the activity came after the whole of the dormant day, if there was one.

@@ -11,8 +11,8 @@ fn did(role: Role, action: Action, project: Str, at: Str = "2027-03-01T12:00:00Z
   }
 }
 
-fn standing_on(day: Str, history: [Activity]) -> Standing {
-  classify(policy, time.Date.parse(day) else panic("that's a date"), history)
+fn standing_on(day: Str, history: [Activity], removals: [Removal] = []) -> Standing {
+  classify(policy, time.Date.parse(day) else panic("that's a date"), history, removals)
 }
 
 test "a member is billable for 30 days from a view or an edit, at any time of the day" {
@@ -49,3 +49,47 @@ test "a third project makes a guest billable, in any workspace, until one is too
 }
 
 expect standing_on("2027-03-01", []).class is :dormant
+
+fn left(workspace: Label?, change: Change, at: Str = "2027-03-05T12:00:00Z") -> Removal {
+  moment = time.parse(at) else panic("that's a time")
+  Removal { workspace, change, at: moment, reported_at: moment }
+}
+
+test "a removal cancels earlier activity from its own day on, at any time of that day" {
+  at = each("2027-03-05T00:00:00Z", "2027-03-05T23:59:59.999Z", "2027-03-06T01:00:00+02:00")
+  removals = [left(each(some("w"), none), :removed, at)]
+  history = [did(:member, :edit, "w/a")]
+  expect standing_on("2027-03-04", history, removals).class is :full_member
+  expect standing_on("2027-03-05", history, removals).class is :dormant
+
+  that_day = [did(:member, :edit, "w/a", each("2027-03-05T00:00:00Z", "2027-03-05T23:59:59.999Z"))]
+  expect standing_on("2027-03-05", that_day, removals).class is :full_member
+  expect standing_on("2027-03-06", that_day, removals).class is :dormant
+
+  back = [did(:member, :edit, "w/a", "2027-03-06T00:00:00Z")]
+  expect standing_on("2027-03-07", back, removals).class is :full_member
+}
+
+test "the latest removal that has happened counts, whatever the order" {
+  history = [did(:member, :edit, "w/a", "2027-03-03T12:00:00Z")]
+  days = ["01", "09", "05", "02"]
+  workspace: Label? = each(some("w"), none)
+  removals = days.map(day => left(workspace, :removed, "2027-03-{day}T12:00:00Z"))
+  expect standing_on("2027-03-04", history, removals).class is :full_member
+  expect standing_on("2027-03-05", history, removals).class is :dormant
+}
+
+test "a removal from one workspace leaves the others, which are then the evidence" {
+  other = did(:member, :view, "other/a")
+  history = [other, did(:member, :edit, "w/a", "2027-03-02T12:00:00Z")]
+  expect standing_on("2027-03-05", history, [left("w", each(Change.all))]).evidence == [other]
+}
+
+test "being made a guest turns a member's edits into views, and leaves a guest's alone" {
+  made_guest = [left("w", :made_guest)]
+  as_member = ["w/a", "w/b", "w/c"].map(project => did(:member, :edit, project))
+  as_guest = ["w/d", "w/e", "w/f"].map(project => did(:guest, :edit, project))
+  expect standing_on("2027-03-05", as_member + as_guest[..2], made_guest).class is :free_guest
+  expect standing_on("2027-03-05", as_member + as_guest, made_guest).evidence == as_guest
+  expect standing_on("2027-03-05", as_member, made_guest + [left(none, :removed)]).class is :dormant
+}

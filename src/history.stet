@@ -5,7 +5,8 @@ import time
 import server/store
 import ./email
 import ./standing {
-  Activity, Policy, Removal, Standing, classify, counts, has_edit_of, is_since, projects_edited,
+  Activity, Cutoff, Policy, Removal, Standing, cancelling, classify, counts, has_edit_of, is_ended,
+  is_since, projects_edited,
 }
 import ./state { ActivityKey, ActivityKind, Person, State, activity_key, kind_of, removal_key }
 
@@ -90,11 +91,25 @@ pub fn standing_of(
   if day < person.first_day { return none }
   (customer, address) = key
 
+  removals = removals_in_window(state, customer, address, policy, day)
+
   // Nearly everyone is either dormant anyway, or wasn't on any day in the window.
-  usual = standing_since(state, customer, address, policy, day, none)
+  usual = standing_since(state, customer, address, policy, day, removals, none)
   if usual.class is :dormant { return usual }
   dormant_on = last_dormant_day(state, customer, address, policy, day) else return usual
-  standing_since(state, customer, address, policy, day, dormant_on)
+  standing_since(state, customer, address, policy, day, removals, dormant_on)
+}
+
+// A removal from before the window, or after the day, has no bearing on it.
+fn removals_in_window(
+  state: State,
+  customer: Str,
+  person: Str,
+  policy: Policy,
+  day: time.Date,
+) -> List<Removal> {
+  since = time.date(policy.window(day).from)
+  state.removals.all().from((customer, person, since)).through((customer, person, day)).values()
 }
 
 // Returns the latest earlier day in the window to list the person as dormant, under any contract.
@@ -118,13 +133,14 @@ fn standing_since(
   person: Str,
   policy: Policy,
   day: time.Date,
+  removals: [Removal],
   dormant_on: time.Date?,
 ) -> Standing {
   // Only a few rows are read, but all that was ever reported would give the same class.
   claim every everything: List<Activity> {
     if policy.after_dormancy(dormant_on, day) returns own {
       if is_readable(state, customer, person, own, day, everything) {
-        result.class == classify(own, day, everything, []).class
+        result.class == classify(own, day, everything, removals).class
       }
     }
   }
@@ -133,63 +149,49 @@ fn standing_since(
   claim every shown in result.evidence { is_since(dormant_on, shown) }
 
   own = policy.after_dormancy(dormant_on, day)
-  classify(own, day, relevant_activity(state, customer, person, own, day), [])
+  classify(own, day, relevant_activity(state, customer, person, own, day, removals), removals)
 }
 
-// The most rows that are read to class one person. A project has at most one row a day, so this
+// The most rows that are needed to class one person. A project has at most one row a day, so this
 // many edits have to include a project too many.
 pub fn enough_edits(policy: Policy) -> Int {
   policy.dormant_after_days * policy.free_guest_projects + 1
 }
 
-// Returns as much of a person's activity as `classify` needs to class them on `day`. How much that
-// is depends on the policy, and not on how busy they were.
+// Returns as much of a person's activity as `classify` needs to class them on `day`. How much is
+// read depends on the policy and their removals, and not on how busy they were.
 fn relevant_activity(
   state: State,
   customer: Str,
   person: Str,
   policy: Policy,
   day: time.Date,
+  removals: [Removal],
 ) -> List<Activity> {
   claim every everything: List<Activity> {
     if is_readable(state, customer, person, policy, day, everything) {
-      classify(policy, day, result, []).class == classify(policy, day, everything, []).class
+      classify(policy, day, result, removals).class
+        == classify(policy, day, everything, removals).class
     }
   }
 
   // Any activity of an earlier kind here makes the later kinds irrelevant.
-  as_member = latest_of_kind(state, customer, person, policy, day, :as_member, limit: 1)
+  as_member = latest_of_kind(state, customer, person, policy, day, :as_member, removals, limit: 1)
   if not as_member.is_empty() { return as_member }
 
-  edits = latest_of_kind(state, customer, person, policy, day, :guest_edit, enough_edits(policy))
-  if not edits.is_empty() {
-    prove every everything: List<Activity> {
-      if is_readable(state, customer, person, policy, day, everything) {
-        (projects_edited(edits.filter(it => counts(policy, day, it))) > policy.free_guest_projects)
-          == (projects_edited(everything.filter(it => counts(policy, day, it)))
-            > policy.free_guest_projects)
-      }
-    } by {
-      sample_has_enough_projects(edits, everything, policy, day)
-    }
+  removed = cancelling(removals)
+  enough = enough_edits(policy)
+  edits = latest_of_kind(state, customer, person, policy, day, :guest_edit, removed, enough)
+  if not edits.is_empty() { return edits }
 
-    return edits
-  }
+  views = latest_of_kind(state, customer, person, policy, day, :guest_view, removed, limit: 1)
+  if not views.is_empty() or removals.all(it => it.change is :removed) { return views }
 
-  views = latest_of_kind(state, customer, person, policy, day, :guest_view, limit: 1)
-  prove every everything: List<Activity> {
-    if is_readable(state, customer, person, policy, day, everything) {
-      projects_edited(everything.filter(it => counts(policy, day, it))) == 0
-        and projects_edited(views.filter(it => counts(policy, day, it))) == 0
-    }
-  } by {
-    no_more_projects(everything.filter(it => counts(policy, day, it)), [])
-    no_more_projects(views.filter(it => counts(policy, day, it)), [])
-  }
-
-  views
+  // What they did before they were made a guest still keeps them from being dormant.
+  latest_of_kind(state, customer, person, policy, day, :as_member, removed, limit: 1)
 }
 
+// Leaves out the activity that any of `removals` applies to.
 fn latest_of_kind(
   state: State,
   customer: Str,
@@ -197,50 +199,49 @@ fn latest_of_kind(
   policy: Policy,
   day: time.Date,
   kind: ActivityKind,
+  removals: [Removal],
   limit: Int,
 ) -> List<Activity> {
   require 1 <= limit <= 100_000
   claim every everything: List<Activity> {
     if is_readable(state, customer, person, policy, day, everything) {
-      is_sample(result, everything, policy, day, kind, limit)
+      is_sample(
+        result,
+        everything.filter(it => not is_ended(removals, day, it)),
+        policy,
+        day,
+        kind,
+        limit,
+      )
     }
   }
 
+  cutoff = Cutoff(removals, day)
   since = time.date(policy.window(day).from)
-  rows = state.activity.all()
-    .from((customer, person, kind.name, since))
-    .through((customer, person, kind.name, day))
-    .reversed()
-    .limit(limit)
-    .to_list()
+  var found = List<Activity>(), resume: ActivityKey? = none
+  loop {
+    rows = state.activity.all()
+      .from((customer, person, kind.name, since))
+      .through((customer, person, kind.name, day))
+      .before(resume.take())
+      .reversed()
 
-  prove every (key, it) in rows {
-    state.activity.row(key) == some(it)
-      and is_between((customer, person, kind.name, since), (customer, person, kind.name, day), key)
-  }
-
-  prove rows.all_distinct(it => it.0)
-  prove if rows.size < limit {
-    every key: ActivityKey {
-      if state.activity.row(key) is some(it)
-          and is_between(
-            (customer, person, kind.name, since),
-            (customer, person, kind.name, day),
-            key,
-          ) {
-        rows.has((key, it))
+    for row in rows {
+      activity = row.value()
+      if cutoff.ends_everywhere(activity.at) { return found }
+      if cutoff.ends(activity) {
+        resume = start_of_workspace(row.key())
+        break
       }
-    }
-  }
 
-  found = rows.map(row => row.1)
-  prove every everything: List<Activity> {
-    if is_readable(state, customer, person, policy, day, everything) {
-      is_sample(found, everything, policy, day, kind, limit)
+      found.push(activity)
+      if found.size == limit { return found }
     }
-  } by {
-    rows_are_a_sample(state, customer, person, policy, day, kind, limit, rows, everything)
-  }
 
-  found
+    if resume is none { return found }
+  }
 }
+
+// Returns a key that's just before the day's rows for this workspace. A removal treats them all
+// alike, so a walk that has seen one can skip the rest.
+fn start_of_workspace(key: ActivityKey) -> ActivityKey { (key.0, key.1, key.2, key.3, key.4, "") }

@@ -1,34 +1,55 @@
-import ./standing { Action, Role }
+import ./standing { Action, Change, Label, Role }
 
 type Few = Int where 0 <= it <= 3
 type Hour = Int where 0 <= it < 24 * 6
 data Done { hour: Hour, workspace: Bool, project: Few, role: Role, action: Action }
+data Left { hour: Hour, workspace: Bool?, change: Change }
 
 const first_day = time.Date { year: 2027, month: 3, day: 1 }
 
+// One name begins with the other, which tries the order of the keys.
+fn workspace_name(is_first: Bool) -> Label {
+  if is_first { "w" } else { "w\u{0}" }
+}
+
+fn Left.removal(self) -> Removal {
+  at = first_day.start_of_day() + 1h * @hour
+  Removal { workspace: @workspace.map(workspace_name), change: @change, at, reported_at: at }
+}
+
 test "what's stored and read back classes a person as all of their activity would" (
   done: List<Done>,
+  left: List<Left>,
   is_only_a_guest: Bool,
   days: Few,
   free_projects: Few,
 ) {
   everything = done.map(it => Activity {
     at: first_day.start_of_day() + 1h * it.hour,
-    workspace: "{it.workspace}",
+    workspace: workspace_name(it.workspace),
     project: "{it.project}",
     role: if is_only_a_guest { :guest } else { it.role },
     action: it.action,
   })
 
+  removals = left.first_items(each(0, 2, left.size)).map(it => it.removal())
   var state = State {}
   for activity in everything { _ = record(edit state, "acme", "ann@example.com", activity) }
+  for removal in removals {
+    _ = record_removal(edit state, "acme", "ann@example.com", removal)
+  }
 
   policy = Policy { dormant_after_days: days + 1, free_guest_projects: free_projects }
   for day in first_day.through(time.Date { ..first_day, day: 11 }) {
-    found = relevant_activity(state, "acme", "ann@example.com", policy, day)
-    expect classify(policy, day, found, []).class == classify(policy, day, everything, []).class
-    expect relevant_activity(state, "acm", "ann@example.com", policy, day).is_empty()
-    expect relevant_activity(state, "acme", "ann@example.co", policy, day).is_empty()
+    recent = removals_in_window(state, "acme", "ann@example.com", policy, day)
+    found = relevant_activity(state, "acme", "ann@example.com", policy, day, recent)
+    expect classify(policy, day, found, recent).class
+      == classify(policy, day, everything, removals).class
+
+    for (customer, person) in [("acm", "ann@example.com"), ("acme", "ann@example.co")] {
+      expect relevant_activity(state, customer, person, policy, day, []).is_empty()
+      expect removals_in_window(state, customer, person, policy, day).is_empty()
+    }
   }
 }
 
@@ -50,6 +71,6 @@ test "daily edits of the free projects don't hide an older edit of one more" {
 
   (policy, day) =
     (Policy { dormant_after_days: 30, free_guest_projects: 2 }, time.Date { ..first_day, day: 30 })
-  found = relevant_activity(state, "acme", "ann@example.com", policy, day)
+  found = relevant_activity(state, "acme", "ann@example.com", policy, day, [])
   expect classify(policy, day, found, []).class is :full_member
 }

@@ -217,16 +217,9 @@ fn latest_of_kind(
   }
 
   cutoff = Cutoff(removals, day)
-  since = time.date(policy.window(day).from)
   var found = List<Activity>(), resume: ActivityKey? = none
   loop {
-    rows = state.activity.all()
-      .from((customer, person, kind.name, since))
-      .through((customer, person, kind.name, day))
-      .before(resume.take())
-      .reversed()
-
-    for row in rows {
+    for row in latest_first(state, customer, person, policy, day, kind, resume.take()) {
       activity = row.value()
       if cutoff.ends_everywhere(activity.at) { return found }
       if cutoff.ends(activity) {
@@ -242,6 +235,46 @@ fn latest_of_kind(
   }
 }
 
+// Walks the person's rows of this kind in the window, or just those before the key `resume`.
+fn latest_first(
+  state: State,
+  customer: Str,
+  person: Str,
+  policy: Policy,
+  day: time.Date,
+  kind: ActivityKind,
+  resume: ActivityKey?,
+) -> store.Iter<ActivityKey, Activity, store.OnDisk> {
+  state.activity.all()
+    .from((customer, person, kind.name, time.date(policy.window(day).from)))
+    .through((customer, person, kind.name, day))
+    .before(resume)
+    .reversed()
+}
+
 // Returns a key that's just before the day's rows for this workspace. A removal treats them all
 // alike, so a walk that has seen one can skip the rest.
 fn start_of_workspace(key: ActivityKey) -> ActivityKey { (key.0, key.1, key.2, key.3, key.4, "") }
+
+// Returns the workspaces where the person's activity counts as a member's on `day`, in byte order.
+pub fn member_of(state: State, key: (Text, Text), policy: Policy, day: time.Date) -> List<Text> {
+  (customer, person) = key
+  own = policy.after_dormancy(last_dormant_day(state, customer, person, policy, day), day)
+  cutoff = Cutoff(removals_in_window(state, customer, person, own, day), day)
+  var found = Set<Text>(), resume: ActivityKey? = none
+  loop {
+    rows = latest_first(state, customer, person, own, day, :as_member, resume)
+      .limit(rows_between_skips)
+      .to_list()
+
+    for (_, activity) in rows {
+      if not cutoff.ends(activity) { found.add(activity.workspace) }
+    }
+
+    if rows.size < rows_between_skips { return found.keys().sorted() }
+    resume = start_of_workspace(rows[rows.size - 1].0)
+  }
+}
+
+// Starting a walk costs more than reading a few rows that add nothing.
+const rows_between_skips = 32

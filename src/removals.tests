@@ -195,6 +195,12 @@ fn counted_today() -> List<Int> {
   ["full_members", "dormant", "extra_seats"].map(field => today.int_at(field))
 }
 
+// Each person's `member_of`, as JSON.
+fn workspaces_today() -> List<Text> {
+  listed = read("people")
+  List.filled_by(listed.int_at("people.size"), i => listed.json_at("people.{i}.member_of"))
+}
+
 test "a late removal lowers today's count, and leaves the closed days" with scenarios {
   with_server(() => {
     begin()
@@ -204,11 +210,13 @@ test "a late removal lowers today's count, and leaves the closed days" with scen
     )
     backdate("2027-01-01", seats: 2)
     expect counted_today() == [3, 0, 1]
+    expect workspaces_today() == [`["u"]`, `["u"]`, `["u","v"]`]
 
     report([], ["bob", "cy"].map(name => removal(name, "2027-01-03", "u")))
     kill()
     start([])
     expect counted_today() == [2, 1, 0]
+    expect workspaces_today() == [`["u"]`, "[]", `["v"]`]
     expect column(read("days"), "days", "full_members") == List<Text>.filled(5, "3")
 
     report([event("bob", "2027-01-06", action: "view", project: "u/A", at: "09:00:00")], [])
@@ -254,5 +262,35 @@ test "a removal holds across contracts, and so does the dormancy that it brings"
     for path in [1, 2, 3, 4, 5].map(day => "days/2027-01-0{day}") + ["people"] {
       expect column(read(path), "people", "class") == ["dormant", "dormant"]
     }
+  })
+}
+
+test "member_of has just the workspaces that count as a member's today" with scenarios {
+  with_server(() => {
+    begin()
+    report([did("ann", "2026-10-01"), did("bo", "2027-01-06", "u/A", "guest")], [])
+    backdate("2026-01-01")
+    expect put_contract("acme", "2027-01-01", seats: 0).status() == 201
+    scenarios.wait(1m)
+
+    // The closed days list Ann as dormant, and have never listed Cy.
+    report([did("ann", "2027-01-05", "late/A"), did("ann", "2027-01-06", "back/A")], [])
+    busy = List.filled_by(100, i => did("cy", "2027-01-04", "b/{i}"))
+    others = ["é", "a", "Z", "b", "gone", "demoted"].map(it => did("cy", "2027-01-04", "{it}/A"))
+    report(
+      busy + others + [
+        did("cy", "2026-12-07", "stale/A"),
+        did("cy", "2026-12-08", "oldest/A"),
+        did("cy", "2027-01-05", "visited/A", "guest"),
+        did("cy", "2027-01-06", "today/A"),
+      ],
+      [
+        removal("cy", "2027-01-04", "gone"),
+        removal("cy", "2027-01-06", "demoted", change: "made_guest"),
+        removal("cy", "2027-01-06", "today"),
+      ],
+    )
+
+    expect workspaces_today() == [`["back"]`, "[]", `["Z","a","b","oldest","today","é"]`]
   })
 }

@@ -6,7 +6,7 @@ import server/http { Request, SignedIn }
 import server/verbs { Verbs }
 import ./access
 import ./headcount { Level }
-import ./history { standing_of }
+import ./history { member_of, standing_of }
 import ./paging { Paging }
 import ./standing { Activity, Class, Policy, Standing }
 import ./state { DayRecord, State, Warning, database }
@@ -62,7 +62,13 @@ fn show_today(caller: SignedIn<Text>, request: Request, customer: Str) -> DayVie
   })
 }
 
-data PersonView is Json { email: Text, class: Class, evidence: List<Activity> }
+data PersonView is Json {
+  email: Text,
+  class: Class,
+  evidence: List<Activity>,
+  member_of: List<Text>,
+}
+
 data PeopleList is Json { day: time.Date, people: List<PersonView>, next: Text? }
 
 fn list_people(
@@ -78,7 +84,18 @@ fn list_people(
     rows = state.people.all().under(viewer.customer)
     page = rows.page(paging.cursor, paging.limit, (key, person) => {
       found = try standing_of(state, key, person, policy, today)
-      PersonView { email: key.1, class: found.class, evidence: found.evidence }
+      workspaces = if found.class is :full_member {
+        member_of(state, key, policy, today)
+      } else {
+        []
+      }
+
+      PersonView {
+        email: key.1,
+        class: found.class,
+        evidence: found.evidence,
+        member_of: workspaces,
+      }
     })
 
     PeopleList { day: today, people: page.items, next: page.next }

@@ -154,6 +154,21 @@ pub fn evidence_follows_dormancy(before: State, after: State) -> Bool {
   })
 }
 
+// No removal that's been reported cancels a full member's evidence, or reduces it to a view.
+pub fn evidence_outlasts_removals(before: State, after: State) -> Bool {
+  after.entries.all_changes(before.entries, ((customer, day, person), _, now) => {
+    entry = now else return true
+    earlier = entry.standing.evidence.filter(it => time.date(it.at) < day)
+    oldest = earlier.map(it => time.date(it.at)).min() else return true
+    since = after.removals.all().from((customer, person, oldest)).through((customer, person, day))
+    not since.values().any(removal => earlier.any(it => {
+      time.date(it.at) <= time.date(removal.at)
+        and (removal.workspace else it.workspace) == it.workspace
+        and (removal.change is :removed or it.role is :member)
+    }))
+  })
+}
+
 // Each day's count moves by just that day's entries, at that customer.
 pub fn counts_match_entries(before: State, after: State) -> Bool {
   var unmatched = Map<(Text, time.Date), Line>()

@@ -367,6 +367,11 @@ pub State is saved_state.Stored {
       audit.evidence_follows_dormancy(before, after),
     )
 
+    tx.guard_rule(
+      "nobody is billed on activity that a removal cancelled or reduced",
+      audit.evidence_outlasts_removals(before, after),
+    )
+
     billable = entries.total_change(before.entries, it => Int(it.standing.class is :full_member))
     extra = entries.total_change(before.entries, it => Int(it.is_extra))
     days_add_up = days.total_change(before.days, it => it.count.full_members) == billable

@@ -282,8 +282,16 @@ test "a person is billed only on activity that's recent and enough" {
 
 // Returns the rule that's broken if Ann's day is closed on this activity, which really is hers.
 // `dormant` is the key of an entry that already lists someone as that.
-fn billing_on(evidence: [Activity], dormant: (Text, time.Date, Text)? = none) -> Text? {
+fn billing_on(
+  evidence: [Activity],
+  dormant: (Text, time.Date, Text)? = none,
+  removed: (Text, Text, Removal)? = none,
+) -> Text? {
   var before = with_contract()
+  if removed is some((customer, person, removal)) {
+    before.removals.put(removal_key(customer, person, removal), removal)
+  }
+
   if dormant is some(key) {
     before.entries.put(key, Entry { standing: Standing { class: :dormant }, is_extra: false })
   }
@@ -310,6 +318,35 @@ test "someone who was dormant is billed only on what they did afterward" {
   for other in [("a", dormant_on, "anna"), ("b", dormant_on, "ann"), ("a", march_2, "ann")] {
     expect billing_on([too_soon], dormant: other) is none
   }
+}
+
+test "nobody is billed on activity that a removal cancelled or reduced" {
+  rule = "nobody is billed on activity that a removal cancelled or reduced"
+  earlier = Activity { ..an_edit(), at: an_edit().at - 36h }
+  edits = ["p", "q"].map(project => Activity { ..an_edit(), role: :guest, project })
+  with_third = edits + [Activity { ..earlier, role: :guest, project: "r" }]
+
+  // The first and last moments of the days from the activity's to the one that's billed.
+  (first, last) = (earlier.at - 12h, an_edit().at + 24h - 1ms)
+  (workspace, change): (standing.Label?, standing.Change) =
+    (each(some("w"), none), each(standing.Change.all))
+  removal = Removal { ..a_removal(), workspace, change, at: each(first, last) }
+  anns: (Text, Text, Removal) = ("a", "ann", removal)
+  expect billing_on([earlier], removed: anns) == rule
+  expect billing_on([an_edit()], removed: anns) is none
+
+  broken = billing_on(with_third, removed: anns)
+  expect if change is :removed { broken == rule } else { broken is none }
+
+  others: List<(Text, Text, Removal)> = [
+    ("a", "anna", removal),
+    ("b", "ann", removal),
+    ("a", "ann", Removal { ..removal, workspace: "other" }),
+    ("a", "ann", Removal { ..removal, at: first - 1ms }),
+    ("a", "ann", Removal { ..removal, at: last + 1ms }),
+  ]
+
+  for other in others { expect billing_on([earlier], removed: other) is none }
 }
 
 test "a day is counted under its contract's terms" {

@@ -3,7 +3,7 @@ import time
 import server/scenarios { kill, start }
 import ./closing
 import ./history
-import ./standing { Action, Activity, Class, Policy, Role, Standing }
+import ./standing { Action, Activity, Change, Class, Label, Policy, Removal, Role, Standing }
 import ./state { Contract, Entry, State }
 import ./terms { Terms }
 import ./scenes { add_customer, event, operator, put_contract, send_events, skip_to, with_server }
@@ -120,15 +120,35 @@ type Person = Int where 0 <= it <= 1
 type Day = Int where -8 <= it <= 8
 type Window = Int where 2 <= it <= 8
 
-data Done { person: Person, day: Day, is_at_night: Bool, project: Few, role: Role, action: Action }
+data Done {
+  person: Person,
+  day: Day,
+  is_at_night: Bool,
+  workspace: Bool,
+  project: Few,
+  role: Role,
+  action: Action,
+}
+
+fn moment_of(day: Int, is_at_night: Bool) -> Moment {
+  date_of(day).start_of_day() + if is_at_night { 24h - 1ms } else { 0s }
+}
 
 fn Done.activity(self) -> Activity {
-  at = date_of(@day).start_of_day() + if @is_at_night { 24h - 1ms } else { 0s }
-  Activity { at, workspace: "w", project: "{@project}", role: @role, action: @action }
+  at = moment_of(@day, @is_at_night)
+  Activity { at, workspace: "{@workspace}", project: "{@project}", role: @role, action: @action }
+}
+
+data Left { person: Person, day: Day, is_at_night: Bool, workspace: Bool?, change: Change }
+
+fn Left.removal(self) -> Removal {
+  at = moment_of(@day, @is_at_night)
+  workspace: Label? = if @workspace is some(which) { "{which}" } else { none }
+  Removal { workspace, change: @change, at, reported_at: at }
 }
 
 // The product reports something, and the job then counts some people under each contract.
-data Turn { done: Done, steps_last_year: Few, steps_this_year: Few }
+data Turn { done: Done, left: Left?, steps_last_year: Few, steps_this_year: Few }
 type Turns = List<Turn> where 4 <= it.size <= 16
 
 // Both people did something long ago, and the last four days of 2026 are still to be closed.
@@ -142,7 +162,16 @@ fn near_new_year(terms: Terms) -> State {
     _ = closing.step(edit state, "acme", last_year, Moment.epoch(), batch: 1)
   }
 
-  done = Done { person: 0, day: 0, is_at_night: false, project: 0, role: :member, action: :view }
+  done = Done {
+    person: 0,
+    day: 0,
+    is_at_night: false,
+    workspace: false,
+    project: 0,
+    role: :member,
+    action: :view,
+  }
+
   for person in people {
     long_ago = Activity { ..done.activity(), at: last_year.start_of_day() }
     _ = history.record(edit state, "acme", person, long_ago)
@@ -158,15 +187,27 @@ fn dormant_days(state: State, person: Str) -> List<time.Date> {
 }
 
 // Expects the standing that README.md's words give, from what's been reported and listed so far.
-fn expect_standing(state: State, reported: [Done], terms: Terms, person: Int, day: time.Date) {
+fn expect_standing(
+  state: State,
+  reported: [Done],
+  removals: [Left],
+  terms: Terms,
+  person: Int,
+  day: time.Date,
+) {
   listed = dormant_days(state, people[person])
-  counting = reported.filter(it => {
+  recent = reported.filter(it => {
     it.person == person
       and 0 <= time.days_between(date_of(it.day), day) < terms.dormant_after_days
       and not listed.any(dormant => date_of(it.day) <= dormant < day)
   })
 
-  edited = Set.of(counting.filter(it => it.action is :edit).map(it => it.project))
+  counting = recent.filter_map(it => after_removals(it, removals, day))
+  workspaces = Set.of(counting.filter(it => it.role is :member).map(it => "{it.workspace}"))
+  expect history.member_of(state, ("acme", people[person]), terms.policy(), day)
+    == workspaces.keys().sorted()
+
+  edited = Set.of(counting.filter(it => it.action is :edit).map(it => (it.workspace, it.project)))
   is_billable = counting.any(it => it.role is :member) or edited.size > terms.free_guest_projects
   class: Class = if is_billable {
     :full_member
@@ -180,6 +221,20 @@ fn expect_standing(state: State, reported: [Done], terms: Terms, person: Int, da
     else so_far(state, people[person], terms, day)
   expect found.class == class
   expect found.evidence.all(shown => counting.any(it => it.activity() == shown))
+}
+
+// Returns what the activity counts as on that day, if anything.
+fn after_removals(done: Done, removals: [Left], day: time.Date) -> Done? {
+  if date_of(done.day) == day { return done }
+  taken = removals.filter(it => {
+    it.person == done.person
+      and (it.workspace else done.workspace) == done.workspace
+      and date_of(done.day) <= date_of(it.day) <= day
+  })
+
+  if taken.any(it => it.change is :removed) { return none }
+  if taken.is_empty() or done.role is :guest { return done }
+  Done { ..done, role: :guest, action: :view }
 }
 
 // How the person would be shown if `day` were today.
@@ -202,36 +257,57 @@ test "however reports and two years' days are mixed, only what follows dormancy 
     free_guest_projects,
   }
 
-  var state = near_new_year(terms), reported = List<Done>()
+  var state = near_new_year(terms), reported = List<Done>(), removals = List<Left>()
+  has_removals = each(false, true)
   for turn in turns {
     _ = history.record(edit state, "acme", people[turn.done.person], turn.done.activity())
     reported.push(turn.done)
+    if has_removals and turn.left is some(left) {
+      _ = history.record_removal(edit state, "acme", people[left.person], left.removal())
+      removals.push(left)
+    }
 
     for (starts, steps) in [(last_year, turn.steps_last_year), (new_year, turn.steps_this_year)] {
       for _ in 0..steps {
         contract = state.contracts.get(("acme", starts)) else panic("it's been added")
         if contract.open_day.year > starts.year { break }
         _ = closing.step(edit state, "acme", starts, Moment.epoch(), batch: 1)
-        expect_standing(state, reported, terms, contract.next_person, contract.open_day)
+        expect_standing(state, reported, removals, terms, contract.next_person, contract.open_day)
       }
     }
 
     today =
       state.contracts.get(("acme", new_year))?.open_day.plus_days(1) else panic("it's been added")
-    expect_standing(state, reported, terms, turn.done.person, today)
+    expect_standing(state, reported, removals, terms, turn.done.person, today)
   }
 
   // That holds in the end too, even of a dormant day that was closed after the one that bills them.
+  // Only a removal that came too late for the billed day can be an exception, as NOTES.md says.
   for ((_, day, person), entry) in state.entries.all().to_list() {
     for dormant in dormant_days(state, person).filter(it => it < day) {
-      expect entry.standing.evidence.all(it => dormant < time.date(it.at))
+      expect entry.standing.evidence.all(shown => {
+        dormant < time.date(shown.at) or reported.any(it => {
+          people[it.person] == person
+            and it.activity() == shown
+            and after_removals(it, removals, dormant) is none
+        })
+      })
     }
   }
 }
 
 test "someone whom an earlier release billed on a late report is dormant again" {
   terms = Terms { seats: 0, seat_price_cents: 100, currency: "USD" }
-  late = Done { person: 0, day: -8, is_at_night: false, project: 0, role: :member, action: :edit }
+  late = Done {
+    person: 0,
+    day: -8,
+    is_at_night: false,
+    workspace: false,
+    project: 0,
+    role: :member,
+    action: :edit,
+  }
+
   var state = State {}
   _ = history.record(edit state, "acme", people[0], late.activity())
 

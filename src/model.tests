@@ -3,7 +3,7 @@
 import time
 import ./closing
 import ./history
-import ./standing { Action, Activity, Role }
+import ./standing { Action, Activity, Change, Label, Removal, Role }
 import ./state { Contract, State }
 import ./terms { Terms }
 
@@ -21,6 +21,18 @@ data Done {
   role: Role,
   action: Action,
 }
+
+// A removal, up to three days after a week's activity, which was reported `days_late`.
+data Left {
+  person: Few,
+  week: Week,
+  days_after: Few,
+  days_late: Few,
+  workspace: Bool?,
+  change: Change,
+}
+
+fn Left.day(self) -> Int { @week * 7 + @days_after }
 
 const starts = time.Date { year: 2027, month: 1, day: 1 }
 const quarter_days = [90, 91, 92, 92]
@@ -42,7 +54,14 @@ fn report(edit state: State, customer: Str, done: Done) {
   _ = history.record(edit state, customer, "{name}{done.person}@example.com", activity)
 }
 
-fn run_year(everything: [Done], terms: Terms, batch: Int) -> State {
+fn report_removal(edit state: State, customer: Str, left: Left) {
+  at = date_of(left.day()).start_of_day() + 6h
+  workspace: Label? = if left.workspace is some(which) { "{which}" } else { none }
+  removal = Removal { workspace, change: left.change, at, reported_at: at }
+  _ = history.record_removal(edit state, customer, "Person{left.person}@example.com", removal)
+}
+
+fn run_year(everything: [Done], removals: [Left], terms: Terms, batch: Int) -> State {
   var state = State {}
   state.contracts.insert(("acme", starts), Contract { terms, open_day: starts })
   for day in -14..365 {
@@ -53,6 +72,13 @@ fn run_year(everything: [Done], terms: Terms, batch: Int) -> State {
       if day == 0 { report(edit state, "acme2", Done { ..done, role: :member }) }
     }
 
+    for left in removals {
+      if left.day() + left.days_late == day { report_removal(edit state, "acme", left) }
+      if day == 0 {
+        report_removal(edit state, "acme2", Left { ..left, workspace: none })
+      }
+    }
+
     while day >= 0 and not state.is_closed("acme", date_of(day)) {
       _ = closing.step(edit state, "acme", starts, Moment.epoch(), batch)
     }
@@ -61,12 +87,30 @@ fn run_year(everything: [Done], terms: Terms, batch: Int) -> State {
   state
 }
 
+// Returns what the activity counts as on that day, if anything.
+fn after_removals(done: Done, removals: [Left], day: Int) -> Done? {
+  if done.week * 7 == day { return done }
+  taken = removals.filter(it => {
+    it.person == done.person
+      and it.day() + it.days_late <= day
+      and (it.workspace else done.workspace) == done.workspace
+      and done.week * 7 <= it.day() <= day
+  })
+
+  if taken.any(it => it.change is :removed) { return none }
+  if taken.any(it => it.change is :made_guest) and done.role is :member {
+    return Done { ..done, role: :guest, action: :view }
+  }
+
+  done
+}
+
 // Returns whether the person is billable, for each day of the year.
-fn billable_days(everything: [Done], terms: Terms, person: Int) -> List<Bool> {
+fn billable_days(everything: [Done], removals: [Left], terms: Terms, person: Int) -> List<Bool> {
   var billable = List<Bool>(), dormant_days = List<Int>()
   for day in 0..365 {
     known = everything.filter(it => it.person == person and it.week * 7 + it.days_late <= day)
-    recent = known.filter(it => {
+    recent = known.filter_map(it => after_removals(it, removals, day)).filter(it => {
       day < it.week * 7 + terms.dormant_after_days
         and not (dormant_days.last() is some(listed) and it.week * 7 <= listed)
     })
@@ -87,11 +131,14 @@ fn reported_before(everything: [Done], person: Int) -> Set<Int> {
 
 test "a year's statements agree with the model" (
   everything: List<Done>,
+  all_removals: List<Left>,
   seats: Few,
   window: Window,
   free_guest_projects: Few,
   batch: Few,
 ) {
+  set_time_limit(120s)
+  removals = all_removals[..each(0, all_removals.size)]
   terms = Terms {
     seats,
     seat_price_cents: price,
@@ -100,10 +147,10 @@ test "a year's statements agree with the model" (
     free_guest_projects,
   }
 
-  state = run_year(everything, terms, batch + 1)
+  state = run_year(everything, removals, terms, batch + 1)
   expect state.statements.size() == 4
 
-  is_billable = List.filled_by(4, person => billable_days(everything, terms, person))
+  is_billable = List.filled_by(4, person => billable_days(everything, removals, terms, person))
   var first = 0, credit = 0
   for length in quarter_days {
     var billable = 0
@@ -131,5 +178,35 @@ test "a year's statements agree with the model" (
     expect lines.sum(it => it.extra_days) == totals.extra_days
     first += length
     credit = max(-owed, 0)
+  }
+}
+
+test "over a year, removals bill nobody on more days, and free no day of a member's work" (
+  everything: List<Done>,
+  removals: List<Left>,
+  window: Window,
+  free_guest_projects: Few,
+) {
+  set_time_limit(120s)
+  terms = Terms {
+    seats: 1,
+    seat_price_cents: price,
+    currency: "USD",
+    dormant_after_days: window,
+    free_guest_projects,
+  }
+
+  without = run_year(everything, [], terms, batch: 4)
+  for (key, entry) in run_year(everything, removals, terms, batch: 4).entries.all().to_list() {
+    usual = without.entries.get(key) else panic("a removal lists nobody")
+    is_billed = entry.standing.class is :full_member
+    expect not is_billed or usual.standing.class is :full_member
+    expect not entry.is_extra or usual.is_extra
+    expect is_billed or not everything.any(it => {
+      it.role is :member
+        and it.days_late == 0
+        and date_of(it.week * 7) == key.1
+        and key.2 == "person{it.person}@example.com"
+    })
   }
 }

@@ -294,3 +294,35 @@ test "member_of has just the workspaces that count as a member's today" with sce
     expect workspaces_today() == [`["back"]`, "[]", `["Z","a","b","oldest","today","é"]`]
   })
 }
+
+test "a late removal frees the days of an earlier year, and refunds no later ones" with scenarios {
+  with_server(() => {
+    begin()
+    report([did("zoe", "2026-12-20")], [])
+    backdate("2027-01-01")
+    report([], [removal("zoe", "2026-12-28", "u")])
+    backdate("2026-01-01")
+
+    expect bill("2026-10-01") == (8, 800)
+    expect column(read("days/2026-12-31"), "people", "class") == ["dormant"]
+    expect column(read("days/2027-01-05"), "people", "class") == ["full_member"]
+    expect column(read("people"), "people", "class") == ["dormant"]
+  })
+}
+
+test "a removal from long ago, or from just after midnight tonight, changes nothing"
+    with scenarios {
+  with_server(() => {
+    begin()
+    report([did("ann", "2027-01-01")], [])
+    backdate("2027-01-01")
+    skip_to("2027-01-06T23:57:00Z")
+    ancient = `{"email":"ann@example.com","change":"removed","at":"0000-01-01T00:00:00Z"}`
+    report([], [ancient, removal("ann", "2027-01-07", at: "00:01:00")])
+    expect workspaces_today() == [`["u"]`]
+
+    skip_to("2027-01-07T06:00:00Z")
+    expect read("days/2027-01-06").int_at("totals.full_members") == 1
+    expect counted_today() == [0, 1, 0]
+  })
+}

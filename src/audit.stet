@@ -28,10 +28,19 @@ pub fn activity_can_be_found(before: State, after: State) -> Bool {
   })
 }
 
+// Removals are looked for under certain keys, and only up to the day in `last_removed`.
 pub fn removals_can_be_found(before: State, after: State) -> Bool {
-  after.removals.all_changes(before.removals, (key, _, now) => {
+  none_is_hidden = after.last_removed.all_changes(before.last_removed, (_, was, now) => {
+    earlier = was else return true
+    now is some(later) and earlier <= later
+  })
+
+  none_is_hidden and after.removals.all_changes(before.removals, (key, _, now) => {
     removal = now else return true
-    key == removal_key(key.0, email.normalize(key.1), removal)
+    (customer, address, day, _, _) = key
+    key == removal_key(customer, email.normalize(address), removal)
+      and after.last_removed.get((customer, address)) is some(last)
+      and day <= last
   })
 }
 
@@ -158,6 +167,7 @@ pub fn evidence_follows_dormancy(before: State, after: State) -> Bool {
 pub fn evidence_outlasts_removals(before: State, after: State) -> Bool {
   after.entries.all_changes(before.entries, ((customer, day, person), _, now) => {
     entry = now else return true
+    if not after.last_removed.has((customer, person)) { return true }
     earlier = entry.standing.evidence.filter(it => time.date(it.at) < day)
     oldest = earlier.map(it => time.date(it.at)).min() else return true
     since = after.removals.all().from((customer, person, oldest)).through((customer, person, day))

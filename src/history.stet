@@ -65,16 +65,27 @@ pub fn record_removal(
   removal: Removal,
 ) -> Bool {
   // It lists nobody, gives nobody a place in line, and changes no day.
-  claim identical(state, State { ..old state, removals: state.removals })
+  claim identical(state, State {
+    ..old state,
+    removals: state.removals,
+    last_removed: state.last_removed,
+  })
 
   // A repeat changes nothing.
   claim result
     == ((old state).removals.row(removal_key(customer, email.normalize(address), removal)) is none)
   claim result or identical(state, old state)
 
-  key = removal_key(customer, email.normalize(address), removal)
+  person = email.normalize(address)
+  key = removal_key(customer, person, removal)
   if state.removals.has(key) { return false }
   state.removals.insert(key, removal)
+
+  day = time.date(removal.at)
+  state.last_removed.put(
+    (customer, person),
+    max(day, state.last_removed.get((customer, person)) else day),
+  )
   true
 }
 
@@ -108,7 +119,9 @@ fn removals_in_window(
   policy: Policy,
   day: time.Date,
 ) -> List<Removal> {
+  last = state.last_removed.get((customer, person)) else return []
   since = time.date(policy.window(day).from)
+  if last < since { return [] }
   state.removals.all().from((customer, person, since)).through((customer, person, day)).values()
 }
 

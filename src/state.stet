@@ -143,6 +143,10 @@ pub type State {
   // An address may have removals without being in `people`.
   pub removals: store.Table<RemovalKey, Removal, store.OnDisk> = store.Table(),
 
+  // The latest day of each address's removals. Most have none in a window, and this saves looking
+  // for them on the disk.
+  pub last_removed: store.Table<(Text, Text), time.Date> = store.Table(),
+
   // By customer and day, and then by person, so nobody can be in a day twice.
   pub days: store.Table<(Text, time.Date), DayRecord> = store.Table(),
   pub entries: store.Table<(Text, time.Date, Text), Entry, store.OnDisk, EntryIndexes> =
@@ -245,6 +249,7 @@ pub State is saved_state.Stored {
       people,
       activity,
       removals,
+      last_removed: _,  // audit.stet checks these.
       days,
       entries,
       warnings: _,  // audit.stet checks these.

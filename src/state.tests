@@ -63,7 +63,10 @@ fn a_removal() -> Removal {
 
 test "only the product adds a removal, and nobody alters it" {
   (role, key) = (each(0..=operator_role), removal_key("a", "ann", a_removal()))
-  is_added = is_allowed(State {}, role, state => state.removals.put(key, a_removal()))
+  is_added = is_allowed(State {}, role, state => {
+    _ = history.record_removal(edit state, "a", "ann@a.example", a_removal())
+  })
+
   expect is_added == (role == product_role)
 
   var before = State {}
@@ -74,15 +77,27 @@ test "only the product adds a removal, and nobody alters it" {
 }
 
 test "a removal is kept where it's looked for" {
+  rule = "a removal is kept where it's looked for"
+  var before = State {}
+  for address in ["ann", "Ann"] { before.last_removed.insert(("a", address), march_1) }
   for key in [
     removal_key("a", "Ann", a_removal()),
     removal_key("a", "ann", Removal { ..a_removal(), workspace: none }),
     removal_key("a", "ann", Removal { ..a_removal(), change: :made_guest }),
     removal_key("a", "ann", Removal { ..a_removal(), at: a_removal().at - 1ms }),
   ] {
-    expect broken_rule(State {}, product_role, state => state.removals.put(key, a_removal()))
-      == "a removal is kept where it's looked for"
+    expect broken_rule(before, product_role, state => state.removals.put(key, a_removal())) == rule
   }
+
+  later = Removal { ..a_removal(), at: march_2.start_of_day() }
+  for (address, removal) in [("bo", a_removal()), ("ann", later)] {
+    key = removal_key("a", address, removal)
+    expect broken_rule(before, product_role, state => state.removals.put(key, removal)) == rule
+  }
+
+  sooner = time.Date { ..march_1, month: 2 }
+  expect broken_by_job(before, state => state.last_removed.put(("a", "ann"), sooner)) == rule
+  expect broken_by_job(before, state => state.last_removed.remove(("a", "ann"))) == rule
 }
 
 test "a person keeps their number" {
@@ -290,6 +305,7 @@ fn billing_on(
   var before = with_contract()
   if removed is some((customer, person, removal)) {
     before.removals.put(removal_key(customer, person, removal), removal)
+    before.last_removed.put((customer, person), time.date(removal.at))
   }
 
   if dormant is some(key) {

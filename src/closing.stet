@@ -7,7 +7,8 @@ import server/saved_state { Tx }
 import ./history { standing_of }
 import ./notices { Notice }
 import ./settlement { settle }
-import ./state { Contract, DayRecord, Entry, Line, State, Statement, Warning, database }
+import ./standing { Policy }
+import ./state { Contract, DayRecord, Entry, Line, Person, State, Statement, Warning, database }
 import ./terms { Period, Terms, contract_year, quarter_of }
 
 pub fn add_job(edit router: http.Router<Text>) {
@@ -42,13 +43,7 @@ pub fn step(
   // The whole day is counted under the terms that it was begun with.
   var record = state.days.get((customer, day)) else state.begin_day(customer, day, contract.terms)
 
-  people = state.people
-    .all_by(it => it.number)
-    .under(customer)
-    .from((customer, contract.next_person))
-    .limit(min(batch, activity_rows_per_step.ceil_div(history.enough_edits(record.policy))))
-    .to_list()
-
+  people = next_people(state, customer, contract, record.policy, batch)
   for (key, person) in people {
     standing = standing_of(state, key, person, record.policy, day) else continue
     is_extra = record.count.add(standing.class)
@@ -64,6 +59,28 @@ pub fn step(
   state.contracts.put((customer, starts), contract)
   if contract.next_person < state.people.count_under(customer) { return [] }
   close_day(edit state, customer, starts, contract, record, now)
+}
+
+// Returns up to `batch` of the people who have yet to be classed, but fewer if they could take
+// long.
+fn next_people(
+  state: State,
+  customer: Str,
+  contract: Contract,
+  policy: Policy,
+  batch: Int,
+) -> List<((Text, Text), Person)> {
+  waiting =
+    state.people.all_by(it => it.number).under(customer).from((customer, contract.next_person))
+
+  var people = List<((Text, Text), Person)>(), rows = 0
+  for row in waiting.limit(batch) {
+    people.push((row.key(), row.value()))
+    rows += history.rows_to_class(state, row.key(), policy, contract.open_day)
+    if rows >= activity_rows_per_step { break }
+  }
+
+  people
 }
 
 fn close_day(

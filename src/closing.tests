@@ -2,7 +2,7 @@ import json
 import tasks
 import server/scenarios
 import ./scenes { add_customer, event, operator, put_contract, send_events, skip_to, with_server }
-import ./standing { Activity }
+import ./standing { Activity, Removal }
 import ./terms { Terms }
 
 test "a day closes at 06:00 the next morning, and a late report only counts from then on"
@@ -209,4 +209,25 @@ test "under the most generous terms, where one guest can take long to class, a s
 
   _ = step(edit state, "acme", march_1, Moment.epoch(), people_per_step)
   expect state.entries.size() == 2
+}
+
+test "so it does if people have left many workspaces, whose rows it may have to pass over" {
+  var state = State {}
+  terms = Terms { seats: 1, seat_price_cents: 100, currency: "USD" }
+  state.contracts.insert(("acme", march_1), Contract { terms, open_day: march_1 })
+  at = march_1.start_of_day()
+  for name in ["ann", "bo", "cy"] {
+    report(edit state, name)
+    for workspace in 0..60 {
+      removal = Removal { workspace: "{workspace}", change: :removed, at, reported_at: at }
+      _ = history.record_removal(edit state, "acme", "{name}@example.com", removal)
+    }
+  }
+
+  for counted in [2, 3] {
+    _ = step(edit state, "acme", march_1, Moment.epoch(), people_per_step)
+    expect state.entries.size() == counted
+  }
+
+  expect state.is_closed("acme", march_1)
 }

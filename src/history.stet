@@ -165,9 +165,17 @@ fn standing_since(
   classify(own, day, relevant_activity(state, customer, person, own, day, removals), removals)
 }
 
+// Returns roughly the most rows that are read to class this person. Each workspace that they've
+// left may have some to pass over on every day.
+pub fn rows_to_class(state: State, key: (Text, Text), policy: Policy, day: time.Date) -> Int {
+  removals = removals_in_window(state, key.0, key.1, policy, day)
+  workspaces = Set.of(removals.filter_map(it => it.workspace)).size
+  enough_edits(policy) + removals.size + workspaces * policy.dormant_after_days * rows_between_skips
+}
+
 // The most rows that are needed to class one person. A project has at most one row a day, so this
 // many edits have to include a project too many.
-pub fn enough_edits(policy: Policy) -> Int {
+fn enough_edits(policy: Policy) -> Int {
   policy.dormant_after_days * policy.free_guest_projects + 1
 }
 
@@ -232,10 +240,13 @@ fn latest_of_kind(
   cutoff = Cutoff(removals, day)
   var found = List<Activity>(), resume: ActivityKey? = none
   loop {
+    var passed = 0
     for row in latest_first(state, customer, person, policy, day, kind, resume.take()) {
       activity = row.value()
       if cutoff.ends_everywhere(activity.at) { return found }
       if cutoff.ends(activity) {
+        passed += 1
+        if passed < rows_between_skips { continue }
         resume = start_of_workspace(row.key())
         break
       }
@@ -265,6 +276,9 @@ fn latest_first(
     .reversed()
 }
 
+// A skip starts a new walk, which costs about as much as reading this many rows.
+const rows_between_skips = 16
+
 // Returns a key that's just before the day's rows for this workspace. A removal treats them all
 // alike, so a walk that has seen one can skip the rest.
 fn start_of_workspace(key: ActivityKey) -> ActivityKey { (key.0, key.1, key.2, key.3, key.4, "") }
@@ -288,6 +302,3 @@ pub fn member_of(state: State, key: (Text, Text), policy: Policy, day: time.Date
     resume = start_of_workspace(rows[rows.size - 1].0)
   }
 }
-
-// Starting a walk costs more than reading a few rows that add nothing.
-const rows_between_skips = 32

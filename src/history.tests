@@ -74,3 +74,24 @@ test "daily edits of the free projects don't hide an older edit of one more" {
   found = relevant_activity(state, "acme", "ann@example.com", policy, day, [])
   expect classify(policy, day, found, []).class is :full_member
 }
+
+test "a busy workspace that's been left hides none of its neighbors' rows" {
+  (busy, role) = (each(15, 16, 17, 40), each(Role.all))
+  var state = State {}, kept = List<Activity>()
+  for hour in [0, 24, 48] {
+    for (workspace, projects) in [("w", 1), ("w\u{0}", busy), ("w\u{0}\u{0}", 1)] {
+      for project in 0..projects {
+        at = first_day.start_of_day() + 1h * hour
+        activity = Activity { at, workspace, project: "{hour}{project}", role, action: :edit }
+        _ = record(edit state, "acme", "ann@example.com", activity)
+        if projects == 1 { kept.push(activity) }
+      }
+    }
+  }
+
+  removals = [Left { hour: 48, workspace: false, change: :removed }.removal()]
+  policy = Policy { dormant_after_days: 30, free_guest_projects: 2 }
+  (day, kind) = (time.Date { ..first_day, day: 4 }, kind_of(role, :edit))
+  expect latest_of_kind(state, "acme", "ann@example.com", policy, day, kind, removals, limit: 10)
+    == kept.reversed()
+}

@@ -5,10 +5,12 @@ import time
 import server/store
 import ./email
 import ./standing {
-  Activity, Cutoff, Policy, Removal, Standing, cancelling, classify, counts, has_edit_of, is_ended,
-  is_since, projects_edited,
+  Activity, Cutoff, Policy, Removal, Standing, applies, cancelling, class_of, classify, counts,
+  counts_in_full, has_edit_of, is_cancelled, is_ended, is_left, is_since, projects_edited,
 }
-import ./state { ActivityKey, ActivityKind, Person, State, activity_key, kind_of, removal_key }
+import ./state {
+  ActivityKey, ActivityKind, Person, RemovalKey, State, activity_key, kind_of, removal_key,
+}
 
 // Returns false if the person is already known to have done this in that project on that day. So a
 // report can be repeated, or overlap another, without changing anything.
@@ -64,6 +66,21 @@ pub fn record_removal(
   address: email.Address,
   removal: Removal,
 ) -> Bool {
+  // It joins the removals of this address at this customer, and no other.
+  claim every whose: (Text, Text) {
+    every reported: List<Removal> {
+      if has_removals(old state, whose.0, whose.1, reported) {
+        is_theirs = whose.0 == customer and whose.1 == email.normalize(address)
+        has_removals(
+          state,
+          whose.0,
+          whose.1,
+          if is_theirs { reported + [removal] } else { reported },
+        )
+      }
+    }
+  }
+
   // It lists nobody, gives nobody a place in line, and changes no day.
   claim identical(state, State {
     ..old state,
@@ -99,6 +116,39 @@ pub fn standing_of(
 ) -> Standing? {
   claim (result is none) == (day < person.first_day)
 
+  // Only a few rows are read, but the class is the one that all of their activity and removals
+  // would give, in the part of the window that follows the last day to list them as dormant.
+  claim every dormant_on: time.Date? {
+    if was_last_dormant_on(key, policy, day, dormant_on)
+        and result is some(found)
+        and policy.after_dormancy(dormant_on, day) returns own {
+      every everything: List<Activity> {
+        every reported: List<Removal> {
+          if is_readable(state, key.0, key.1, day, everything)
+              and has_removals(state, key.0, key.1, reported) {
+            found.class == class_of(own, day, everything, reported)
+          }
+        }
+      }
+    }
+  }
+
+  // Nobody is billed on what they did before they were dormant,
+  claim every dormant_on: time.Date? {
+    if was_last_dormant_on(key, policy, day, dormant_on) and result is some(found) {
+      every shown in found.evidence { is_since(dormant_on, shown) }
+    }
+  }
+
+  // or on what any removal has cancelled or reduced.
+  claim every reported: List<Removal> {
+    if result is some(found)
+        and is_in_order(key.0, key.1, day)
+        and has_removals(state, key.0, key.1, reported) {
+      every shown in found.evidence { counts_in_full(policy, day, reported, shown) }
+    }
+  }
+
   if day < person.first_day { return none }
   (customer, address) = key
 
@@ -119,10 +169,30 @@ fn removals_in_window(
   policy: Policy,
   day: time.Date,
 ) -> List<Removal> {
-  last = state.last_removed.get((customer, person)) else return []
+  claim every reported: List<Removal> {
+    if is_in_order(customer, person, day) and has_removals(state, customer, person, reported) {
+      have_same_effect(result, reported, policy, day)
+    }
+  }
+
   since = time.date(policy.window(day).from)
-  if last < since { return [] }
-  state.removals.all().from((customer, person, since)).through((customer, person, day)).values()
+  found = if state.last_removed.get((customer, person)) is some(last) and since <= last {
+    state.removals.all().from((customer, person, since)).through((customer, person, day)).to_list()
+  } else {
+    []
+  }
+
+  removals = found.map(row => row.1)
+  prove every reported: List<Removal> {
+    if is_in_order(customer, person, day) and has_removals(state, customer, person, reported) {
+      have_same_effect(removals, reported, policy, day)
+    }
+  } by {
+    prove has_dates_in_order(customer, person, since, day)
+    window_has_every_effect(state, customer, person, policy, day, found, reported)
+  }
+
+  removals
 }
 
 // Returns the latest earlier day in the window to list the person as dormant, under any contract.
@@ -149,19 +219,32 @@ fn standing_since(
   removals: [Removal],
   dormant_on: time.Date?,
 ) -> Standing {
-  // Only a few rows are read, but all that was ever reported would give the same class.
-  claim every everything: List<Activity> {
-    if policy.after_dormancy(dormant_on, day) returns own {
-      if is_readable(state, customer, person, own, day, everything) {
-        result.class == classify(own, day, everything, removals).class
+  claim if policy.after_dormancy(dormant_on, day) returns own {
+    every everything: List<Activity> {
+      every reported: List<Removal> {
+        if is_readable(state, customer, person, day, everything)
+            and have_same_effect(removals, reported, policy, day) {
+          result.class == class_of(own, day, everything, reported)
+        }
       }
     }
   }
 
-  // Whatever has been reported, nobody is billed on what they did before they were dormant.
-  claim every shown in result.evidence { is_since(dormant_on, shown) }
+  claim every shown in result.evidence {
+    is_since(dormant_on, shown) and counts_in_full(policy, day, removals, shown)
+  }
 
   own = policy.after_dormancy(dormant_on, day)
+  prove every everything: List<Activity> {
+    every reported: List<Removal> {
+      if have_same_effect(removals, reported, policy, day) {
+        class_of(own, day, everything, removals) == class_of(own, day, everything, reported)
+      }
+    }
+  } by {
+    same_effect_same_class(policy, own, day, everything, removals, reported)
+  }
+
   classify(own, day, relevant_activity(state, customer, person, own, day, removals), removals)
 }
 
@@ -190,26 +273,61 @@ fn relevant_activity(
   removals: [Removal],
 ) -> List<Activity> {
   claim every everything: List<Activity> {
-    if is_readable(state, customer, person, policy, day, everything) {
-      classify(policy, day, result, removals).class
-        == classify(policy, day, everything, removals).class
+    if is_readable(state, customer, person, day, everything) {
+      class_of(policy, day, result, removals) == class_of(policy, day, everything, removals)
     }
   }
 
   // Any activity of an earlier kind here makes the later kinds irrelevant.
   as_member = latest_of_kind(state, customer, person, policy, day, :as_member, removals, limit: 1)
+  prove every everything: List<Activity> {
+    if is_readable(state, customer, person, day, everything) and not as_member.is_empty() {
+      everything.has(as_member[0])
+        and as_member[0].role is :member
+        and counts_in_full(policy, day, removals, as_member[0])
+    }
+  }
+
   if not as_member.is_empty() { return as_member }
 
   removed = cancelling(removals)
   enough = enough_edits(policy)
   edits = latest_of_kind(state, customer, person, policy, day, :guest_edit, removed, enough)
+  prove every everything: List<Activity> {
+    if is_readable(state, customer, person, day, everything) {
+      (projects_edited(edits.filter(it => counts_in_full(policy, day, removals, it)))
+          > policy.free_guest_projects)
+        == (projects_edited(everything.filter(it => counts_in_full(policy, day, removals, it)))
+          > policy.free_guest_projects)
+    }
+  } by {
+    sample_has_enough_projects(edits, everything, policy, day, removals, removed)
+  }
+
   if not edits.is_empty() { return edits }
 
   views = latest_of_kind(state, customer, person, policy, day, :guest_view, removed, limit: 1)
+  prove every everything: List<Activity> {
+    if is_readable(state, customer, person, day, everything) {
+      projects_edited(views.filter(it => counts_in_full(policy, day, removals, it))) == 0
+    }
+  } by {
+    prove is_sample(views, everything, policy, day, :guest_view, removed, 1)
+    prove every it in views { it.action is :view }
+    no_more_projects(views.filter(it => counts_in_full(policy, day, removals, it)), [])
+  }
+
   if not views.is_empty() or removals.all(it => it.change is :removed) { return views }
 
   // What they did before they were made a guest still keeps them from being dormant.
-  latest_of_kind(state, customer, person, policy, day, :as_member, removed, limit: 1)
+  reduced = latest_of_kind(state, customer, person, policy, day, :as_member, removed, limit: 1)
+  prove every everything: List<Activity> {
+    if is_readable(state, customer, person, day, everything) {
+      reduced.filter(it => counts_in_full(policy, day, removals, it)).is_empty()
+    }
+  }
+
+  reduced
 }
 
 // Leaves out the activity that any of `removals` applies to.
@@ -225,33 +343,113 @@ fn latest_of_kind(
 ) -> List<Activity> {
   require 1 <= limit <= 100_000
   claim every everything: List<Activity> {
-    if is_readable(state, customer, person, policy, day, everything) {
-      is_sample(
-        result,
-        everything.filter(it => not is_ended(removals, day, it)),
-        policy,
-        day,
-        kind,
-        limit,
-      )
+    if is_readable(state, customer, person, day, everything) {
+      is_sample(result, everything, policy, day, kind, removals, limit)
     }
   }
 
+  rows = latest_rows(state, customer, person, policy, day, kind, removals, limit)
+  found = rows.map(row => row.1)
+  prove every everything: List<Activity> {
+    if is_readable(state, customer, person, day, everything) {
+      is_sample(found, everything, policy, day, kind, removals, limit)
+    }
+  } by {
+    rows_are_a_sample(state, customer, person, policy, day, kind, removals, limit, rows, everything)
+  }
+
+  found
+}
+
+fn latest_rows(
+  state: State,
+  customer: Str,
+  person: Str,
+  policy: Policy,
+  day: time.Date,
+  kind: ActivityKind,
+  removals: [Removal],
+  limit: Int,
+) -> List<(ActivityKey, Activity)> {
+  require 1 <= limit <= 100_000
+  spec sought = Sought { customer, person, policy, day, kind, removals }
+  spec is_sound = is_in_order(customer, person, day) and is_under_own_keys(state, customer, person)
+  claim if is_sound { are_sought(state, sought, result) }
+  claim if is_sound and result.size < limit { misses_only(state, sought, result, _ => false) }
+
   cutoff = Cutoff(removals, day)
-  var found = List<Activity>(), resume: ActivityKey? = none
+  var found = List<(ActivityKey, Activity)>(), resume: ActivityKey? = none
   loop {
+    invariant found.size < limit
+    invariant if is_sound { are_sought(state, sought, found) }
+    invariant if is_sound {
+      every (key, _) in found { not is_before(key, resume) }
+    }
+
+    invariant if is_sound {
+      misses_only(state, sought, found, key => is_before(key, resume))
+    }
+
     var passed = 0
     for row in latest_first(state, customer, person, policy, day, kind, resume.take()) {
-      activity = row.value()
-      if cutoff.ends_everywhere(activity.at) { return found }
+      invariant found.size < limit and resume is none
+      invariant if is_sound { are_sought(state, sought, found) }
+      invariant if is_sound {
+        misses_only(state, sought, found, key => _rest.rows_left().has(key))
+      }
+
+      invariant if is_sound {
+        every (key, _) in found {
+          every next: ActivityKey {
+            if _rest.rows_left().has(next) { next < key }
+          }
+        }
+      }
+
+      (key, activity) = (row.key(), row.value())
+      prove if is_sound {
+        state.activity.row(key) == some(activity) and is_in_window(sought, key)
+      }
+
+      if cutoff.ends_everywhere(activity.at) {
+        prove every other: ActivityKey {
+          if is_sound
+              and other < key
+              and is_in_window(sought, other)
+              and state.activity.row(other) is some(it) {
+            cutoff.ends_everywhere(it.at) and cutoff.ends(it)
+          }
+        } by {
+          keys_go_by_day(state, sought, other, key)
+        }
+
+        return found
+      }
+
       if cutoff.ends(activity) {
         passed += 1
         if passed < rows_between_skips { continue }
-        resume = start_of_workspace(row.key())
+        prove every other: ActivityKey {
+          if is_sound and other < key and is_sought(state, sought, other) {
+            other < start_of_workspace(key)
+          }
+        } by {
+          skips_nothing_sought(state, sought, other, key)
+        }
+
+        prove if is_sound {
+          every (earlier, _) in found { key < earlier }
+        }
+
+        prove every other: ActivityKey {
+          if key < other { not (other < start_of_workspace(key)) }
+        }
+
+        resume = start_of_workspace(key)
         break
       }
 
-      found.push(activity)
+      found.push((key, activity))
       if found.size == limit { return found }
     }
 

@@ -95,3 +95,20 @@ test "a busy workspace that's been left hides none of its neighbors' rows" {
   expect latest_of_kind(state, "acme", "ann@example.com", policy, day, kind, removals, limit: 10)
     == kept.reversed()
 }
+
+const awkward_texts: List<Text> = ["", "w", "w\u{0}", "é"]
+
+// Which of those a key's workspace and project are.
+data Place { day: Few, workspace: Few, project: Few }
+
+fn Place.key(self) -> ActivityKey {
+  day = time.Date { ..first_day, day: @day + 1 }
+  ("acme", "ann", "as_member", day, awkward_texts[@workspace], awkward_texts[@project])
+}
+
+test "a walk that resumes has just the rows with lower keys" (places: List<Place>, end: Place) {
+  var keys = store.Table<ActivityKey, Bool, store.OnDisk>()
+  for place in places { keys.put(place.key(), true) }
+
+  expect keys.all().before(end.key()).keys() == keys.all().keys().filter(key => key < end.key())
+}

@@ -7,14 +7,27 @@ spec fn is_readable(
   state: State,
   customer: Str,
   person: Str,
-  policy: Policy,
   day: time.Date,
   everything: [Activity],
 ) -> Bool {
   opaque
-  2000 <= day.year <= 3000
-    and is_stored(state, customer, person, everything)
-    and has_dates_in_order(customer, person, time.date(policy.window(day).from), day)
+  is_in_order(customer, person, day) and is_stored(state, customer, person, everything)
+}
+
+// Which day last listed them as dormant is taken as given: it's whatever `last_dormant_day` answers
+// for this person and window. Where that isn't asked, this is true of any earlier day.
+spec fn was_last_dormant_on(
+  key: (Text, Text),
+  policy: Policy,
+  day: time.Date,
+  dormant_on: time.Date?,
+) -> Bool {
+  not (dormant_on is some(was) and was >= day)
+    and every last_dormant_day(_, customer, person, asked_policy, asked_day) returned found {
+      if customer == key.0 and person == key.1 and asked_policy == policy and asked_day == day {
+        found == dormant_on
+      }
+    }
 }
 
 // Each report has a row, and each row is a report that's under its own key.
@@ -29,19 +42,55 @@ spec fn is_stored(state: State, customer: Str, person: Str, everything: [Activit
     }
 }
 
-// So it's true of a new store, and `record` keeps it true.
-pub proof fn nothing_is_stored_at_first(customer: Str, person: Str) {
-  claim is_stored(State {}, customer, person, [])
+spec fn is_under_own_keys(state: State, customer: Str, person: Str) -> Bool {
+  every key: ActivityKey {
+    if key.0 == customer and key.1 == person and state.activity.row(key) is some(it) {
+      key == activity_key(customer, person, it)
+    }
+  }
 }
 
-// The store sorts keys by their parts, but the prover doesn't know that. history.tests tries it.
+// The same of the removals that have been reported, none of which is after `last_removed`.
+spec fn has_removals(state: State, customer: Str, person: Str, reported: [Removal]) -> Bool {
+  (every it in reported {
+    state.removals.row(removal_key(customer, person, it)) is not none
+      and state.last_removed.row((customer, person)) is some(last)
+      and time.date(it.at) <= last
+  })
+    and every key: RemovalKey {
+      if key.0 == customer and key.1 == person and state.removals.row(key) is some(it) {
+        reported.has(it) and key == removal_key(customer, person, it)
+      }
+    }
+}
+
+// So they're true of a new store, and `record` and `record_removal` keep them true.
+pub proof fn nothing_is_stored_at_first(customer: Str, person: Str) {
+  claim is_stored(State {}, customer, person, []) and has_removals(State {}, customer, person, [])
+}
+
+// The store sorts keys by their parts, but the prover doesn't know that a walk's limits do.
+// history.tests tries it.
+spec fn is_in_order(customer: Str, person: Str, day: time.Date) -> Bool {
+  opaque
+  2000 <= day.year <= 3000
+    and (every since: time.Date { has_dates_in_order(customer, person, since, day) })
+    and every end: ActivityKey {
+      every key: ActivityKey { follows(end, key) == (key < end) }
+    }
+}
+
 spec fn has_dates_in_order(customer: Str, person: Str, since: time.Date, day: time.Date) -> Bool {
-  every kind: ActivityKind {
+  (every kind: ActivityKind {
     every key: ActivityKey {
       is_between((customer, person, kind.name, since), (customer, person, kind.name, day), key)
         == (key.0 == customer and key.1 == person and key.2 == kind.name and since <= key.3 <= day)
     }
-  }
+  })
+    and every key: RemovalKey {
+      is_removal_between((customer, person, since), (customer, person, day), key)
+        == (key.0 == customer and key.1 == person and since <= key.2 <= day)
+    }
 }
 
 spec fn is_between(
@@ -52,25 +101,192 @@ spec fn is_between(
   not low.follows(key) and (high.follows(key) or high.covers(key))
 }
 
-// `found` is some of the activity of this kind that counts, with a project at most once a day.
-// Unless it's reached the limit, no project is left out.
+spec fn is_removal_between(
+  low: store.Prefix<RemovalKey>,
+  high: store.Prefix<RemovalKey>,
+  key: RemovalKey,
+) -> Bool {
+  not low.follows(key) and (high.follows(key) or high.covers(key))
+}
+
+spec fn follows(end: store.Prefix<ActivityKey>, key: ActivityKey) -> Bool { end.follows(key) }
+
+spec fn is_before(key: ActivityKey, resume: ActivityKey?) -> Bool {
+  end = resume else return true
+  key < end
+}
+
+// Which of a person's rows a walk is looking for.
+spec data Sought {
+  customer: Text,
+  person: Text,
+  policy: Policy,
+  day: time.Date,
+  kind: ActivityKind,
+  removals: List<Removal>,
+}
+
+spec fn is_in_window(sought: Sought, key: ActivityKey) -> Bool {
+  key.0 == sought.customer
+    and key.1 == sought.person
+    and key.2 == sought.kind.name
+    and time.date(sought.policy.window(sought.day).from) <= key.3 <= sought.day
+}
+
+spec fn is_sought(state: State, sought: Sought, key: ActivityKey) -> Bool {
+  is_in_window(sought, key)
+    and state.activity.row(key) is some(it)
+    and not is_ended(sought.removals, sought.day, it)
+}
+
+spec fn are_sought(state: State, sought: Sought, rows: [(ActivityKey, Activity)]) -> Bool {
+  rows.all_distinct(it => it.0) and every (key, it) in rows {
+    state.activity.row(key) == some(it) and is_sought(state, sought, key)
+  }
+}
+
+spec fn misses_only(
+  state: State,
+  sought: Sought,
+  rows: [(ActivityKey, Activity)],
+  is_ahead: fn(ActivityKey) -> Bool,
+) -> Bool {
+  every key: ActivityKey {
+    if is_sought(state, sought, key) and state.activity.row(key) is some(it) {
+      is_ahead(key) or rows.has((key, it))
+    }
+  }
+}
+
+proof fn keys_go_by_day(state: State, sought: Sought, lower: ActivityKey, key: ActivityKey) {
+  require 2000 <= sought.day.year <= 3000
+    and is_under_own_keys(state, sought.customer, sought.person)
+  require lower < key and is_in_window(sought, lower) and is_in_window(sought, key)
+  claim if state.activity.row(lower) is some(one) and state.activity.row(key) is some(other) {
+    day_of(one) <= day_of(other) and (day_of(one) == day_of(other)) == (lower.3 == key.3)
+  }
+
+  one = state.activity.row(lower) else return
+  other = state.activity.row(key) else return
+  counts_by_date(sought.policy, sought.day, one)
+  counts_by_date(sought.policy, sought.day, other)
+}
+
+// The rows that a skip passes have the day and workspace of one that's ended, so they're ended too.
+proof fn skips_nothing_sought(state: State, sought: Sought, lower: ActivityKey, key: ActivityKey) {
+  require 2000 <= sought.day.year <= 3000
+    and is_under_own_keys(state, sought.customer, sought.person)
+  require lower < key and is_sought(state, sought, lower) and is_in_window(sought, key)
+  require state.activity.row(key) is some(it) and is_ended(sought.removals, sought.day, it)
+  claim lower < start_of_workspace(key)
+
+  keys_go_by_day(state, sought, lower, key)
+  prove not (lower.3 == key.3 and lower.4 == key.4)
+}
+
+// The two lists of removals do the same to all the activity in the window.
+spec fn have_same_effect(one: [Removal], other: [Removal], policy: Policy, day: time.Date) -> Bool {
+  every it: Activity {
+    if counts(policy, day, it) {
+      is_ended(one, day, it) == is_ended(other, day, it)
+        and is_cancelled(one, day, it) == is_cancelled(other, day, it)
+    }
+  }
+}
+
+proof fn window_has_every_effect(
+  state: State,
+  customer: Str,
+  person: Str,
+  policy: Policy,
+  day: time.Date,
+  rows: [(RemovalKey, Removal)],
+  reported: [Removal],
+) {
+  require 2000 <= day.year <= 3000 and has_removals(state, customer, person, reported)
+  require every (key, it) in rows {
+    key.0 == customer and key.1 == person and state.removals.row(key) == some(it)
+  }
+
+  require every it in reported {
+    key = removal_key(customer, person, it)
+    if time.date(policy.window(day).from) <= key.2 <= day
+        and state.removals.row(key) is some(kept) {
+      rows.has((key, kept))
+    }
+  }
+
+  claim have_same_effect(rows.map(row => row.1), reported, policy, day)
+
+  found = rows.map(row => row.1)
+  prove every it in found { reported.has(it) }
+  prove every activity: Activity {
+    every it in reported {
+      if counts(policy, day, activity) and applies(it, day, activity) {
+        found.any(kept => kept.change == it.change and applies(kept, day, activity))
+      }
+    }
+  } by {
+    key = removal_key(customer, person, it)
+    counts_by_date(policy, day, Activity { ..activity, at: it.at })
+    if state.removals.row(key) is some(kept) {
+      counts_by_date(policy, day, Activity { ..activity, at: kept.at })
+      prove found.has(kept)
+      prove key == removal_key(customer, person, kept)
+      prove kept.change == it.change and kept.workspace == it.workspace
+      prove applies(kept, day, activity)
+    }
+  }
+}
+
+proof fn same_effect_same_class(
+  policy: Policy,
+  own: Policy,
+  day: time.Date,
+  history: [Activity],
+  one: [Removal],
+  other: [Removal],
+) {
+  require have_same_effect(one, other, policy, day)
+  require own.dormant_after_days <= policy.dormant_after_days
+  claim class_of(own, day, history, one) == class_of(own, day, history, other)
+
+  prove history.filter(it => counts_in_full(own, day, one, it))
+    == history.filter(it => counts_in_full(own, day, other, it))
+}
+
+// `found` is some of the activity of this kind that counts and that no removal applies to, with a
+// project at most once a day. Unless it's reached the limit, no project is left out.
 spec fn is_sample(
   found: [Activity],
   everything: [Activity],
   policy: Policy,
   day: time.Date,
   kind: ActivityKind,
+  removals: [Removal],
   limit: Int,
 ) -> Bool {
   (every it in found {
-    everything.has(it) and kind_of(it.role, it.action) == kind and counts(policy, day, it)
+    everything.has(it) and is_wanted(policy, day, kind, removals, it)
   })
     and found.all_distinct(it => (day_of(it), project_of(it)))
     and (found.size >= limit or every it in everything {
-      if kind_of(it.role, it.action) == kind and counts(policy, day, it) {
+      if is_wanted(policy, day, kind, removals, it) {
         found.any(other => project_of(other) == project_of(it))
       }
     })
+}
+
+spec fn is_wanted(
+  policy: Policy,
+  day: time.Date,
+  kind: ActivityKind,
+  removals: [Removal],
+  it: Activity,
+) -> Bool {
+  kind_of(it.role, it.action) == kind
+    and counts(policy, day, it)
+    and not is_ended(removals, day, it)
 }
 
 spec fn day_of(activity: Activity) -> Int { activity.at.ms().floor_div(86_400_000) }
@@ -90,42 +306,20 @@ proof fn rows_are_a_sample(
   policy: Policy,
   day: time.Date,
   kind: ActivityKind,
+  removals: [Removal],
   limit: Int,
   rows: [(ActivityKey, Activity)],
   everything: [Activity],
 ) {
-  require is_readable(state, customer, person, policy, day, everything)
-  require every (key, it) in rows {
-    state.activity.row(key) == some(it)
-      and is_between(
-        (customer, person, kind.name, time.date(policy.window(day).from)),
-        (customer, person, kind.name, day),
-        key,
-      )
-  }
+  spec sought = Sought { customer, person, policy, day, kind, removals }
 
-  require rows.all_distinct(it => it.0)
-  require if rows.size < limit {
-    every key: ActivityKey {
-      if state.activity.row(key) is some(it)
-          and is_between(
-            (customer, person, kind.name, time.date(policy.window(day).from)),
-            (customer, person, kind.name, day),
-            key,
-          ) {
-        rows.has((key, it))
-      }
-    }
-  }
+  require 2000 <= day.year <= 3000 and is_stored(state, customer, person, everything)
+  require are_sought(state, sought, rows)
+  require rows.size >= limit or misses_only(state, sought, rows, _ => false)
 
-  claim is_sample(rows.map(row => row.1), everything, policy, day, kind, limit)
+  claim is_sample(rows.map(row => row.1), everything, policy, day, kind, removals, limit)
 
   found = rows.map(row => row.1)
-  since = time.date(policy.window(day).from)
-  prove every (key, _) in rows {
-    key.0 == customer and key.1 == person and key.2 == kind.name and since <= key.3 <= day
-  }
-
   prove every (key, it) in rows {
     key == activity_key(customer, person, it) and everything.has(it)
   }
@@ -137,32 +331,44 @@ proof fn rows_are_a_sample(
   }
 
   prove every it in everything {
-    if rows.size < limit and kind_of(it.role, it.action) == kind and counts(policy, day, it) {
+    if rows.size < limit and is_wanted(policy, day, kind, removals, it) {
       found.any(other => project_of(other) == project_of(it))
     }
   } by {
     key = activity_key(customer, person, it)
-    if state.activity.row(key) is some(kept) { prove found.has(kept) }
+    counts_by_date(policy, day, it)
+    if state.activity.row(key) is some(kept) {
+      counts_by_date(policy, day, kept)
+      prove day_of(kept) == day_of(it) and kept.workspace == it.workspace
+      prove not is_ended(removals, day, kept)
+      prove found.has(kept)
+    }
   }
 }
 
+// `removed` is those of `removals` that cancel.
 proof fn sample_has_enough_projects(
   found: [Activity],
   everything: [Activity],
   policy: Policy,
   day: time.Date,
+  removals: [Removal],
+  removed: [Removal],
 ) {
-  require is_sample(found, everything, policy, day, :guest_edit, enough_edits(policy))
-  require every it in everything {
-    if counts(policy, day, it) { it.role is :guest }
+  require every it: Activity {
+    is_ended(removed, day, it) == is_cancelled(removals, day, it)
   }
 
-  claim (projects_edited(found.filter(it => counts(policy, day, it))) > policy.free_guest_projects)
-    == (projects_edited(everything.filter(it => counts(policy, day, it)))
-      > policy.free_guest_projects)
+  require is_sample(found, everything, policy, day, :guest_edit, removed, enough_edits(policy))
+  require every it in everything {
+    if counts_in_full(policy, day, removals, it) { it.role is :guest }
+  }
 
-  sample = found.filter(it => counts(policy, day, it))
-  recent = everything.filter(it => counts(policy, day, it))
+  spec sample = found.filter(it => counts_in_full(policy, day, removals, it))
+  spec recent = everything.filter(it => counts_in_full(policy, day, removals, it))
+  claim (projects_edited(sample) > policy.free_guest_projects)
+    == (projects_edited(recent) > policy.free_guest_projects)
+
   prove sample == found
   no_more_projects(found, recent)
   if found.size < enough_edits(policy) {
@@ -213,4 +419,46 @@ proof fn one_row_a_day(found: [Activity], among: [(Text, Text)], policy: Policy,
   one_row_a_day(found, earlier, policy, day)
   of_last = found.filter(it => project_of(it) == last)
   pigeonhole_in_range(of_last, it => day.day_number() - day_of(it), 0, policy.dormant_after_days)
+}
+
+// More removals never make someone billable, and nor does the shorter window that follows if they
+// leave that person dormant for a day.
+pub proof fn removals_never_raise_a_count(
+  policy: Policy,
+  shorter: Policy,
+  day: time.Date,
+  history: [Activity],
+  removals: [Removal],
+  more: [Removal],
+) {
+  require every it in removals { more.has(it) }
+  require shorter.dormant_after_days <= policy.dormant_after_days
+  require shorter.free_guest_projects == policy.free_guest_projects
+  claim if class_of(shorter, day, history, more) is :full_member {
+    class_of(policy, day, history, removals) is :full_member
+  }
+
+  claim if class_of(policy, day, history, removals) is :dormant {
+    class_of(shorter, day, history, more) is :dormant
+  }
+
+  prove every it in history {
+    if counts_in_full(shorter, day, more, it) { counts_in_full(policy, day, removals, it) }
+  }
+
+  no_more_projects(
+    history.filter(it => counts_in_full(shorter, day, more, it)),
+    history.filter(it => counts_in_full(policy, day, removals, it)),
+  )
+}
+
+// Whatever the removals and the window, a day on which someone worked as a member is billable.
+pub proof fn no_day_of_work_is_free(
+  policy: Policy,
+  day: time.Date,
+  history: [Activity],
+  removals: [Removal],
+) {
+  require history.any(it => it.role is :member and day_of(it) == day.day_number())
+  claim class_of(policy, day, history, removals) is :full_member
 }

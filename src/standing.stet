@@ -22,19 +22,21 @@ pub type Change = removed | made_guest
 pub data Removal { workspace: Label?, change: Change, at: Moment, reported_at: Moment }
 pub Removal is Json
 
-// What some removals have ended, as of one day: the activity that's before these times. A busy
+// What some removals have ended, as of one day: the activity from before these day numbers. A busy
 // person's rows can be tested against it without going through the removals for each.
-pub type Cutoff { everywhere: Moment? = none, by_workspace: Map<Text, Moment> = Map() }
+pub type Cutoff { everywhere: Int? = none, by_workspace: Map<Text, Int> = Map() }
 
 pub fn Cutoff.new(removals: [Removal], day: time.Date) -> Cutoff {
   claim every it: Activity { result.ends(it) == is_ended(removals, day, it) }
 
   var cutoff = Cutoff {}
-  for removal in removals {
-    if removal.at >= day.start_of_day() + 24h { continue }
+  for done, removal in removals {
+    invariant every it: Activity { cutoff.ends(it) == is_ended(removals[..done], day, it) }
 
-    // It reaches to the end of its own day, but not to what's done on the day that's being classed.
-    until = min(time.date(removal.at).start_of_day() + 24h, day.start_of_day())
+    if day_number(removal.at) > day.day_number() { continue }
+
+    // It covers its own day, unless that's the one that's being classed.
+    until = min(day_number(removal.at) + 1, day.day_number())
     if removal.workspace is some(workspace) {
       cutoff.by_workspace[workspace] = max(until, cutoff.by_workspace.get(workspace) else until)
     } else {
@@ -47,15 +49,21 @@ pub fn Cutoff.new(removals: [Removal], day: time.Date) -> Cutoff {
 
 pub fn Cutoff.ends(self, activity: Activity) -> Bool {
   @ends_everywhere(activity.at)
-    or (@by_workspace.get(activity.workspace) is some(until) and activity.at < until)
+    or (@by_workspace.get(activity.workspace) is some(until) and day_number(activity.at) < until)
 }
 
 pub fn Cutoff.ends_everywhere(self, at: Moment) -> Bool {
-  @everywhere is some(until) and at < until
+  @everywhere is some(until) and day_number(at) < until
 }
+
+fn day_number(at: Moment) -> Int { at.ms().floor_div(86_400_000) }
 
 // These end all kinds of activity. The others only stop it from counting as a member's.
 pub fn cancelling(removals: [Removal]) -> List<Removal> {
+  claim every day: time.Date {
+    every it: Activity { is_ended(result, day, it) == is_cancelled(removals, day, it) }
+  }
+
   removals.filter(it => it.change is :removed)
 }
 
@@ -142,11 +150,7 @@ pub fn classify(
   history: [Activity],
   removals: [Removal],
 ) -> Standing {
-  claim (result.class is :dormant) == not history.any(it => is_left(policy, day, removals, it))
-  claim (result.class is :full_member)
-    == (history.any(it => counts_in_full(policy, day, removals, it) and it.role is :member)
-      or projects_edited(history.filter(it => counts_in_full(policy, day, removals, it)))
-        > policy.free_guest_projects)
+  claim result.class == class_of(policy, day, history, removals)
 
   // Nobody is billed on evidence that's made up, stale, from a later day, cancelled or reduced,
   claim every shown in result.evidence {
@@ -162,11 +166,14 @@ pub fn classify(
   window = policy.window(day)
   cancelled = Cutoff(cancelling(removals), day)
   left = history.filter(it => window.from <= it.at < window.until and not cancelled.ends(it))
+  prove left == history.filter(it => is_left(policy, day, removals, it))
   if left.is_empty() { return Standing { class: :dormant } }
 
   // What's been reduced to a guest's view can't make them billable.
   reduced = Cutoff(removals, day)
   in_full = left.filter(it => it.role is :guest or not reduced.ends(it))
+  prove in_full == left.filter(it => counts_in_full(policy, day, removals, it))
+  proof filtering_twice(policy, day, history, removals)
   if in_full.filter(it => it.role is :member).max_by(it => it.at) is some(latest) {
     return Standing { class: :full_member, evidence: [latest] }
   }
@@ -174,6 +181,16 @@ pub fn classify(
   edits = one_edit_per_project(in_full, at_most: policy.free_guest_projects + 1)
   if edits.size <= policy.free_guest_projects { return Standing { class: :free_guest } }
   Standing { class: :full_member, evidence: edits }
+}
+
+proof fn filtering_twice(policy: Policy, day: time.Date, history: [Activity], removals: [Removal]) {
+  spec left = history.filter(it => is_left(policy, day, removals, it))
+  claim left.filter(it => counts_in_full(policy, day, removals, it))
+    == history.filter(it => counts_in_full(policy, day, removals, it))
+
+  if history.size > 0 {
+    filtering_twice(policy, day, history[..history.size - 1], removals)
+  }
 }
 
 fn one_edit_per_project(history: [Activity], at_most: Size) -> List<Activity> {
@@ -193,6 +210,21 @@ fn one_edit_per_project(history: [Activity], at_most: Size) -> List<Activity> {
   }
 
   edits
+}
+
+// The class that README.md's table gives.
+pub spec fn class_of(
+  policy: Policy,
+  day: time.Date,
+  history: [Activity],
+  removals: [Removal],
+) -> Class {
+  if not history.any(it => is_left(policy, day, removals, it)) { return :dormant }
+  is_billable = history.any(it => counts_in_full(policy, day, removals, it) and it.role is :member)
+    or projects_edited(history.filter(it => counts_in_full(policy, day, removals, it)))
+      > policy.free_guest_projects
+
+  if is_billable { :full_member } else { :free_guest }
 }
 
 // Whether the activity was on `day`, or so few days before it that it still counts.

@@ -181,7 +181,6 @@ proof fn skips_nothing_sought(state: State, sought: Sought, lower: ActivityKey, 
   claim lower < start_of_workspace(key)
 
   keys_go_by_day(state, sought, lower, key)
-  prove not (lower.3 == key.3 and lower.4 == key.4)
 }
 
 // The two lists of removals do the same to all the activity in the window.
@@ -219,7 +218,6 @@ proof fn window_has_every_effect(
   claim have_same_effect(rows.map(row => row.1), reported, policy, day)
 
   found = rows.map(row => row.1)
-  prove every it in found { reported.has(it) }
   prove every activity: Activity {
     every it in reported {
       if counts(policy, day, activity) and applies(it, day, activity) {
@@ -228,13 +226,8 @@ proof fn window_has_every_effect(
     }
   } by {
     key = removal_key(customer, person, it)
-    counts_by_date(policy, day, Activity { ..activity, at: it.at })
     if state.removals.row(key) is some(kept) {
       counts_by_date(policy, day, Activity { ..activity, at: kept.at })
-      prove found.has(kept)
-      prove key == removal_key(customer, person, kept)
-      prove kept.change == it.change and kept.workspace == it.workspace
-      prove applies(kept, day, activity)
     }
   }
 }
@@ -339,8 +332,6 @@ proof fn rows_are_a_sample(
     counts_by_date(policy, day, it)
     if state.activity.row(key) is some(kept) {
       counts_by_date(policy, day, kept)
-      prove day_of(kept) == day_of(it) and kept.workspace == it.workspace
-      prove not is_ended(removals, day, kept)
       prove found.has(kept)
     }
   }
@@ -376,7 +367,6 @@ proof fn sample_has_enough_projects(
   } else {
     one_row_a_day(found, projects(found), policy, day)
     prove found.count(it => projects(found).has(project_of(it))) == found.size
-    prove projects(found).size > policy.free_guest_projects
   }
 }
 

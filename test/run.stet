@@ -1,5 +1,5 @@
 // A check of the built server, for what a simulation can't show: real sockets and files, the
-// largest report, and a customer with thousands of people.
+// largest reports, and a customer with thousands of people.
 //
 // This runs in an empty folder, with the program's path in PROGRAM, a free port in PORT, and its
 // address in URL.
@@ -22,9 +22,12 @@ data Event is Json {
 }
 
 data Report is Json { events: List<Event> }
+data Removal is Json { email: Text, workspace: Text, change: Text, at: Moment }
+data RemovalReport is Json { removals: List<Removal> }
 data Receipt is Json { recorded: Int }
 
 const people = 2000
+const leavers = 1000
 const events_per_report = 1000
 
 const operator_token: Literal = "operator-token-for-the-script"
@@ -48,11 +51,13 @@ fn start() -> exec.Child {
   server
 }
 
+fn address_of(person: Int) -> Text { "{person}@example.com".pad_start(320, 'x') }
+
 // Everyone views a project on one day, and every text is as long as it may be.
 fn report_everyone(product: web.Client, at: Moment) {
   for first in 0..people by events_per_report {
     events = List.filled_by(events_per_report, i => Event {
-      email: "{first + i}@example.com".pad_start(320, 'x'),
+      email: address_of(first + i),
       workspace: "w".repeat(200),
       project: "p".repeat(200),
       role: "member",
@@ -63,6 +68,19 @@ fn report_everyone(product: web.Client, at: Moment) {
     receipt = product.post_json<Receipt>("/customers/acme/activity", json.encode(Report { events }))
     if receipt.recorded != events_per_report { panic("some activity wasn't recorded") }
   }
+}
+
+fn report_leavers(product: web.Client, at: Moment) {
+  removals = List.filled_by(leavers, person => Removal {
+    email: address_of(person),
+    workspace: "w".repeat(200),
+    change: "removed",
+    at,
+  })
+
+  report = json.encode(RemovalReport { removals })
+  receipt = product.post_json<Receipt>("/customers/acme/removals", report)
+  if receipt.recorded != leavers { panic("some removals weren't recorded") }
 }
 
 fn wait_for_statement(operator: web.Client) -> json.Doc {
@@ -94,6 +112,7 @@ fn main() {
   began = Clock.now() - 24h * 94
   starts = time.date(began)
   report_everyone(product, began)
+  report_leavers(product, began + 24h * 10)
   terms = `{"seats":0,"seat_price_cents":10000000000,"currency":"USD"}`
   _ = operator.request("/customers/acme/contracts/{starts}?backdate=true", web.Request {
     method: "PUT",
@@ -106,9 +125,8 @@ fn main() {
   server = start()
 
   totals = wait_for_statement(operator)
-  if totals.at("statements").item(0).at("totals").at("charged_days").int() != people * 30 {
-    panic("the statement is wrong")
-  }
+  charged_days = totals.at("statements").item(0).at("totals").at("charged_days").int()
+  if charged_days != (people - leavers) * 30 + leavers * 10 { panic("the statement is wrong") }
 
   sheet = operator.get("/customers/acme/statements/{starts}/people.csv").body
   if sheet.count(byte => byte == '\n') != people + 1 { panic("the sheet doesn't list everyone") }

@@ -21,16 +21,25 @@ Once a closed day has listed someone as dormant, their activity from that day or
 later day, under any contract. If it's reported late, it's still recorded, and counts on any earlier
 days that aren't closed yet.
 
+The product also reports when someone is `removed` or `made_guest`, in one workspace or in all. Only
+the UTC day matters, and activity always counts on its own day. On any other day from the removal's
+on, what they did there up to and including the removal's day doesn't count if they were `removed`.
+If they were `made_guest`, what they did as a member counts only as a guest's view. Later activity
+counts as usual, so someone who comes back needs no other report. A removal can't be undone. If it's
+reported late, it changes only the days that haven't counted that person yet, and nothing is refunded.
+
 A statement is issued when a quarter's last day closes. Prepaid days that weren't used, in that
 quarter or an earlier one of the contract, cancel extra days. Each extra day that remains costs the
 seat's annual price divided by the days in the contract's year, and the total is rounded down.
 
-There are two limits to know of:
+There are three limits to know of:
 - Addresses are compared without case, as Unicode has it, so `strauß@` and `strauss@` are one person,
   who's listed as the second.
 - Days don't wait for the product after an outage, so people who arrived or returned meanwhile are
   free for the days that close without their activity. If those days list them as dormant, that
   activity never counts. The vendor bears that loss.
+- A customer who removes and restores people every day pays only for the days they work, and a removed
+  guest's projects in that workspace start afresh. The vendor bears that too.
 
 ## Running it
     stet build
@@ -43,9 +52,9 @@ There are two limits to know of:
 | `HOST`, `PORT`, `DATA` | 127.0.0.1, 8080 and the folder data/, by default |
 | `SMTP`, `MAIL_FROM`, `SMTP_LOGIN` | A relay's `host:port` (or `log`), the sender, and `user:password@host` if it needs one. Without `SMTP`, warnings and statements are only in the API |
 
-This bills a year that has passed. **Report the history before you add a contract that has already
-started,** because its past days close at once, and for good. That's why it needs `?backdate=true`. Add
-such contracts oldest first.
+This bills a year that has passed. **Report the history, removals included, before you add a contract
+that has already started,** because its past days close at once, and for good. That's why it needs
+`?backdate=true`. Add such contracts oldest first.
 
     api() { token=$1 path=$2; shift 2; curl -s "127.0.0.1:8080$path" -H "Authorization: Bearer $token" "$@"; echo; }
     api an-operator-secret /customers --json '{"id":"acme","name":"Acme"}'
@@ -69,7 +78,9 @@ goes on at `?cursor=NEXT`, and takes a `limit` of up to 1,000.
 | `PUT C/contracts/:first_day` | operator | `{seats, seat_price_cents, currency}`, and optionally `dormant_after_days` (30), `free_guest_projects` (2) and `warn_at_percent` (90). A new one whose first day is before today (UTC) gets 409 `would_backdate` unless it has `?backdate=true`. Any value of that but `true` or `false` gets 400. Sending it again replaces all of the terms, but gets 409 `seats_prepaid` if it has fewer seats than the contract's latest day to have begun closing. It gets 409 if it overlaps another, or if a later contract was billed with a window that these terms are too short for |
 | `DELETE C/contracts/:first_day` | operator | Only until its first day closes |
 | `POST C/activity` | product | Up to 1,000 `events` in 2 MB. `role` is `member` or `guest`, and `action` is `view` or `edit`. `workspace` and `project` take up to 200 bytes. Send ids that don't change, since a renamed project counts as another. It's safe to repeat |
-| `GET C/today`, `GET C/people` | admin | Today's count and classes so far |
+| `POST C/removals` | product | Up to 1,000 `removals` in 2 MB, each `{email, workspace, change, at}`. `change` is `removed` or `made_guest`. Without `workspace`, it's for all of the customer's. The refusals and the reply are as for activity, and it's safe to repeat |
+| `GET C/removals?email=` | admin, finance | One person's removals, latest day first, each `{workspace, change, at, reported_at}`. `workspace` is left out where it was for all. Percent-encode the address |
+| `GET C/today`, `GET C/people` | admin | Today's count and classes so far. A person's `member_of` has the workspaces where their activity counts as a member's today, which is where to remove them |
 | `GET C/days`, `GET C/days/:day` | admin | The closed days, and who was counted on one |
 | `GET C/warnings` | admin | Latest first |
 | `GET C`, `GET C/contracts`, `GET C/statements` | admin, finance | |
@@ -79,7 +90,8 @@ goes on at `?cursor=NEXT`, and takes a `limit` of up to 1,000.
 
 On four cores, it took in 25,000 events a second, and closed a day of 50,000 people in about 5 seconds.
 The first start on data from a release that had no index of dormant days builds one, and requests wait
-for it. That took about 3 seconds for each million rows, where a row is one person's day.
+for it. That took about 3 seconds for each million rows, where a row is one person's day. Once a removal
+has been reported, a release from before there were removals won't start on the data.
 
 ## What's proved, and what isn't
 The numbers are those of the rules in NOTES.md. The proofs are about calls that return, and take the
@@ -89,17 +101,23 @@ store's word for what its tables do.
 - (1) Recording an event adds it to the history of its normalized address at that customer, whatever
   its workspace, and to no other. A repeat changes nothing. Which spellings are the same address is
   only tested.
-- (2, 3) Given a person's activity, they're classed as the table above says. A full member's evidence
-  is part of that activity, is recent enough, and would make them billable by itself.
-- (2, 3) The few rows that are read from the store class a person as all of the activity in their
-  window would, on any day in the years 2000 to 3000. This assumes that the store keeps those rows in
-  order of date, which is only tested.
+- Recording a removal adds it to those of its normalized address at that customer, and to no other.
+  A repeat changes nothing. (11) It changes nothing else: no person, place in line, day or statement.
+- (2, 3, 10) Given a person's activity and removals, they're classed as "How it bills" says. A full
+  member's evidence is part of that activity, is recent enough, is neither cancelled nor reduced, and
+  would make them billable by itself.
+- (2, 3, 10) The class that's worked out for a closing day, and for today, is the one that all of the
+  person's activity and removals would give, in the part of their window that follows the last day to
+  list them as dormant. None of their evidence is older than that, or is cancelled or reduced by any
+  removal that's been recorded. That holds on any day in the years 2000 to 3000, though not every
+  row is read. Which day last listed them as dormant is taken as given, and finding it is only
+  tested. So is that the store reads ranges of rows in the order of their keys, which this assumes.
 - (2) Someone who was dormant is so on a later day too, unless they did something in between, provided
   that day's window starts no sooner. The checks on windows, below, see to that. This compares the
-  two days on the same activity.
-- (2) Given the last day that listed someone as dormant, just the part of their window that's after
-  it counts, and none of their evidence is older, whatever has been reported since. That the right
-  day is found and used is only tested.
+  two days on the same activity and removals.
+- (11) On any one day, more removals make nobody billable who wasn't, and nor does a shorter window.
+  Someone who worked as a member that day is billable, whatever their removals. That the first carries
+  through a year of days, and to who has the extra ones, is only tested.
 - (2, 5) A day begins with its contract's seats and terms, and a window that's no longer than agreed.
   It reaches no further back than an earlier contract that's still closing will on its last day.
 - (4) Counting a person adds an extra seat only if they're a full member and the seats are taken. A
@@ -134,22 +152,27 @@ saved before a check was added aren't checked again.
   enough to make them billable. Nobody else has an extra day.
 - (2) No earlier day lists a full member as dormant on or after the date of any of their evidence.
   This finds those days by the same index as the job does.
+- (10) No removal that's been reported cancels or reduces any of a full member's evidence, as their
+  day is counted. Each removal is stored where it's looked for.
 - (4) Each person's day is in that day's count, and on their own line for that quarter. Nothing else is.
 - (5) No day is under two contracts, and a day keeps the terms that it began with.
 - (5) Each quarter gets one statement, as its last day closes. Its totals are those of its saved days,
   its credit is what the contract's statement before left, and its amount follows from those and the
   contract's price.
-- (6) Closed days, an issued statement's lines, warnings and reported activity never change.
+- (6, 11) Closed days, an issued statement's lines, warnings, and reported activity and removals never
+  change.
 - (8) An amendment has at least the seats of its contract's latest day to have begun closing.
 - A day has a warning exactly when its level rose, and the warning has that day's numbers.
-- Only the product adds activity, and only an operator sets up customers, keys and terms.
+- Only the product adds activity and removals, and only an operator sets up customers, keys and terms.
 
 **Only tested**
 - That the daily job passes the checks that aren't proved, with contracts added and amended in any
   order, and on days that an earlier release saved. If it didn't, that day would stay open. The log
   would name the rule, but `/healthz` would still say `ok`.
-- That whole years of statements agree with a plain model, including who gets the prepaid seats. The
-  checks above wouldn't notice if the job saved a full member as free or dormant.
+- That whole years of statements agree with a plain model, with removals and without, including who
+  gets the prepaid seats. The checks above wouldn't notice if the job saved a full member as free or
+  dormant.
+- That `member_of` agrees with a plain model.
 - (4) That any address which is charged can be traced by `trace?email=`.
 - (7) That no route shows another customer's data, or changes its reply because of that data.
 - The dates of quarters, the replies and the mail, including that it goes to each key's own address.

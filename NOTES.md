@@ -1,12 +1,12 @@
 # Notes
 
 ## Open questions
-- **May a late removal list someone as dormant before a closed day that bills them?** Here it may. Say
-  that 2027's first days close, a removal from December is then reported, and 2026 is backdated.
-  December's last days list the person as dormant, and January's closed days still bill them, since
-  nothing is refunded. Rule 2 is read as being about the days that count them from then on.
-- **Is a removal whose `workspace` is `null` for all workspaces?** Here it is, as if it were left out.
-  An empty one gets 400.
+- **May a leftover cent go to someone with no extra days?** Here it may not. The ticket on shares gives
+  those cents to "the people on the statement", starting with the first. But a statement also lists
+  people who were dormant, free guests or in a prepaid seat all quarter, and a cent for them would break
+  rules 2 to 5. So they're passed over, and the cents go to the first who have an extra day. Say that
+  Abe is dormant, and Ann, Bob and Cy have 30 extra days each, with 2,465 cents due. The shares are 0,
+  822, 822 and 821, where the ticket's words give 1, 822, 821 and 821.
 
 ## Rules that must always hold
 1. A person is counted once a day, however many of our workspaces they're in, and however often
@@ -24,6 +24,8 @@
     for earlier days' activity which it cancelled.
 11. A removal never raises a count, changes a closed day, or frees a day on which the person worked as
     a member.
+12. A statement's shares add up to exactly its amount due.
+13. A person's share of a statement is the same wherever it's shown, and however the list is paged.
 
 ## Other rules
 - Credit for unused seats is never paid out, and ends with the contract's year.
@@ -37,6 +39,9 @@
   only as a guest's view.
 - A removal can't be undone. It doesn't list a person or give them a place in line for seats, and
   someone who comes back keeps the place that they had. It applies to activity that's reported later.
+- A late removal may list someone as dormant before a closed day that bills them, as when an earlier
+  year is backdated. Nothing is refunded, and rule 2 is about the days that count them from then on.
+- A removal whose `workspace` is `null` is for all workspaces. An empty one gets 400.
 - The first removal that's reported is kept for each person, UTC day, workspace (or all) and change.
 - `member_of` has the workspaces where someone's activity counts as a member's today. So it leaves out
   what they did before they were last dormant, and has a workspace that they worked in today even if
@@ -48,8 +53,6 @@
   which is when someone could be dormant on its last day, and yet billed on a later day without
   returning. So does an amendment, until the earlier year's last day has begun to close.
 - Days don't wait for the product after an outage. They close as soon as the server is back.
-- Nobody has an amount of their own. A statement names the person behind each extra day, but credit
-  cancels extra days only in total.
 - Activity that's reported after its day has closed counts only on days that are still open.
 - A day that's still closing has listed someone as dormant as soon as it has counted them so.
 - One bad event refuses the whole report, and the reply names it. That's an event that's malformed,

@@ -11,6 +11,7 @@ import ./access { Viewer }
 import ./email
 import ./paging { Paging }
 import ./settlement { Settlement }
+import ./shares { Sharer, Split }
 import ./standing { Activity }
 import ./state { Entry, Line, State, Statement, database }
 import ./terms { Period }
@@ -56,11 +57,13 @@ data LineView is Json, csv.Csv {
   extra_days: Int,
   free_guest_days: Int,
   dormant_days: Int,
+  share_cents: Int,
 }
 
-fn line_view(person: Str, line: Line) -> LineView {
+fn line_view(person: Str, line: Line, split: Split) -> LineView {
   Line { billable_days, extra_days, free_guest_days, dormant_days } = line
-  LineView { email: person, billable_days, extra_days, free_guest_days, dormant_days }
+  share_cents = split.share(Sharer { email: person, extra_days })
+  LineView { email: person, billable_days, extra_days, free_guest_days, dormant_days, share_cents }
 }
 
 data StatementPage is Json { statement: StatementView, people: List<LineView>, next: Text? }
@@ -75,8 +78,9 @@ fn show(
   database.read(request, state => {
     viewer = access.viewer(state, caller, customer, :billing)
     statement = issued(state, viewer, quarter)
+    split = split_of(state, viewer, quarter)
     rows = state.lines.all().under((viewer.customer, quarter))
-    page = rows.page(paging.cursor, paging.limit, (key, line) => line_view(key.2, line))
+    page = rows.page(paging.cursor, paging.limit, (key, line) => line_view(key.2, line, split))
     StatementPage { statement: view(statement), people: page.items, next: page.next }
   })
 }
@@ -89,12 +93,12 @@ fn download(
 ) -> Response {
   database.read(request, state => {
     viewer = access.viewer(state, caller, customer, :billing)
-    _ = issued(state, viewer, quarter)
+    split = split_of(state, viewer, quarter)
 
     var sheet = csv.Writer.for_people(',', [:words])
     sheet.write_header<LineView>()
     for row in state.lines.all().under((viewer.customer, quarter)) {
-      sheet.write_record(line_view(row.key().2, row.value())) catch _ {
+      sheet.write_record(line_view(row.key().2, row.value(), split)) catch _ {
         panic("a line has only text and numbers")
       }
     }
@@ -149,8 +153,16 @@ fn trace_person(
       BillableDay { day, is_extra, evidence: standing.evidence }
     })
 
-    Trace { person: line_view(address, line), days }
+    Trace { person: line_view(address, line, split_of(state, viewer, quarter)), days }
   })
+}
+
+// Reads all of the statement's lines, since who gets a leftover cent depends on everyone.
+fn split_of(state: State, viewer: Viewer, quarter: time.Date) -> Split {
+  totals = issued(state, viewer, quarter).totals
+  rows = state.lines.all().under((viewer.customer, quarter))
+  people = rows.map(row => Sharer { email: row.key().2, extra_days: row.value().extra_days })
+  shares.split_among(people, totals)
 }
 
 // A quarter that's still running has lines but no statement, and gets 404.

@@ -39,9 +39,9 @@ test "a statement lists each person's days once the quarter has closed, and neve
     expect shown.int_at("statement.totals.charged_days") == 42
     expect shown.int_at("statement.totals.amount_due_cents") == 4200
     expect [0, 1, 2].map(i => shown.json_at("people.{i}")) == [
-      `{"email":"ann@example.com","billable_days":90,"extra_days":0,"free_guest_days":0,"dormant_days":0}`,
-      `{"email":"bo@example.com","billable_days":32,"extra_days":32,"free_guest_days":0,"dormant_days":50}`,
-      `{"email":"cy@example.com","billable_days":10,"extra_days":10,"free_guest_days":40,"dormant_days":10}`,
+      `{"email":"ann@example.com","billable_days":90,"extra_days":0,"free_guest_days":0,"dormant_days":0,"share_cents":0}`,
+      `{"email":"bo@example.com","billable_days":32,"extra_days":32,"free_guest_days":0,"dormant_days":50,"share_cents":3200}`,
+      `{"email":"cy@example.com","billable_days":10,"extra_days":10,"free_guest_days":40,"dormant_days":10,"share_cents":1000}`,
     ]
 
     _ = send_events("acme", [event("bo", "2027-01-15"), event("di", "2027-01-15")])
@@ -153,8 +153,10 @@ test "a statement downloads as a sheet, in which an address can't run as a formu
 
     skip_to("2027-03-02T06:00:00Z")
     rows = operator().get("{path}/people.csv").body.replace("\"", "").lines().map(row => "{row}")
-    expect rows[0].ends_with("email,billable_days,extra_days,free_guest_days,dormant_days")
-    expect rows[1..3] == ["'=1/2@example.com,1,1,0,0", "ann@example.com,90,0,0,0"]
+    expect rows[0].ends_with(
+      "email,billable_days,extra_days,free_guest_days,dormant_days,share_cents"
+    )
+    expect rows[1..3] == ["'=1/2@example.com,1,1,0,0,100", "ann@example.com,90,0,0,0,0"]
     expect operator().get("{path}/people/=1%2F2@example.com").int_at("days.size") == 1
   })
 }

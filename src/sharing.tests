@@ -1,4 +1,5 @@
 // Each person's share of a statement, as the routes show it.
+import tasks
 import server/scenarios { TestClient, kill, start }
 import ./scenes {
   add_customer, event, issue_key, put_contract, removal, send_events, send_removals, skip_to,
@@ -177,5 +178,47 @@ test "leftover cents follow the list, however odd its addresses" with scenarios 
     finance = bill(edits(names, "03-31"), seats: 0, price: (365 * cents).ceil_div(9))
     expect total(finance, first_quarter, "amount_due_cents") == cents
     expect listed(finance, first_quarter).map(it => it.1) == List.filled_by(9, i => Int(i < cents))
+  })
+}
+
+test "readers of several statements at the same time each get their own statement's shares"
+    with scenarios {
+  set_time_limit(5m)
+  with_server(() => {
+    events = edits(["ann", "bob", "cy"], "03-31")
+    acme = bill(events, seats: 0, price: 10_000)
+    bolt = bill(events, seats: 0, price: 20_000, customer: "bolt")
+    readers: List<(TestClient, Text, List<Int>)> = [
+      (acme, first_quarter, [28, 27, 27]),
+      (acme, second_quarter, [795, 794, 794]),
+      (bolt, "/customers/bolt/statements/2026-01-01", [55, 55, 54]),
+    ]
+
+    simulate(only: [], () => {
+      _ = tasks.map_index(6, i => {
+        (client, statement, expected) = readers[i % 3]
+        expect listed(client, statement, limit: 2).map(it => it.1) == expected
+      })
+    })
+
+    // Having been read by its owner doesn't open a statement to anyone else.
+    for rest in ["", "/people.csv", "/trace?email=ann@example.com"] {
+      expect bolt.get("{first_quarter}{rest}").status() == 404
+    }
+  })
+}
+
+test "asking before a statement is issued doesn't affect its shares" with scenarios {
+  with_server(() => {
+    finance = bill(edits(["ann", "bob", "cy"], "12-31"), seats: 0, price: 10_000)
+    expect put_contract("acme", "2027-01-01", seats: 0, price: 10_000).status() == 201
+    scenarios.wait(10s)
+    statement = "/customers/acme/statements/2027-01-01"
+    for rest in ["", "/people.csv", "/trace?email=ann@example.com"] {
+      expect finance.get("{statement}{rest}").status() == 404
+    }
+
+    skip_to("2027-04-01T06:00:00Z")
+    expect_shown_everywhere(finance, statement, [("ann", 795), ("bob", 794), ("cy", 794)])
   })
 }

@@ -75,10 +75,10 @@ fn show(
   quarter: time.Date,
   paging: Paging,
 ) -> StatementPage {
+  split = split_of(caller, request, customer, quarter)
   database.read(request, state => {
     viewer = access.viewer(state, caller, customer, :billing)
     statement = issued(state, viewer, quarter)
-    split = split_of(state, viewer, quarter)
     rows = state.lines.all().under((viewer.customer, quarter))
     page = rows.page(paging.cursor, paging.limit, (key, line) => line_view(key.2, line, split))
     StatementPage { statement: view(statement), people: page.items, next: page.next }
@@ -91,9 +91,10 @@ fn download(
   customer: Str,
   quarter: time.Date,
 ) -> Response {
+  split = split_of(caller, request, customer, quarter)
   database.read(request, state => {
     viewer = access.viewer(state, caller, customer, :billing)
-    split = split_of(state, viewer, quarter)
+    _ = issued(state, viewer, quarter)
 
     var sheet = csv.Writer.for_people(',', [:words])
     sheet.write_header<LineView>()
@@ -143,6 +144,7 @@ fn trace_person(
   person: Str,
 ) -> Trace {
   address = email.normalize(person)
+  split = split_of(caller, request, customer, quarter)
   database.read(request, state => {
     viewer = access.viewer(state, caller, customer, :billing)
     period = issued(state, viewer, quarter).quarter
@@ -153,12 +155,39 @@ fn trace_person(
       BillableDay { day, is_extra, evidence: standing.evidence }
     })
 
-    Trace { person: line_view(address, line, split_of(state, viewer, quarter)), days }
+    Trace { person: line_view(address, line, split), days }
   })
 }
 
+// The splits of the statements that have been read since the server started, by customer and
+// quarter. An issued statement and its lines never change, so none of these goes out of date.
+type KnownSplits { splits: Map<(Text, time.Date), Split> = Map() }
+
+fn KnownSplits.get(self, customer: Str, quarter: time.Date) -> Split? {
+  @splits.get((customer, quarter))
+}
+
+fn KnownSplits.put(edit self, customer: Str, quarter: time.Date, split: Split) {
+  @splits.put((customer, quarter), split)
+}
+
+locked port Splits = KnownSplits { get, put }
+default Splits = KnownSplits {}
+
+// Two requests may both work a split out, and then they get the same answer.
+fn split_of(caller: SignedIn<Text>, request: Request, customer: Str, quarter: time.Date) -> Split {
+  known = Splits.get(customer, quarter)
+  split = database.read(request, state => {
+    viewer = access.viewer(state, caller, customer, :billing)
+    known else read_split(state, viewer, quarter)
+  })
+
+  if known is none { Splits.put(customer, quarter, split) }
+  split
+}
+
 // Reads all of the statement's lines, since who gets a leftover cent depends on everyone.
-fn split_of(state: State, viewer: Viewer, quarter: time.Date) -> Split {
+fn read_split(state: State, viewer: Viewer, quarter: time.Date) -> Split {
   totals = issued(state, viewer, quarter).totals
   rows = state.lines.all().under((viewer.customer, quarter))
   people = rows.map(row => Sharer { email: row.key().2, extra_days: row.value().extra_days })

@@ -3,6 +3,7 @@
 import time
 import ./closing
 import ./history
+import ./shares { Sharer }
 import ./standing { Action, Activity, Change, Label, Removal, Role }
 import ./state { Contract, State }
 import ./terms { Terms }
@@ -129,6 +130,16 @@ fn reported_before(everything: [Done], person: Int) -> Set<Int> {
   Set.of(in_order[..in_order.find(person) else panic("they've been reported")])
 }
 
+// Each part is rounded down, and the cents left go one each to the first who have an extra day.
+fn shares_of(due: Int, extra_days: [Int]) -> List<Int> {
+  var cents = extra_days.map(days => if due == 0 { 0 } else { due * days / extra_days.sum() })
+  for person, days in extra_days {
+    if days > 0 and cents.sum() < due { cents[person] += 1 }
+  }
+
+  cents
+}
+
 test "a year's statements agree with the model" (
   everything: List<Done>,
   all_removals: List<Left>,
@@ -153,7 +164,7 @@ test "a year's statements agree with the model" (
   is_billable = List.filled_by(4, person => billable_days(everything, removals, terms, person))
   var first = 0, credit = 0
   for length in quarter_days {
-    var billable = 0
+    var billable = 0, extra_days_of = List<Int>()
     for person in 0..=3 {
       var days = 0, extra_days = 0
       for day in first..first + length {
@@ -167,6 +178,7 @@ test "a year's statements agree with the model" (
       expect (line?.billable_days else 0) == days
       expect (line?.extra_days else 0) == extra_days
       billable += days
+      extra_days_of.push(extra_days)
     }
 
     totals = state.statements.get(("acme", date_of(first)))?.totals else panic("it's been issued")
@@ -174,8 +186,16 @@ test "a year's statements agree with the model" (
     expect totals.billable_days == billable
     expect totals.amount_due_cents == max(owed, 0) * price / 365
 
-    lines = state.lines.all().under(("acme", date_of(first))).values()
-    expect lines.sum(it => it.extra_days) == totals.extra_days
+    lines = state.lines.all().under(("acme", date_of(first))).to_list()
+    people = lines.map(((key, line)) => Sharer { email: key.2, extra_days: line.extra_days })
+    expect people.sum(it => it.extra_days) == totals.extra_days
+
+    split = shares.split_among(people, totals)
+    for person, expected in shares_of(totals.amount_due_cents, extra_days_of) {
+      listed = people.first_where(it => it.email == "person{person}@example.com")
+      expect (listed.map(it => split.share(it)) else 0) == expected
+    }
+
     first += length
     credit = max(-owed, 0)
   }

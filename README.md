@@ -32,6 +32,12 @@ A statement is issued when a quarter's last day closes. Prepaid days that weren'
 quarter or an earlier one of the contract, cancel extra days. Each extra day that remains costs the
 seat's annual price divided by the days in the contract's year, and the total is rounded down.
 
+Each person on a statement has a `share_cents`. It's the amount due, times their extra days, divided by
+the statement's extra days and rounded down, so credit is spread in proportion. The cents that are left
+over go one each to the people who have an extra day, in the order that the statement lists them,
+starting with the first. So the shares add up to the amount due, and someone with no extra days has a
+share of 0. If nothing is due, so does everyone.
+
 There are three limits to know of:
 - Addresses are compared without case, as Unicode has it, so `strauß@` and `strauss@` are one person,
   who's listed as the second.
@@ -84,11 +90,13 @@ goes on at `?cursor=NEXT`, and takes a `limit` of up to 1,000.
 | `GET C/days`, `GET C/days/:day` | admin | The closed days, and who was counted on one |
 | `GET C/warnings` | admin | Latest first |
 | `GET C`, `GET C/contracts`, `GET C/statements` | admin, finance | |
-| `GET C/statements/:first_day` | admin, finance | The totals, and each person's days. Add `/people.csv` for a sheet |
-| `GET C/statements/:first_day/trace?email=` | admin, finance | Each of a person's billable days, with the activity behind it. Percent-encode the address |
+| `GET C/statements/:first_day` | admin, finance | The totals, and each person's days and share. Add `/people.csv` for a sheet |
+| `GET C/statements/:first_day/trace?email=` | admin, finance | A person's days and share, and each of their billable days with the activity behind it. Percent-encode the address |
 | `GET C/statements/:first_day/people/:email` | admin, finance | The same, for an address that a path can carry: one with no control character, and no part such as `/../` |
 
 On four cores, it took in 25,000 events a second, and closed a day of 50,000 people in about 5 seconds.
+It served all 50 pages of their statement in 0.3 seconds. The first request for a statement after a start
+reads all of its lines, to find who gets the leftover cents, which took 50 ms. slow/shares.sh tries that size.
 The first start on data from a release that had no index of dormant days builds one, and requests wait
 for it. That took about 3 seconds for each million rows, where a row is one person's day. Once a removal
 has been reported, a release from before there were removals won't start on the data.
@@ -126,6 +134,10 @@ store's word for what its tables do.
 - (5) Given a quarter's daily counts and its credit, its prepaid, billable, extra and unused days are
   the sums of those counts, and it shows the credit that it was given. Exactly the days that weren't
   prepaid are charged, no credit is lost, and rounding favors the customer by less than a cent.
+- (12) Given a statement's totals and its people, their shares add up to exactly the amount due, and
+  each is as "How it bills" says. None is negative, or more than a cent from that person's exact part.
+  (2 to 5) Someone with no extra days has a share of 0. That the people are in order, and that their
+  extra days are the statement's, is checked each time that they're read for this.
 - (5) A day's quarter has that day in it, and a contract's quarters don't overlap.
 - (7) Apart from an operator, exactly the holders of a customer's keys pass the check for reading its
   data, and a finance key passes only for billing. The check's answer to them doesn't depend on which
@@ -170,8 +182,11 @@ saved before a check was added aren't checked again.
   order, and on days that an earlier release saved. If it didn't, that day would stay open. The log
   would name the rule, but `/healthz` would still say `ok`.
 - That whole years of statements agree with a plain model, with removals and without, including who
-  gets the prepaid seats. The checks above wouldn't notice if the job saved a full member as free or
-  dormant.
+  gets the prepaid seats and each person's share. The checks above wouldn't notice if the job saved a
+  full member as free or dormant.
+- (12, 13) That every page, both forms of the trace and the sheet show those shares, before a restart
+  and after. The server remembers how far each statement's leftover cents reach, and no proof covers
+  that.
 - That `member_of` agrees with a plain model.
 - (4) That any address which is charged can be traced by `trace?email=`.
 - (7) That no route shows another customer's data, or changes its reply because of that data.

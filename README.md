@@ -102,56 +102,59 @@ for it. That took about 3 seconds for each million rows, where a row is one pers
 has been reported, a release from before there were removals won't start on the data.
 
 ## What's proved, and what isn't
-The numbers are those of the rules in NOTES.md. The proofs are about calls that return, and take the
-store's word for what its tables do.
+The numbers are those of the rules in NOTES.md. A person's *window* is the days whose activity counts
+on a given day, 30 by default. Their *evidence* is the activity that's shown as making them billable.
 
-**Proved**
-- (1) Recording an event adds it to the history of its normalized address at that customer, whatever
-  its workspace, and to no other. A repeat changes nothing. Which spellings are the same address is
-  only tested.
-- Recording a removal adds it to those of its normalized address at that customer, and to no other.
-  A repeat changes nothing. (11) It changes nothing else: no person, place in line, day or statement.
-- (2, 3, 10) Given a person's activity and removals, they're classed as "How it bills" says. A full
-  member's evidence is part of that activity, is recent enough, is neither cancelled nor reduced, and
-  would make them billable by itself.
-- (2, 3, 10) The class that's worked out for a closing day, and for today, is the one that all of the
-  person's activity and removals would give, in the part of their window that follows the last day to
-  list them as dormant. None of their evidence is older than that, or is cancelled or reduced by any
-  removal that's been recorded. That holds on any day in the years 2000 to 3000, though not every
-  row is read. Which day last listed them as dormant is taken as given, and finding it is only
-  tested. So is that the store reads ranges of rows in the order of their keys, which this assumes.
-- (2) Someone who was dormant is so on a later day too, unless they did something in between, provided
-  that day's window starts no sooner. The checks on windows, below, see to that. This compares the
-  two days on the same activity and removals.
+**Proved of each calculation,** for whatever it's given. That the routes and the daily job give it the
+right data, and save and show its answer, isn't part of these proofs: the later lists say what's checked
+or tested of that. The proofs are about calls that return, and take the store's word for what its tables
+do, including that it reads rows in order.
+- (1) Recording an event adds it to that address's history at that customer, whatever its workspace,
+  and to no other. A repeat changes nothing. Which spellings are the same address is only tested.
+- (11) The same holds of recording a removal. It changes no person, place in line for seats, day or
+  statement.
+- (2, 3, 10) A person is classed as "How it bills" says. A full member's evidence is part of their
+  activity, is in the window, would make them billable by itself, and isn't undone by a removal.
+- (2, 3, 10) Only some of a person's stored activity and removals are read, but their class is the one
+  that all of them would give, on any day in the years 2000 to 3000. Nothing counts that they did on or
+  before the last day to list them as dormant. Finding that day is only tested.
+- (2) Someone who was dormant is so on a later day too, unless they did something in between. This takes
+  the same activity and removals for both days, and a later window that starts no sooner. Late reports
+  are covered by the rule above, and windows by the checks below.
 - (11) On any one day, more removals make nobody billable who wasn't, and nor does a shorter window.
-  Someone who worked as a member that day is billable, whatever their removals. That the first carries
-  through a year of days, and to who has the extra ones, is only tested.
-- (2, 5) A day begins with its contract's seats and terms, and a window that's no longer than agreed.
-  It reaches no further back than an earlier contract that's still closing will on its last day.
+  Someone who worked as a member that day is billable, whatever their removals. That removals add no
+  billable or extra day over a whole year is only tested.
+- (2, 5) A day begins with the seats and terms that it's given, and a window that's no longer than
+  those allow. If an earlier contract is still closing, the window starts no sooner than that of the
+  contract's last day will.
 - (4) Counting a person adds an extra seat only if they're a full member and the seats are taken. A
   day is `over` exactly when it has an extra seat, and otherwise `near` exactly when it has a full
   member and has reached the percentage.
-- (5) Given a quarter's daily counts and its credit, its prepaid, billable, extra and unused days are
-  the sums of those counts, and it shows the credit that it was given. Exactly the days that weren't
-  prepaid are charged, no credit is lost, and rounding favors the customer by less than a cent.
-- (12) Given a statement's totals and its people, their shares add up to exactly the amount due, and
-  each is as "How it bills" says. None is negative, or more than a cent from that person's exact part.
-  (2 to 5) Someone with no extra days has a share of 0. That the people are in order, and that their
-  extra days are the statement's, is checked each time that they're read for this.
-- (5) A day's quarter has that day in it, and a contract's quarters don't overlap.
-- (7) Apart from an operator, exactly the holders of a customer's keys pass the check for reading its
-  data, and a finance key passes only for billing. The check's answer to them doesn't depend on which
-  customers exist, or on other people's keys. Which key a token belongs to, and that each route
-  makes the check and then reads only that customer's rows, are only tested.
-- (9) The check on a new contract's first day refuses exactly those before the day that it's given as
-  today. That the route makes the check, unless it's asked to backdate, is only tested.
+- (5) A quarter's prepaid, billable, extra and unused days are the sums of its daily counts. The days
+  charged are the billable ones, less the prepaid ones and the credit that it began with. If that's below
+  0, nothing is charged and the difference is the new credit. The amount is rounded in the customer's
+  favor, by less than a cent. Carrying credit to the next quarter is checked, and not proved.
+- (12) A statement's shares add up to exactly the amount due, and each is as "How it bills" says. None
+  is negative, or more than a cent from that person's exact part. (2 to 5) Someone with no extra days
+  has a share of 0. This needs the people to be in order, and their extra days to add up to the
+  statement's, which is checked before shares are worked out.
+- (5) A contract's quarters don't overlap. That a day is in one of them is checked on every call, and
+  that they fill the year is only tested.
+- (7) Apart from operators, exactly the holders of a customer's keys pass the check for reading its
+  data, and a finance key passes only for billing. The check tells nobody but an operator which customers
+  exist, or anything of other people's keys. Which key a token belongs to is only tested. So is that each
+  route makes the right check, and then reads only that customer's data.
+- (9) The check on a new contract's first day refuses exactly the days before today. That the route
+  makes it with today's date, unless it's asked to backdate, is only tested.
 
 **Proved of every route and job,** and checked on every change too
-- (6) A statement's dates, price and totals are never edited or removed.
-- (1) A person keeps their number, and each event is stored under its own kind, day and project, for a
-  person who's listed by then.
-- (4) The billable and extra days of named people grow by as much as the daily counts and the
-  statements' lines do. That's in total, and whose they are is only checked.
+- (6) A statement's dates, price and totals are never edited or removed. That its people's days never
+  change is only checked.
+- (1) A person keeps their place in line for seats. Each event is stored where classing looks for it,
+  and its person is listed from that day or sooner.
+- (4) Each billable or extra day that's added for a named person adds one to the daily counts, and one
+  to the statements' lines. That's in total, over all customers. That it goes to the right customer, day
+  and person is only checked.
 
 **Checked on every change to the data,** which isn't saved if it breaks one of these. Rows that were
 saved before a check was added aren't checked again.
@@ -187,8 +190,11 @@ saved before a check was added aren't checked again.
 - (12, 13) That every page, both forms of the trace and the sheet show those shares, before a restart
   and after. The server remembers how far each statement's leftover cents reach, and no proof covers
   that.
-- That `member_of` agrees with a plain model.
+- Today's count and list of people, which aren't saved, so none of the checks above covers them. That
+  includes `member_of`, which is compared with a plain model.
 - (4) That any address which is charged can be traced by `trace?email=`.
 - (7) That no route shows another customer's data, or changes its reply because of that data.
-- The dates of quarters, the replies and the mail, including that it goes to each key's own address.
+- The dates of a contract's year and quarters, and so the number of days that a seat's price is divided
+  by. The checks above use the same dates as the job does.
+- The default terms, the replies and the mail, including that it goes to each key's own address.
 - That a crash, a power loss or a full disk while a day closes doesn't lose it or count it twice.

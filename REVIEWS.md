@@ -43,3 +43,47 @@ Each of these is as README.md or NOTES.md says, but could hurt someone.
    refused, and to `é@` on a relay without SMTPUTF8. Nothing in the API shows it.
 9. **An address with a `+` that isn't percent-encoded seems to have no removals.**
    `removals?email=a+b@x` gets 200 and an empty list, while `a%2Bb@x` gets the removal.
+
+## 2027-01-07, at 089ccfd
+**No bug was found.** This looked where the review above didn't. All of it was tried on the built
+server, whose own clock was moved where a test needed that.
+
+- The 06:00 close: a report half a second before it counted, and one just after didn't. 5,000 customers
+  closed together in 8 s, with one warning mailed to each. A large backdated year didn't hold up
+  other customers' days.
+- 84 customers taken through 16 months a day at a time, with late activity and removals, amendments,
+  renewals, kills and outages of up to 40 days. About 25,000 days, 7,000 lists of today's people and 372
+  statements with their shares agreed with a separate model.
+- Data from four earlier releases (84efeae, 2427d3b, 7d5983c and 726d164), in 60 of those customers.
+  Also an upgrade in the middle of a year's closing, kills during the first start, mail that was waiting,
+  and going back to an earlier release and then forward again.
+- Writes that fail, by a limit on file size. Reports got 507, none that was accepted was lost, and
+  closing went on afterward with the right totals. A data folder behind a link works, and one that's
+  replaced while in use gets 503 and stops the server.
+- Idempotency keys, each write with the wrong tokens, another customer's cursor, paging over the longest
+  addresses, and 300 withdrawals that raced their contract's first close.
+- 50,000 guests with 3 million events in 512 MB, whose `today` took 2 s. One account with a year in
+  3,000 workspaces, and then removed from each. The longest window with the most free projects.
+
+Not tried: a disk that's really full, a power loss, and restoring a backup.
+
+**One figure in README.md misleads.** It says that a day of 50,000 people closes in about 5 seconds. A day
+that was already past took 1.5 s, but one that began closing at 06:00 took until 06:00:50.
+
+### For the owner to decide
+These go on from the list above. None breaks a rule in README.md or NOTES.md, but each could hurt someone.
+
+10. **Mail is given up after three days of a failing relay.** A statement's mail still went after two
+    days. After four it was given up with a line in the log, and wasn't sent after a restart with working
+    mail. No route sends it again. README.md and NOTES.md don't give this limit.
+11. **`/healthz` says `ok` while writes are failing.** In the test above, 47 of 48 reports got 507.
+    Since days don't wait for the product, what it can't report in time goes unbilled.
+12. **A customer can pay extra in a year that they mostly didn't use.** With 10 seats at 36,500 cents, and
+    20 people in the first quarter alone, 90,000 cents were due. They used 1,800 of 3,650 prepaid days.
+    The same use in the last quarter would have cost nothing, since credit only goes forward.
+13. **The order of reports decides whose department pays.** With 1 seat, Ann and Bob did exactly the same
+    all quarter. Ann came first in the report, so her share was 0, and Bob's was all 9,000 cents.
+14. **A removal for a misspelled workspace looks like any other.** One for `Design` got `recorded: 1`,
+    and Ann, who worked in `design`, was billed for 30 days where the removal would have left 1.
+15. **A backdated year mails all of its old warnings at once.** One administrator got 52, each with the
+    subject "… is over its contracted number of users", though the contract had ended.

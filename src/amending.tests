@@ -1,0 +1,90 @@
+// An amendment changes only the terms that it gives.
+import server/scenarios { Reply, wait }
+import ./scenes { add_customer, event, operator, put_contract, send_events, skip_to, with_server }
+
+// Sends the required terms, and then `more`, each of which is a member of a JSON object.
+fn put_terms(starts: Str, seats: Int, more: [Text]) -> Reply {
+  required = "\"seats\":{seats},\"seat_price_cents\":36500,\"currency\":\"USD\""
+  body = "\{{([required] + more).join(",")}}"
+  operator().put("/customers/acme/contracts/{starts}?backdate=true", body)
+}
+
+const optional_terms: List<Text> = ["dormant_after_days", "free_guest_projects", "warn_at_percent"]
+
+fn optional_terms_in(reply: Reply, at: Str = "terms") -> List<Int> {
+  optional_terms.map(name => reply.int_at("{at}.{name}"))
+}
+
+fn listed_terms() -> List<Int> {
+  optional_terms_in(operator().get("/customers/acme/contracts"), "contracts.0.terms")
+}
+
+fn class_today() -> Text {
+  operator().get("/customers/acme/people").text_at("people.0.class")
+}
+
+test "adding a seat doesn't take away a guest's free projects" with scenarios {
+  with_server(() => {
+    skip_to("2027-01-07T12:00:00Z")
+    add_customer("acme")
+    _ = send_events("acme", List.filled_by(4, i => {
+      event("gus", "2027-01-04", role: "guest", project: "design/{i}", at: "12:00:00")
+    }))
+
+    agreed: List<Text> = [
+      `"dormant_after_days":60`,
+      `"free_guest_projects":5`,
+      `"warn_at_percent":50`,
+    ]
+    expect put_terms("2027-01-01", seats: 0, agreed).status() == 201
+    wait(10s)
+
+    amended = put_terms("2027-01-01", seats: 1, [])
+    expect amended.status() == 200 and optional_terms_in(amended) == [60, 5, 50]
+    expect listed_terms() == [60, 5, 50] and class_today() == "free_guest"
+
+    stricter = put_terms("2027-01-01", seats: 1, [`"free_guest_projects":2`])
+    expect optional_terms_in(stricter) == [60, 2, 50] and class_today() == "full_member"
+
+    for name in optional_terms {
+      expect put_terms("2027-01-01", seats: 1, ["\"{name}\":null"]).status() == 400
+    }
+
+    expect listed_terms() == [60, 2, 50]
+    expect optional_terms_in(put_terms("2028-01-01", seats: 0, [])) == [30, 2, 90]
+  })
+}
+
+test "a new price doesn't shorten the window" with scenarios {
+  with_server(() => {
+    skip_to("2027-01-07T12:00:00Z")
+    add_customer("acme")
+    _ = send_events("acme", [event("ann", "2026-12-01", at: "12:00:00")])
+    expect put_terms("2026-12-01", seats: 0, [`"dormant_after_days":60`]).status() == 201
+    wait(10s)
+
+    expect put_contract("acme", "2026-12-01", seats: 0, price: 73_000).status() == 200
+    expect class_today() == "full_member"
+
+    skip_to("2027-03-01T06:00:00Z")
+    statement = operator().get("/customers/acme/statements/2026-12-01")
+    expect statement.int_at("statement.totals.billable_days") == 60
+    expect statement.int_at("statement.totals.amount_due_cents") == 12_000
+  })
+}
+
+test "an amendment still needs its seats, price and currency" with scenarios {
+  with_server(() => {
+    add_customer("acme")
+    expect put_terms("2027-04-01", seats: 1, []).status() == 201
+    for (body, field) in [
+      (`{"seat_price_cents":1,"currency":"USD"}`, "seats"),
+      (`{"seats":1,"currency":"USD"}`, "seat_price_cents"),
+      (`{"seats":1,"seat_price_cents":1}`, "currency"),
+      (`{"seats":null,"seat_price_cents":1,"currency":"USD"}`, "seats"),
+    ] {
+      refused = operator().put("/customers/acme/contracts/2027-04-01", body)
+      expect refused.status() == 400 and refused.text_at("field") == field
+    }
+  })
+}

@@ -88,3 +88,36 @@ test "an amendment still needs its seats, price and currency" with scenarios {
     }
   })
 }
+
+// Each of the optional terms may have any of these values.
+type Value = Int where 1 <= it <= 100
+
+// What an operator sends for one of two years, neither of which has begun.
+data Sent { is_renewal: Bool, seats: Value, optional: [Value?; 3] }
+
+test "each term is the last that was given for that contract, or else its default" (
+  requests: List<Sent>,
+) with scenarios {
+  with_server(() => {
+    add_customer("acme")
+    var agreed = Map<Text, List<Int>>()
+    for sent in requests {
+      starts = if sent.is_renewal { "2028-04-01" } else { "2027-04-01" }
+      edit expected = agreed.get_or_insert(starts, [30, 2, 90])
+      var given = List<Text>()
+      for i, name in optional_terms {
+        value = sent.optional[i] else continue
+        given.push("\"{name}\":{value}")
+        expected[i] = value
+      }
+
+      reply = put_terms(starts, sent.seats, given)
+      expect reply.int_at("terms.seats") == sent.seats and optional_terms_in(reply) == expected
+    }
+
+    listed = operator().get("/customers/acme/contracts")
+    for i, starts in agreed.keys().sorted() {
+      expect optional_terms_in(listed, "contracts.{i}.terms") == agreed.get(starts)
+    }
+  })
+}

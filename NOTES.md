@@ -26,6 +26,7 @@
     a member.
 12. A statement's shares add up to exactly its amount due.
 13. A person's share of a statement is the same wherever it's shown, and however the list is paged.
+14. An amendment changes only the terms that it gives.
 
 ## Other rules
 - Credit for unused seats is never paid out, and ends with the contract's year.

@@ -81,7 +81,7 @@ goes on at `?cursor=NEXT`, and takes a `limit` of up to 1,000.
 |-|-|-|
 | `POST /customers`, `GET /customers` | operator | `{id, name}` |
 | `POST C/keys`, `GET C/keys`, `DELETE C/keys/:id` | operator | `{email, role}`, where the role is `admin` or `finance`. The token is shown once, and mail goes to that address, which gets 400 if it can't be mailed |
-| `PUT C/contracts/:first_day` | operator | `{seats, seat_price_cents, currency}`, and optionally `dormant_after_days` (30), `free_guest_projects` (2) and `warn_at_percent` (90). A new one whose first day is before today (UTC) gets 409 `would_backdate` unless it has `?backdate=true`. Any value of that but `true` or `false` gets 400. Sending it again replaces all of the terms, but gets 409 `seats_prepaid` if it has fewer seats than the contract's latest day to have begun closing. It gets 409 if it overlaps another, or if a later contract was billed with a window that these terms are too short for |
+| `PUT C/contracts/:first_day` | operator | `{seats, seat_price_cents, currency}`, and optionally `dormant_after_days` (30), `free_guest_projects` (2) and `warn_at_percent` (90). A new one whose first day is before today (UTC) gets 409 `would_backdate` unless it has `?backdate=true`. Any value of that but `true` or `false` gets 400. Sending it again amends it, and keeps any of the three optional terms that are left out, since the defaults are only for a new contract, including a renewal. `null` gets 400. An amendment gets 409 `seats_prepaid` if it has fewer seats than the contract's latest day to have begun closing. It gets 409 if it overlaps another, or if a later contract was billed with a window that these terms are too short for |
 | `DELETE C/contracts/:first_day` | operator | Only until its first day closes |
 | `POST C/activity` | product | Up to 1,000 `events` in 2 MB. `role` is `member` or `guest`, and `action` is `view` or `edit`. `workspace` and `project` take up to 200 bytes. Send ids that don't change, since a renamed project counts as another. It's safe to repeat |
 | `POST C/removals` | product | Up to 1,000 `removals` in 2 MB, each `{email, workspace, change, at}`. `change` is `removed` or `made_guest`. Without `workspace`, it's for all of the customer's. The refusals and the reply are as for activity, and it's safe to repeat |
@@ -146,6 +146,8 @@ do, including that it reads rows in order.
   route makes the right check, and then reads only that customer's data.
 - (9) The check on a new contract's first day refuses exactly the days before today. That the route
   makes it with today's date, unless it's asked to backdate, is only tested.
+- (14) An amendment keeps each term that it leaves out, and takes each that it gives. That the route
+  applies it to that contract's saved terms is only tested.
 
 **Proved of every route and job,** and checked on every change too
 - (6) A statement's dates, price and totals are never edited or removed. That its people's days never

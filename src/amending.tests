@@ -1,4 +1,5 @@
 // An amendment changes only the terms that it gives.
+import tasks
 import server/scenarios { Reply, wait }
 import ./scenes { add_customer, event, operator, put_contract, send_events, skip_to, with_server }
 
@@ -119,5 +120,17 @@ test "each term is the last that was given for that contract, or else its defaul
     for i, starts in agreed.keys().sorted() {
       expect optional_terms_in(listed, "contracts.{i}.terms") == agreed.get(starts)
     }
+  })
+}
+
+test "two amendments that come at once both keep what the other gave" with scenarios {
+  with_server(() => {
+    add_customer("acme")
+    expect put_terms("2027-04-01", seats: 1, []).status() == 201
+    _ = simulate(only: [], () => {
+      tasks.map_index(2, i => put_terms("2027-04-01", seats: 1, ["\"{optional_terms[i]}\":7"]))
+    })
+
+    expect listed_terms() == [7, 7, 90]
   })
 }

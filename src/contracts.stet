@@ -6,7 +6,7 @@ import server/http { Request, Response, SignedIn, Staff }
 import server/verbs { Verbs }
 import ./access
 import ./state { Contract, State, database }
-import ./terms { StartDate, Terms, contract_year }
+import ./terms { GivenTerms, StartDate, Terms, contract_year }
 
 pub fn add_routes(edit router: http.Router<Text>) {
   router.write("PUT /customers/:customer/contracts/:starts", put)
@@ -28,19 +28,20 @@ fn view(starts: time.Date, contract: Contract) -> ContractView {
 type Backdate = Text where it == "true" or it == "false", "must be true or false"
 data PutOptions is http.Query { backdate: Backdate = "false" }
 
-// Adds a contract, or replaces its terms for what isn't final yet. `State.rules` refuses one that
-// overlaps another.
+// Adds a contract, or changes the given terms for what isn't final yet. `State.rules` refuses one
+// that overlaps another.
 fn put(
   caller: Staff<Text>,
   request: Request,
   customer: Str,
   starts: StartDate,
   options: PutOptions,
-  terms: Terms,
+  given: GivenTerms,
 ) -> Response {
   database.write(request, caller, (state, tx) => {
     if not state.customers.has(customer) { fail error.not_found() }
     known = state.contracts.get((customer, starts))
+    terms = given.applied_to(known?.terms)
     contract = match known {
       some(amended) => {
         check_seats(state, customer, starts, terms.seats)

@@ -27,6 +27,47 @@ pub fn Terms.policy(self) -> Policy {
   Policy { dormant_after_days: @dormant_after_days, free_guest_projects: @free_guest_projects }
 }
 
+// What an operator sends, to add a contract or to amend it.
+pub data GivenTerms {
+  seats: Seats,
+  seat_price_cents: Price,
+  currency: Currency,
+  dormant_after_days: DormantAfterDays?,
+  free_guest_projects: FreeGuestProjects?,
+  warn_at_percent: Percent?,
+}
+
+pub GivenTerms is Json { null_is_none = false }
+
+// `agreed` is the contract's terms so far. A new contract has none, and gets the defaults.
+pub fn GivenTerms.applied_to(self, agreed: Terms?) -> Terms {
+  // An amendment changes only the terms that it gives.
+  claim if agreed is some(was) {
+    (@dormant_after_days is not none or result.dormant_after_days == was.dormant_after_days)
+      and (@free_guest_projects is not none
+        or result.free_guest_projects == was.free_guest_projects)
+      and (@warn_at_percent is not none or result.warn_at_percent == was.warn_at_percent)
+  }
+
+  // Each term that's given is taken.
+  claim result.seats == @seats and result.seat_price_cents == @seat_price_cents
+  claim result.currency == @currency
+  claim if @dormant_after_days is some(days) { result.dormant_after_days == days }
+  claim if @free_guest_projects is some(projects) { result.free_guest_projects == projects }
+  claim if @warn_at_percent is some(percent) { result.warn_at_percent == percent }
+
+  GivenTerms { seats, seat_price_cents, currency, .. } = self
+  kept = agreed else Terms { seats, seat_price_cents, currency }
+  Terms {
+    seats,
+    seat_price_cents,
+    currency,
+    dormant_after_days: @dormant_after_days else kept.dormant_after_days,
+    free_guest_projects: @free_guest_projects else kept.free_guest_projects,
+    warn_at_percent: @warn_at_percent else kept.warn_at_percent,
+  }
+}
+
 pub type StartDate = time.Date where 2000 <= it.year <= 2999
 
 // A run of days, including both ends.

@@ -1,0 +1,113 @@
+// Characters that can't be seen are no part of a person's address.
+import server/scenarios { Reply, wait }
+import ./scenes {
+  add_customer, event, operator, put_contract, removal, send_events, send_removals, skip_to,
+  with_server,
+}
+
+const statement = "/customers/acme/statements/2026-01-01"
+
+// An edit on that day, for a whole address. The scenes' helpers only take the part before the @.
+fn edit_by(address: Str, day: Str = "2026-01-10", at: Str = "12:00:00") -> Text {
+  event("x", day, at: at).replace("x@example.com", address)
+}
+
+fn removal_of(address: Str, day: Str) -> Text {
+  removal("x", day).replace("x@example.com", address)
+}
+
+fn bill_2026() {
+  expect put_contract("acme", "2026-01-01", seats: 0).status() == 201
+  wait(20s)
+}
+
+// Returns each address on the first statement, with its billable days and its share.
+fn billed() -> List<(Text, Int, Int)> {
+  shown = operator().get(statement)
+  List.filled_by(shown.int_at("people.size"), i => {
+    line = "people.{i}"
+    (
+      shown.text_at("{line}.email"),
+      shown.int_at("{line}.billable_days"),
+      shown.int_at("{line}.share_cents"),
+    )
+  })
+}
+
+fn expect_trace(asked: Str, person: Str, days: Int) {
+  for form in ["trace?email=", "people/"] {
+    traced = operator().get("{statement}/{form}{asked.percent_encode()}")
+    expect traced.text_at("person.email") == person and traced.int_at("days.size") == days
+  }
+}
+
+fn removals_of(address: Str) -> Reply {
+  operator().get("/customers/acme/removals?email={address.percent_encode()}")
+}
+
+test "Ann is billed once, and traced, under five spellings that look the same" with scenarios {
+  with_server(() => {
+    skip_to("2027-01-07T12:00:00Z")
+    add_customer("acme")
+    spellings: List<Text> = [
+      "ann\u{200b}@example.com",
+      "ann@example.com",
+      "\u{feff} Ann@example.com",
+      "an\u{ad}n@example.com",
+      "ann@example.com\u{200e}",
+    ]
+
+    receipt = send_events("acme", spellings.map(it => edit_by(it)))
+    expect receipt.body == `{"recorded":1,"already_known":4}`
+
+    bill_2026()
+    expect billed() == [("ann@example.com", 30, 3000)]
+    for spelling in spellings { expect_trace(spelling, "ann@example.com", days: 30) }
+  })
+}
+
+test "a removal reaches someone whose activity has an invisible character" with scenarios {
+  with_server(() => {
+    skip_to("2027-01-07T12:00:00Z")
+    add_customer("acme")
+    _ = send_events("acme", [
+      edit_by("bob\u{200b}@example.com"),
+      edit_by("e\u{200b}\u{301}va@example.com"),
+    ])
+
+    _ = send_removals("acme", [
+      removal_of("bob@example.com", "2026-01-20"),
+      removal_of("éva\u{2060}@example.com", "2026-01-15"),
+    ])
+
+    bill_2026()
+    expect billed() == [("bob@example.com", 10, 1000), ("éva@example.com", 5, 500)]
+    expect operator().get(statement).int_at("statement.totals.amount_due_cents") == 1500
+
+    bobs = removals_of("bob\u{200b}@example.com")
+    expect bobs.int_at("removals.size") == 1
+    expect bobs.text_at("removals.0.at").starts_with("2026-01-20")
+    expect removals_of("\u{200b}").status() == 400
+  })
+}
+
+test "an address with nothing visible on one side is refused like any bad one" with scenarios {
+  with_server(() => {
+    add_customer("acme")
+    (edited, removed) = (edit_by("ann@example.com"), removal_of("ann@example.com", "2026-01-20"))
+    for customer in ["acme", "nobody"] {
+      usual_event = send_events(customer, [edited, edit_by("@example.com")])
+      usual_removal = send_removals(customer, [removed, removal_of("@example.com", "2026-01-20")])
+      for bad in ["\u{200b}@example.com", "\u{feff} \u{ad}@example.com", "bo@ \u{200b}"] {
+        by_event = send_events(customer, [edited, edit_by(bad)])
+        expect by_event.status() == 400 and by_event.body == usual_event.body
+
+        by_removal = send_removals(customer, [removed, removal_of(bad, "2026-01-20")])
+        expect by_removal.status() == 400 and by_removal.body == usual_removal.body
+      }
+    }
+
+    expect send_events("acme", [edited]).int_at("recorded") == 1
+    expect send_removals("acme", [removed]).int_at("recorded") == 1
+  })
+}

@@ -2,6 +2,7 @@
 // change from `before` to `after` is allowed. They work out their own answers, and don't share
 // closing.stet's or settlement.stet's code, so that one slip can't change both.
 import time
+import unicode
 import ./email
 import ./headcount { Level }
 import ./standing { Activity, Policy }
@@ -15,6 +16,21 @@ pub fn people_are_listed_once(before: State, after: State) -> Bool {
     if was is some(known) { return person.first_day <= known.first_day }
     address == email.normalize(address) and 0 <= person.number < after.people.count_under(customer)
   })
+}
+
+// An address that's new to a customer has nothing in it that can't be seen. Any activity needs a
+// row in `people`, and any removal one in `last_removed`.
+pub fn new_addresses_are_visible(before: State, after: State) -> Bool {
+  after.people.all_changes(before.people, (key, _, _) => is_known_or_visible(before, key))
+    and after.last_removed.all_changes(before.last_removed, (key, _, _) => {
+      is_known_or_visible(before, key)
+    })
+}
+
+fn is_known_or_visible(state: State, key: (Text, Text)) -> Bool {
+  not key.1.char_list().any(unicode.is_default_ignorable)
+    or state.people.has(key)
+    or state.last_removed.has(key)
 }
 
 // A person is classed by the activity under certain keys, and only from their first day on.

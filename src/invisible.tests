@@ -111,3 +111,68 @@ test "an address with nothing visible on one side is refused like any bad one" w
     expect send_removals("acme", [removed]).int_at("recorded") == 1
   })
 }
+
+// Default_Ignorable_Code_Point, as Unicode's DerivedCoreProperties.txt has it.
+const invisible_ranges: List<(Int, Int)> = [
+  (0xad, 0xad),
+  (0x34f, 0x34f),
+  (0x61c, 0x61c),
+  (0x115f, 0x1160),
+  (0x17b4, 0x17b5),
+  (0x180b, 0x180f),
+  (0x200b, 0x200f),
+  (0x202a, 0x202e),
+  (0x2060, 0x206f),
+  (0x3164, 0x3164),
+  (0xfe00, 0xfe0f),
+  (0xfeff, 0xfeff),
+  (0xffa0, 0xffa0),
+  (0xfff0, 0xfff8),
+  (0x1bca0, 0x1bca3),
+  (0x1d173, 0x1d17a),
+  (0xe0000, 0xe0fff),
+]
+
+// It has spaces to trim, a capital, and accents that have to be put in order and joined.
+const typed = " E\u{301}\u{3b1}\u{345}\u{301}@x.org "
+
+// One of those characters, and which of `typed`'s it goes before.
+type Range = Int where 0 <= it < 17
+type Place = Int where 0 <= it <= 13
+data Hidden { range: Range, offset: Size, before: Place }
+
+// Many more would take an address past its 320 bytes.
+type Several = List<Hidden> where it.size <= 70
+
+fn typed_with(hidden: [Hidden]) -> Text {
+  var parts = typed.char_list().map(it => "{it}") + [""]
+  for it in hidden {
+    (first, last) = invisible_ranges[it.range]
+    char = Char.of(u32(first + it.offset % (last - first + 1))) else panic("that's a character")
+    parts[it.before].insert(0, "{char}")
+  }
+
+  parts.join("")
+}
+
+test "whichever are put in an address, and wherever, every route takes it as without them" (
+  in_activity: Several,
+  in_removal: Several,
+  in_lookup: Several,
+) with scenarios {
+  set_time_limit(120s)
+  (active, removed, asked) =
+    (typed_with(in_activity), typed_with(in_removal), typed_with(in_lookup))
+  with_server(() => {
+    skip_to("2026-04-02T12:00:00Z")
+    add_customer("acme")
+    expect send_events("acme", [edit_by(active), edit_by(typed)]).int_at("recorded") == 1
+    expect send_removals("acme", [removal_of(removed, "2026-01-20")]).int_at("recorded") == 1
+    bill_2026()
+
+    shown = "é\u{3ac}\u{3b9}@x.org"
+    expect billed() == [(shown, 10, 1000)]
+    expect_trace(asked, shown, days: 10)
+    expect removals_of(asked).int_at("removals.size") == 1
+  })
+}

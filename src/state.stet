@@ -316,6 +316,10 @@ pub State is saved_state.Stored {
     kept_same_numbers = tx.keeps_rule("a person keeps their number", same_numbers)
     proved require kept_same_numbers
     tx.guard_rule("a person is listed once", audit.people_are_listed_once(before, after))
+    tx.guard_rule(
+      "no invisible character makes a new person",
+      audit.new_addresses_are_visible(before, after),
+    )
 
     can_be_found = audit.activity_can_be_found(before, after)
     kept_can_be_found = tx.keeps_rule("activity is kept where it's looked for", can_be_found)

@@ -124,6 +124,24 @@ test "a person is listed once" {
   }) == "a person is listed once"
 }
 
+test "no invisible character makes a new person" {
+  key: (Text, Text) = ("a", "an\u{ad}n")
+  person = Person { number: 0, first_day: march_1 }
+  rule = "no invisible character makes a new person"
+
+  // That another customer has the spelling makes no difference.
+  var before = State {}
+  before.people.insert(("b", key.1), person)
+  expect broken_rule(before, product_role, state => state.people.put(key, person)) == rule
+  expect broken_rule(before, product_role, state => state.last_removed.put(key, march_1)) == rule
+
+  var with_activity = State {}, with_removal = State {}
+  with_activity.people.insert(key, person)
+  with_removal.last_removed.insert(key, march_1)
+  expect is_allowed(with_activity, product_role, state => state.last_removed.put(key, march_1))
+  expect is_allowed(with_removal, product_role, state => state.people.put(key, person))
+}
+
 test "activity is kept where it's looked for" {
   guests = Activity { ..an_edit(), role: :guest }
   too_soon = Activity { ..an_edit(), at: an_edit().at - 1ms }

@@ -27,6 +27,7 @@
 12. A statement's shares add up to exactly its amount due.
 13. A person's share of a statement is the same wherever it's shown, and however the list is paged.
 14. An amendment changes only the terms that it gives.
+15. No invisible character makes a new person, and everyone on an old statement can still be traced.
 
 ## Other rules
 - Credit for unused seats is never paid out, and ends with the contract's year.
@@ -34,6 +35,10 @@
 - A person is an address, with case as Unicode has it. Someone who changes address is two people until
   the old one goes dormant. `İPEK@` and `ipek@` are two, as are `ann@münchen.de` and
   `ann@xn--mnchen-3ya.de`.
+- An address with nothing visible on one side of its @ is a bad one, unless the customer already has
+  that spelling. Invisible characters count toward the 320 bytes that a reported address may have.
+- An old spelling with invisible characters is matched in any case, but only with just those characters.
+  With others, or none, it's the address without them, which may be a new person.
 - Only a removal's UTC day matters, and activity always counts on its own day. On a later day, take
   the person's removals for its workspace or for all, dated from its day to that one, both included.
   If any is `removed`, it doesn't count. Otherwise, if any is `made_guest`, activity as a member counts
@@ -47,7 +52,7 @@
 - `member_of` has the workspaces where someone's activity counts as a member's today. So it leaves out
   what they did before they were last dormant, and has a workspace that they worked in today even if
   they've since been removed from it.
-- A list of removals gets 400 if its `email` is missing or empty.
+- A list of removals gets 400 if its `email` is missing, empty or wholly invisible.
 - A value of `backdate` other than `true` or `false` gets 400 on any contract, even an amendment or one
   that starts today or later.
 - An earlier year gets 409 if its `dormant_after_days` is too short for a later one that's billed,
@@ -76,6 +81,6 @@
   if it's already near or over.
 - Mail goes to each address that had a key of that role when the warning or statement was issued, and
   still has when it's sent. A statement's mail has the totals, and no names.
-- A key's address is kept as it was typed, but with A to Z in lower case. If the part before its @
-  isn't ASCII, its mail is dropped unless the relay offers SMTPUTF8.
+- A key's address is kept as it was typed, invisible characters included, but with A to Z in lower
+  case. If the part before its @ isn't ASCII, its mail is dropped unless the relay offers SMTPUTF8.
 - Nothing is ever deleted but keys and contracts that haven't been billed.

@@ -4,8 +4,9 @@ An HTTP service that works out which workspace members are billable each day, an
 difference against an annual contract every quarter.
 
 ## How it bills
-A person is an email address, across all of a customer's workspaces. Each day (in UTC) they're
-classed by their activity in the 30 days that end with it:
+A person is an email address, across all of a customer's workspaces. Invisible characters (those that
+Unicode calls default-ignorable) are no part of it, in activity, removals or a lookup. Each day (in UTC)
+they're classed by their activity in the 30 days that end with it:
 
 | Class | Who |
 |-|-|
@@ -38,9 +39,12 @@ over go one each to the people who have an extra day, in the order that the stat
 starting with the first. So the shares add up to the amount due, and someone with no extra days has a
 share of 0. If nothing is due, so does everyone.
 
-There are three limits to know of:
+There are four limits to know of:
 - Addresses are compared without case, as Unicode has it, so `strauß@` and `strauss@` are one person,
   who's listed as the second.
+- A spelling with an invisible character stays its own person at a customer where an earlier release
+  stored activity or a removal for it. Reports and lookups with that spelling still reach them, and
+  nobody is merged. So someone who was stored under two spellings is billed twice while both are active.
 - Days don't wait for the product after an outage, so people who arrived or returned meanwhile are
   free for the days that close without their activity. If those days list them as dormant, that
   activity never counts. The vendor bears that loss.
@@ -113,6 +117,7 @@ do, including that it reads rows in order.
   and to no other. A repeat changes nothing. Which spellings are the same address is only tested.
 - (11) The same holds of recording a removal. It changes no person, place in line for seats, day or
   statement.
+- (15) Someone who's listed is found by their own spelling, even if it has an invisible character.
 - (2, 3, 10) A person is classed as "How it bills" says. A full member's evidence is part of their
   activity, is in the window, would make them billable by itself, and isn't undone by a removal.
 - (2, 3, 10) Only some of a person's stored activity and removals are read, but their class is the one
@@ -162,6 +167,7 @@ do, including that it reads rows in order.
 saved before a check was added aren't checked again.
 - (1) An address has one row, and is in a day at most once. A day closes only when everyone has been
   counted, and a contract's days close in turn.
+- (15) An address that's new to a customer has no invisible character.
 - (2) A new day's window starts no sooner than the day before's, or than that of the last day of an
   earlier contract that's still closing. It's shorter than agreed only as far as that requires. An
   earlier contract can't be given a window that would start after a later day's.
@@ -194,7 +200,8 @@ saved before a check was added aren't checked again.
   that.
 - Today's count and list of people, which aren't saved, so none of the checks above covers them. That
   includes `member_of`, which is compared with a plain model.
-- (4) That any address which is charged can be traced by `trace?email=`.
+- (4, 15) That any address which is charged can be traced by `trace?email=`, and that every route takes
+  an address as it would without its invisible characters. A stand-in writes the earlier release's data.
 - (7) That no route shows another customer's data, or changes its reply because of that data.
 - The dates of a contract's year and quarters, and so the number of days that a seat's price is divided
   by. The checks above use the same dates as the job does.

@@ -6,14 +6,26 @@ import unicode
 // An address as someone wrote it. The product has already accepted it, so this is lenient.
 pub type Address = Text where is_address(it), "must be an email address"
 
-fn is_address(text: Str) -> Bool {
+pub fn is_address(text: Str) -> Bool {
   (local, domain) = unicode.trim(text).cut_last('@')
   text.size <= 320 and not local.is_empty() and domain is some(name) and not name.is_empty()
 }
 
-// Returns the one spelling under which a person is stored and shown. Don't send mail to it, since
-// it may be someone else's address: ß becomes ss, for one.
+// Evens out case, accents and the spaces at either end. `history.person_for` says whose address it
+// is. Don't send mail to the result, since it may be someone else's address: ß becomes ss, for one.
 pub fn normalize(address: Str) -> Text { unicode.name_key(address) }
+
+// Leaves out the characters that Unicode calls default-ignorable. Do this before normalizing, since
+// one of them can keep an accent from its letter, or a space from being trimmed.
+pub fn visible(address: Str) -> Text {
+  if address.is_ascii() { return address }
+  var kept = ""
+  for char in address.chars {
+    if not unicode.is_default_ignorable(char) { kept.push_char(char) }
+  }
+
+  kept
+}
 
 // An address that mail can be sent to.
 pub type Mailable = Text
@@ -40,5 +52,14 @@ test "that holds of the Latin, Greek and Cyrillic letters, even with an accent a
       stored = normalize("{letter}{accent}@{letter}")
       expect normalize(stored) == stored
     }
+  }
+}
+
+// If it did, a report with that address would be refused by `State.rules`.
+test "normalizing makes no character invisible" {
+  for code in 0..0x30000 {
+    char = Char.of(u32(code)) else continue
+    stored = normalize(visible("{char}"))
+    expect visible(stored) == stored
   }
 }

@@ -12,6 +12,30 @@ import ./state {
   ActivityKey, ActivityKind, Person, RemovalKey, State, activity_key, kind_of, removal_key,
 }
 
+// Returns the address under which the customer's person is stored and shown. Invisible characters
+// are no part of it, unless an earlier release stored that very spelling, which stays its own
+// person.
+pub fn person_for(state: State, customer: Str, address: Str) -> Text {
+  // Someone who's listed is never merged with anyone else, or left with no way to reach them.
+  claim if state.people.row((customer, email.normalize(address))) is not none {
+    result == email.normalize(address)
+  }
+
+  as_spelled = email.normalize(address)
+  if is_known(state, customer, as_spelled) { return as_spelled }
+  email.normalize(email.visible(address))
+}
+
+// Returns false if there's nothing visible on one side of the @, and nobody has that spelling.
+pub fn is_reportable(state: State, customer: Str, address: email.Address) -> Bool {
+  email.is_address(email.visible(address)) or is_known(state, customer, email.normalize(address))
+}
+
+// Returns whether the person has any activity or any removal.
+fn is_known(state: State, customer: Str, person: Str) -> Bool {
+  state.people.has((customer, person)) or state.last_removed.has((customer, person))
+}
+
 // Returns false if the person is already known to have done this in that project on that day. So a
 // report can be repeated, or overlap another, without changing anything.
 pub fn record(
@@ -20,11 +44,13 @@ pub fn record(
   address: email.Address,
   activity: Activity,
 ) -> Bool {
-  // It joins the history of this address at this customer, whatever its workspace, and no other.
+  spec whom = person_for(old state, customer, address)
+
+  // It joins the history of this person at this customer, whatever its workspace, and no other.
   claim every whose: (Text, Text) {
     every everything: List<Activity> {
       if is_stored(old state, whose.0, whose.1, everything) {
-        is_theirs = whose.0 == customer and whose.1 == email.normalize(address)
+        is_theirs = whose.0 == customer and whose.1 == whom
         is_stored(
           state,
           whose.0,
@@ -36,12 +62,10 @@ pub fn record(
   }
 
   // A repeat changes nothing.
-  claim result
-    == ((old state).activity.row(activity_key(customer, email.normalize(address), activity))
-      is none)
+  claim result == ((old state).activity.row(activity_key(customer, whom, activity)) is none)
   claim result or identical(state, old state)
 
-  person = email.normalize(address)
+  person = person_for(state, customer, address)
   key = activity_key(customer, person, activity)
   if state.activity.has(key) { return false }
   state.activity.insert(key, activity)
@@ -66,11 +90,13 @@ pub fn record_removal(
   address: email.Address,
   removal: Removal,
 ) -> Bool {
-  // It joins the removals of this address at this customer, and no other.
+  spec whom = person_for(old state, customer, address)
+
+  // It joins the removals of this person at this customer, and no other.
   claim every whose: (Text, Text) {
     every reported: List<Removal> {
       if has_removals(old state, whose.0, whose.1, reported) {
-        is_theirs = whose.0 == customer and whose.1 == email.normalize(address)
+        is_theirs = whose.0 == customer and whose.1 == whom
         has_removals(
           state,
           whose.0,
@@ -89,11 +115,10 @@ pub fn record_removal(
   })
 
   // A repeat changes nothing.
-  claim result
-    == ((old state).removals.row(removal_key(customer, email.normalize(address), removal)) is none)
+  claim result == ((old state).removals.row(removal_key(customer, whom, removal)) is none)
   claim result or identical(state, old state)
 
-  person = email.normalize(address)
+  person = person_for(state, customer, address)
   key = removal_key(customer, person, removal)
   if state.removals.has(key) { return false }
   state.removals.insert(key, removal)

@@ -1,5 +1,6 @@
 // Characters that can't be seen are no part of a person's address.
 import server/scenarios { Reply, wait }
+import ./earlier { with_earlier_data }
 import ./scenes {
   add_customer, event, operator, put_contract, removal, send_events, send_removals, skip_to,
   with_server,
@@ -174,5 +175,59 @@ test "whichever are put in an address, and wherever, every route takes it as wit
     expect billed() == [(shown, 10, 1000)]
     expect_trace(asked, shown, days: 10)
     expect removals_of(asked).int_at("removals.size") == 1
+  })
+}
+
+const ann_hidden = "ann\u{200b}@example.com"
+const cy_hidden = "cy\u{200b}@example.com"
+
+test "a spelling that an earlier release stored stays its own person" with scenarios {
+  stored: List<Text> = ["ann@example.com", ann_hidden, cy_hidden]
+  with_earlier_data(active: stored, removed: [], () => {
+    skip_to("2027-01-07T12:00:00Z")
+    bill_2026()
+    expect billed() == stored.map(it => (it, 30, 3000))
+    for person in stored { expect_trace(person, person, days: 30) }
+    expect_trace("CY\u{200b}@example.com", cy_hidden, days: 30)
+    expect_trace("ann\u{ad}@example.com", "ann@example.com", days: 30)
+
+    expect put_contract("acme", "2027-01-01", seats: 0).status() == 201
+    wait(10s)
+    todays = [cy_hidden, "ann\u{ad}@example.com"].map(it => edit_by(it, "2027-01-07", "09:00:00"))
+    expect send_events("acme", todays).int_at("recorded") == 2
+
+    today = operator().get("/customers/acme/people")
+    expect today.int_at("people.size") == 3
+    for i, class in ["full_member", "dormant", "full_member"] {
+      expect today.text_at("people.{i}.email") == stored[i]
+      expect today.text_at("people.{i}.class") == class
+    }
+  })
+}
+
+test "so does one with only a removal, or with nothing visible before its @" with scenarios {
+  (bob, nameless) = ("bob\u{200b}@example.com", "\u{200b}@example.com")
+  with_earlier_data(active: [nameless], removed: [bob], () => {
+    expect removals_of(bob).int_at("removals.size") == 1
+    expect removals_of("bob@example.com").int_at("removals.size") == 0
+
+    receipt = send_events("acme", [bob, "bob@example.com", nameless].map(it => edit_by(it)))
+    expect receipt.body == `{"recorded":2,"already_known":1}`
+    expect send_removals("acme", [removal_of(nameless, "2026-01-15")]).int_at("recorded") == 1
+    expect removals_of(nameless).int_at("removals.size") == 1
+
+    bill_2026()
+    expect billed() == [("bob@example.com", 30, 3000), (bob, 10, 1000), (nameless, 5, 500)]
+    expect_trace(nameless, nameless, days: 5)
+  })
+}
+
+test "such a spelling is no exception at another customer" with scenarios {
+  nameless = "\u{200b}@example.com"
+  with_earlier_data(active: [cy_hidden, nameless], removed: [], () => {
+    add_customer("bolt")
+    receipt = send_events("bolt", [edit_by(cy_hidden), edit_by("cy@example.com")])
+    expect receipt.body == `{"recorded":1,"already_known":1}`
+    expect send_events("bolt", [edit_by(nameless)]).status() == 400
   })
 }

@@ -4,6 +4,7 @@ import server/http { Request, SignedIn }
 import server/verbs { Verbs }
 import ./access
 import ./email
+import ./history
 import ./paging { Paging }
 import ./standing { Removal }
 import ./state { database }
@@ -13,7 +14,7 @@ pub fn add_routes(edit router: http.Router<Text>) {
 }
 
 // This isn't an `email.Address`, because normalizing one can make it longer than that allows.
-type Asked = Text where not it.is_empty(), "can't be empty"
+type Asked = Text where not email.visible(it).is_empty(), "can't be empty"
 data Whose is http.Query { email: Asked }
 data RemovalList is Json { removals: List<Removal>, next: Text? }
 
@@ -25,9 +26,9 @@ fn list(
   whose: Whose,
   paging: Paging,
 ) -> RemovalList {
-  address = email.normalize(whose.email)
   database.read(request, state => {
     viewer = access.viewer(state, caller, customer, :billing)
+    address = history.person_for(state, viewer.customer, whose.email)
     rows = state.removals.all().under((viewer.customer, address)).reversed()
     page = rows.page<Removal>(paging.cursor, paging.limit, (_, removal) => removal)
     RemovalList { removals: page.items, next: page.next }

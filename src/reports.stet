@@ -7,7 +7,7 @@ import ./access
 import ./email
 import ./history
 import ./standing { Action, Activity, Change, Label, Removal, Role }
-import ./state { database }
+import ./state { State, database }
 
 pub fn add_routes(edit router: http.Router<Text>) {
   router.with(http.Options { max_body: 2_000_000, cpu: 1s }, group => {
@@ -38,9 +38,16 @@ fn in_the_future(field: Str) -> error.Error {
   error.with_field(error.bad_request("that time hasn't come yet", code: "in_the_future"), field)
 }
 
+// This can't be part of `email.Address`, since it depends on who's stored. The refusal is the same.
+fn check_addresses(state: State, customer: Str, list: Str, addresses: [email.Address]) {
+  index = addresses.find_where(it => not history.is_reportable(state, customer, it)) else return
+  fail error.with_field(error.bad_request("must be an email address"), "{list}[{index}].email")
+}
+
 fn report(caller: SignedIn<Text>, request: Request, customer: Str, sent: Report) -> Response {
   access.require_product(caller)
   database.write(request, caller, (state, tx) => {
+    check_addresses(state, customer, "events", sent.events.map(it => it.email))
     if not state.customers.has(customer) { fail error.not_found() }
 
     var recorded = 0
@@ -69,6 +76,7 @@ fn report_removals(
 ) -> Response {
   access.require_product(caller)
   database.write(request, caller, (state, tx) => {
+    check_addresses(state, customer, "removals", sent.removals.map(it => it.email))
     if not state.customers.has(customer) { fail error.not_found() }
 
     var recorded = 0

@@ -11,11 +11,11 @@ const product_token = "product-token-for-the-tests"
 pub fn with_server(scene: fn()) { with_settings([], scene) }
 
 pub fn with_settings(more: List<Text>, scene: fn()) {
-  tokens: List<Text> = [
-    "OPERATOR_TOKENS=olga:{operator_token}",
-    "PRODUCT_TOKENS=app:{product_token}",
-  ]
-  scenarios.run(main.main, settings: tokens + more, scene)
+  scenarios.run(main.main, settings: token_settings() + more, scene)
+}
+
+pub fn token_settings() -> List<Text> {
+  ["OPERATOR_TOKENS=olga:{operator_token}", "PRODUCT_TOKENS=app:{product_token}"]
 }
 
 pub fn operator() -> TestClient {

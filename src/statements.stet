@@ -8,7 +8,7 @@ import server/http { Request, Response, SignedIn }
 import server/sheets
 import server/verbs { Verbs }
 import ./access { Viewer }
-import ./email
+import ./history
 import ./paging { Paging }
 import ./settlement { Settlement }
 import ./shares { Sharer, Split }
@@ -143,11 +143,11 @@ fn trace_person(
   quarter: time.Date,
   person: Str,
 ) -> Trace {
-  address = email.normalize(person)
   split = split_of(caller, request, customer, quarter)
   database.read(request, state => {
     viewer = access.viewer(state, caller, customer, :billing)
     period = issued(state, viewer, quarter).quarter
+    address = history.person_for(state, viewer.customer, person)
     line = error.found(state.lines.get((viewer.customer, quarter, address)))
     days = period.first_day.through(period.last_day).filter_map(day => {
       Entry { standing, is_extra } = try state.entries.get((viewer.customer, day, address))

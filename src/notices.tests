@@ -1,9 +1,10 @@
 import json
 import unicode
 import server/scenarios {
-  checkpoint, last_as_reply, mail_relay_address, power_loss, set_peer, start, wait,
+  Behavior, set_peer_behavior, checkpoint, day, kill, last_as_reply, mail_relay_address, power_loss,
+  set_peer, start, wait,
 }
-import ./scenes { add_customer, event, issue_key, operator, put_contract, send_events }
+import ./scenes { add_customer, event, issue_key, operator, put_contract, send_events, skip_to }
 
 fn with_mail(scene: fn()) {
   scenes.with_settings(
@@ -57,6 +58,37 @@ test "mail outlasts an outage and a power failure, but not its reader's key" wit
     wait(3m)
     expect since.outgoing_calls("MAIL al@acme.example").size == 1
     expect since.outgoing_calls("MAIL").size == 1
+  })
+}
+
+test "a statement's mail outlasts 40 days without a relay, but not a refusal for good"
+    with scenarios {
+  set_time_limit(120s)
+  with_mail(() => {
+    skip_to("2027-01-07T12:00:00Z")
+    add_customer("acme")
+    holders = ["fay", "flo", "gil"].map(name => issue_key("acme", name, "finance"))
+    set_peer("smtp", :down)
+    expect put_contract("acme", "2026-10-01", seats: 0).status() == 201
+    wait(1m)
+    wait(day * 4, jumps: 20)
+
+    kill()
+    start([])
+    expect operator().delete(holders[1].key_path).status() == 204
+    wait(day * 36, jumps: 20)
+
+    since = checkpoint()
+    set_peer("smtp", :ok)
+    set_peer_behavior("smtp", Behavior { response: :status(550), path: "gil@acme.example" })
+    wait(1h, jumps: 20)
+    mailed = last_as_reply(since.outgoing_calls("MAIL fay@acme.example"))
+    expect mailed.header("subject") == "Statement for acme, 2026-10-01 to 2026-12-31"
+    expect since.was_logged("the mail was refused")
+
+    wait(day, jumps: 20)
+    expect since.outgoing_calls("MAIL").size == 1
+    expect since.outgoing_calls("RCPT gil@acme.example").size == 1
   })
 }
 

@@ -1,8 +1,8 @@
 import json
 import unicode
 import server/scenarios {
-  Behavior, set_peer_behavior, checkpoint, day, kill, last_as_reply, mail_relay_address, power_loss,
-  set_peer, start, wait,
+  Behavior, PeerResponse, set_peer_behavior, checkpoint, day, kill, last_as_reply,
+  mail_relay_address, power_loss, set_peer, start, wait,
 }
 import ./scenes { add_customer, event, issue_key, operator, put_contract, send_events, skip_to }
 
@@ -89,6 +89,48 @@ test "a statement's mail outlasts 40 days without a relay, but not a refusal for
     wait(day, jumps: 20)
     expect since.outgoing_calls("MAIL").size == 1
     expect since.outgoing_calls("RCPT gil@acme.example").size == 1
+  })
+}
+
+// The ways for a relay to take no mail without refusing it for good.
+table Trouble | response: PeerResponse {
+  down        | :down
+  closing     | :status(421)
+  deferring   | :status(451)
+}
+
+type OutageDays = Int where 0 <= it <= 400
+data Outage { trouble: Trouble, days: OutageDays, ends_in_restart: Bool }
+type Outages = List<Outage> where 1 <= it.size <= 3
+
+test "however the relay fails, and for however long, each mail goes within an hour of its return" (
+  outages: Outages,
+) with scenarios {
+  set_time_limit(120s)
+  with_mail(() => {
+    add_customer("acme")
+    for (name, role) in [("al", "admin"), ("fay", "finance")] { _ = issue_key("acme", name, role) }
+
+    // The contract has ended, so it issues nothing more during the outages.
+    set_peer("smtp", :down)
+    _ = send_events("acme", [event("ann", "2026-01-10")])
+    _ = put_contract("acme", "2026-01-01", seats: 0)
+    wait(20s)
+
+    for outage in outages {
+      set_peer("smtp", outage.trouble.response, optional: true)
+      wait(day * outage.days + 1h, jumps: 10)
+      if outage.ends_in_restart {
+        power_loss()
+        start([])
+      }
+    }
+
+    since = checkpoint()
+    set_peer("smtp", :ok)
+    wait(1h, jumps: 20)
+    expect since.outgoing_calls("MAIL al@acme.example").size == 1
+    expect since.outgoing_calls("MAIL fay@acme.example").size == 4
   })
 }
 

@@ -28,6 +28,7 @@
 13. A person's share of a statement is the same wherever it's shown, and however the list is paged.
 14. An amendment changes only the terms that it gives.
 15. No invisible character makes a new person, and everyone on an old statement can still be traced.
+16. Mail is never lost because the relay was down, however long that lasted.
 
 ## Other rules
 - Credit for unused seats is never paid out, and ends with the contract's year.

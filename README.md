@@ -39,6 +39,11 @@ over go one each to the people who have an extra day, in the order that the stat
 starting with the first. So the shares add up to the amount due, and someone with no extra days has a
 share of 0. If nothing is due, so does everyone.
 
+Warnings are mailed to administrators, and statements to finance staff. Mail that can't be sent is tried
+again for as long as it takes, and goes within an hour of the relay's return if its reader still has a
+key. Mail that the relay refuses for good is logged and dropped. Earlier releases gave mail up after
+three days, and that mail isn't sent now.
+
 There are four limits to know of:
 - Addresses are compared without case, as Unicode has it, so `strauß@` and `strauss@` are one person,
   who's listed as the second.
@@ -206,4 +211,5 @@ saved before a check was added aren't checked again.
 - The dates of a contract's year and quarters, and so the number of days that a seat's price is divided
   by. The checks above use the same dates as the job does.
 - The default terms, the replies and the mail, including that it goes to each key's own address.
+- (16) That mail goes within an hour of the relay's return, after outages of up to 400 days.
 - That a crash, a power loss or a full disk while a day closes doesn't lose it or count it twice.

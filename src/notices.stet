@@ -53,12 +53,17 @@ pub fn read_mailer() -> Mailer? {
   Mailer { relay, sender: smtp.Mailbox { name: "", address } }
 }
 
+// Tries are at most ten minutes apart. Mail that the relay refuses for good is still given up.
+const until_sent = jobs.Options { give_up: :not_ever }
+
 pub fn add_job(edit router: http.Router<Text>, mailer: Mailer?) {
   from mailer
 
-  router.background(() => Letters {}.run_calls(database, :one_peer, job => {
-    if mailer is some(configured) { send(configured, job) }
-  }))
+  router.background(
+    () => Letters {}.run_calls(database, :one_peer, options: until_sent, call: job => {
+      if mailer is some(configured) { send(configured, job) }
+    })
+  )
 }
 
 fn send(mailer: Mailer, job: jobs.Job<Letter>) {

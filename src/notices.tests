@@ -1,16 +1,11 @@
 import json
 import unicode
 import server/scenarios {
-  Behavior, PeerResponse, set_peer_behavior, checkpoint, day, kill, last_as_reply,
-  mail_relay_address, power_loss, set_peer, start, wait,
+  Behavior, PeerResponse, set_peer_behavior, checkpoint, day, kill, last_as_reply, power_loss,
+  set_peer, start, wait,
 }
-import ./scenes { add_customer, event, issue_key, operator, put_contract, send_events, skip_to }
-
-fn with_mail(scene: fn()) {
-  scenes.with_settings(
-    ["SMTP={mail_relay_address("smtp")}", "MAIL_FROM=billing@vendor.example"],
-    scene,
-  )
+import ./scenes {
+  add_customer, event, issue_key, operator, put_contract, send_events, skip_to, with_mail,
 }
 
 // This brings one warning and one statement.

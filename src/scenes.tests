@@ -2,7 +2,9 @@
 // begins on 2027-03-01, just after 09:00 UTC.
 import json
 import time
-import server/scenarios { Reply, TestClient, as_user, checkpoint, move_clock, wait }
+import server/scenarios {
+  Reply, TestClient, as_user, checkpoint, mail_relay_address, move_clock, wait,
+}
 import ./main
 
 const operator_token = "operator-token-for-the-tests"
@@ -12,6 +14,11 @@ pub fn with_server(scene: fn()) { with_settings([], scene) }
 
 pub fn with_settings(more: List<Text>, scene: fn()) {
   scenarios.run(main.main, settings: token_settings() + more, scene)
+}
+
+// The relay is the peer named "smtp".
+pub fn with_mail(scene: fn()) {
+  with_settings(["SMTP={mail_relay_address("smtp")}", "MAIL_FROM=billing@vendor.example"], scene)
 }
 
 pub fn token_settings() -> List<Text> {

@@ -1,7 +1,7 @@
 // When several of a contract's days are due to close at once, only their latest warning is mailed.
 import json
 import time
-import server/scenarios { Checkpoint, checkpoint, power_loss, start, wait }
+import server/scenarios { Checkpoint, checkpoint, kill, move_clock, power_loss, start, wait }
 import ./scenes { add_customer, event, issue_key, operator, send_events, skip_to, with_mail }
 
 const new_year = time.Date { year: 2026, month: 1, day: 1 }
@@ -22,9 +22,9 @@ fn report_edits(days: [Text]) {
 }
 
 // With no seats, each day on which Ann returns from being dormant has a warning.
-fn backdate(starts: Str, dormant_after_days: Int = 3) {
+fn backdate(starts: Str, seats: Int = 0, dormant_after_days: Int = 3) {
   terms = json.object()
-    .put("seats", 0)
+    .put("seats", seats)
     .put("seat_price_cents", 36_500)
     .put("currency", "USD")
     .put("dormant_after_days", dormant_after_days)
@@ -86,5 +86,77 @@ test "once a contract has caught up, each warning is mailed as its day closes" w
     }
 
     expect days_mailed(since) == ["2027-01-02", "2027-01-07", "2027-01-11"]
+  })
+}
+
+// With one seat and a window of a day, one person makes a day near, and two make it over.
+type People = Int where 0 <= it <= 2
+type History = [People; 10]
+
+fn report_people(day: time.Date, people: Int) {
+  events = List.filled_by(people, i => event("person{i}", "{day}", at: "01:00:00"))
+  expect send_events("acme", events).status() == 200
+}
+
+// Reports come at 03:00, for the two days that are open. Then the server is down for some days, or
+// for none, so that one day closes by itself.
+type Days = Int where 0 <= it <= 3
+data Turn { yesterday: People, today: People, days_down: Days }
+type Turns = [Turn; 4]
+
+// Which day of January the second contract starts on.
+type Renews = Int where 1 <= it <= 12
+
+// Expects mail about each contract's latest warning from `first` to `last`, and about no other.
+fn expect_latest_mailed(since: Checkpoint, first: time.Date, last: time.Date, renews: time.Date) {
+  listed = operator().get("/customers/acme/warnings")
+  latest_first = List.filled_by(listed.int_at("warnings.size"), i => {
+    time.Date.parse(listed.text_at("warnings.{i}.day")) else panic("that's a date")
+  })
+
+  issued = latest_first.filter(day => first <= day <= last)
+  expected: List<Text> = [true, false].filter_map(is_first_year => {
+    day = try issued.first_where(it => (it < renews) == is_first_year)
+    "{day}"
+  })
+
+  expect days_mailed(since) == expected
+}
+
+test "of each contract's days that close together, just the latest warning is mailed" (
+  history: History,
+  turns: Turns,
+  renews_on: Renews,
+) with scenarios {
+  set_time_limit(120s)
+  with_mail(() => {
+    set_up()
+    var today = time.Date { year: 2027, month: 1, day: 7 }
+    for ago, people in history { report_people(plus(today, -1 - ago), people) }
+
+    (starts, renews) =
+      (time.Date { ..new_year, day: renews_on }, time.Date { ..today, day: renews_on })
+    backdated = checkpoint()
+    for day in [starts, renews] { backdate("{day}", seats: 1, dormant_after_days: 1) }
+    wait(20s)
+    expect_latest_mailed(backdated, starts, plus(today, -1), renews)
+
+    for turn in turns {
+      yesterday = today
+      skip_to("{plus(yesterday, 1)}T03:00:00Z")
+      report_people(yesterday, turn.yesterday)
+      report_people(plus(yesterday, 1), turn.today)
+
+      since = checkpoint()
+      if turn.days_down > 0 {
+        kill()
+        move_clock(24h * turn.days_down + 4h)
+        start([])
+      }
+
+      today = plus(yesterday, 1 + turn.days_down)
+      skip_to("{today}T12:00:00Z")
+      expect_latest_mailed(since, yesterday, plus(today, -1), renews)
+    }
   })
 }

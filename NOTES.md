@@ -80,6 +80,8 @@
   each day, so that nobody who was dormant becomes billable without returning.
 - A warning is issued when a day's level is higher than the day before's, or on a contract's first day
   if it's already near or over.
+- A day that falls due while its contract is still catching up is one of the days that close together.
+  Each contract has its own latest warning, so two backdated years can bring two mails.
 - Mail goes to each address that had a key of that role when the warning or statement was issued, and
   still has when it's sent. A statement's mail has the totals, and no names.
 - A key's address is kept as it was typed, invisible characters included, but with A to Z in lower

@@ -44,6 +44,10 @@ again for as long as it takes, and goes within an hour of the relay's return if 
 key. Mail that the relay refuses for good is logged and dropped. Earlier releases gave mail up after
 three days, and that mail isn't sent now.
 
+When several of a contract's days are due to close at once, as after backdating or an outage, only the
+latest of their warnings is mailed, once they've all closed. Every warning is still listed, and every
+statement is still mailed.
+
 There are four limits to know of:
 - Addresses are compared without case, as Unicode has it, so `strauß@` and `strauss@` are one person,
   who's listed as the second.
@@ -212,4 +216,5 @@ saved before a check was added aren't checked again.
   by. The checks above use the same dates as the job does.
 - The default terms, the replies and the mail, including that it goes to each key's own address.
 - (16) That mail goes within an hour of the relay's return, after outages of up to 400 days.
+- That just the latest warning is mailed of the days that close together, even across a restart.
 - That a crash, a power loss or a full disk while a day closes doesn't lose it or count it twice.

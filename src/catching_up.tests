@@ -37,6 +37,16 @@ fn warnings_listed() -> Int {
   operator().get("/customers/acme/warnings?limit=1000").int_at("warnings.size")
 }
 
+// The job may take a second to notice a contract, and then closes its year in less than that.
+fn wait_for_a_warning() {
+  for _ in 0..300 {
+    if warnings_listed() > 0 { return }
+    wait(10ms)
+  }
+
+  panic("no warning was issued")
+}
+
 // Returns the days that an administrator's mail has been about, in order.
 fn days_mailed(since: Checkpoint, name: Str = "al") -> List<Text> {
   mails = since.outgoing_calls("MAIL {name}@acme.example")
@@ -52,8 +62,8 @@ test "a backdated year's 52 warnings bring one mail, even if the power fails as 
     since = checkpoint()
     backdate("2026-01-01")
     if each(false, true) {
-      wait(500ms)
-      expect 0 < warnings_listed() < 52
+      wait_for_a_warning()
+      expect warnings_listed() < 52
       power_loss()
       start([])
     }
@@ -86,6 +96,30 @@ test "once a contract has caught up, each warning is mailed as its day closes" w
     }
 
     expect days_mailed(since) == ["2027-01-02", "2027-01-07", "2027-01-11"]
+  })
+}
+
+test "a held warning waits for the last day, and goes to those who had a key as it was issued"
+    with scenarios {
+  with_mail(() => {
+    set_up()
+    leaver = issue_key("acme", "lee", "admin")
+    report_edits(["2026-01-01"])
+    since = checkpoint()
+    backdate("2026-01-01")
+    wait_for_a_warning()
+    _ = issue_key("acme", "nia", "admin")
+    expect operator().delete(leaver.key_path).status() == 204
+
+    wait(100ms)
+    expect operator().get("/customers/acme/days/2026-12-31").status() == 404
+    expect days_mailed(since).is_empty()
+
+    kill()
+    start([])
+    wait(1m)
+    expect days_mailed(since) == ["2026-01-01"]
+    expect days_mailed(since, "lee").is_empty() and days_mailed(since, "nia").is_empty()
   })
 }
 

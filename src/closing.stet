@@ -20,7 +20,19 @@ pub fn add_job(edit router: http.Router<Text>) {
 fn run_step(edit state: State, edit tx: Tx, key: (Text, time.Date)) {
   (customer, starts) = key
   issued = step(edit state, customer, starts, tx.now, people_per_step)
-  for notice in issued { notices.queue(state, edit tx, customer, notice) }
+  for notice in issued {
+    match notice {
+      :warning(day) => notices.hold_warning(edit state, customer, starts, day)
+      :statement(quarter) => notices.queue_statement(state, edit tx, customer, quarter)
+    }
+  }
+
+  // Of the days that are due at once, as after backdating, only the latest warning is mailed.
+  contract = state.contracts.get(key) else panic("a step keeps its contract")
+  is_behind = contract.closes_at(starts) is some(due) and due <= tx.now
+  if not is_behind {
+    notices.queue_held_warning(edit state, edit tx, customer, starts)
+  }
 }
 
 // Other writers wait for a step, so a large customer's day takes several.

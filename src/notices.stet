@@ -8,7 +8,7 @@ import server/http
 import server/jobs
 import server/mail
 import server/saved_state { Tx }
-import ./state { KeyRole, State, Statement, Warning, database }
+import ./state { HeldWarning, KeyRole, State, Statement, Warning, database }
 
 // Each has the date in its row's key.
 pub type Notice = warning(time.Date) | statement(time.Date)
@@ -23,9 +23,26 @@ Letters is jobs.Queue {
   Value = Letter
 }
 
-// Call this in the change that saves the warning or the statement, so that a crash can't lose it.
-pub fn queue(state: State, edit tx: Tx, customer: Str, notice: Notice) {
-  for to in recipients(state, customer, notice) {
+// Call this in the change that saves the statement, so that a crash can't lose its mail.
+pub fn queue_statement(state: State, edit tx: Tx, customer: Str, quarter: time.Date) {
+  notice = Notice.statement(quarter)
+  queue(edit tx, customer, notice, recipients(state, customer, notice).keys())
+}
+
+// The same goes for a warning. One that's already held for the contract is then never mailed.
+pub fn hold_warning(edit state: State, customer: Str, starts: time.Date, day: time.Date) {
+  readers = recipients(state, customer, :warning(day)).keys()
+  state.held_warnings.put((customer, starts), HeldWarning { day, readers })
+}
+
+pub fn queue_held_warning(edit state: State, edit tx: Tx, customer: Str, starts: time.Date) {
+  held = state.held_warnings.get((customer, starts)) else return
+  state.held_warnings.remove((customer, starts))
+  queue(edit tx, customer, :warning(held.day), held.readers)
+}
+
+fn queue(edit tx: Tx, customer: Str, notice: Notice, readers: [Text]) {
+  for to in readers {
     Letters {}.add(edit tx, customer, Letter { customer, to, notice })
   }
 }

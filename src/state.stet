@@ -37,12 +37,17 @@ pub data ContractIndexes { next_step: store.Due }
 // How long after midnight the product has to finish reporting a day.
 const reporting_grace = 6h
 
+// Returns when the open day is due to close, or none once the year that `starts` has all closed.
+pub fn Contract.closes_at(self, starts: time.Date) -> Moment? {
+  if not contract_year(starts).has(@open_day) { return none }
+  @open_day.start_of_day() + 24h + reporting_grace
+}
+
 pub ContractIndexes is store.Indexes<(Text, time.Date), Contract> {
   fn add_keys(edit self, key: (Text, time.Date), contract: Contract) {
-    if not contract_year(key.1).has(contract.open_day) { return }
+    closes_at = contract.closes_at(key.1) else return
 
     // A step has to move its time on, which also lets other customers' steps go between.
-    closes_at = contract.open_day.start_of_day() + 24h + reporting_grace
     @next_step.add(closes_at + 1ms * contract.next_person)
   }
 }
@@ -53,6 +58,10 @@ pub data DayRecord { policy: Policy, warn_at_percent: Percent, count: Headcount 
 pub fn DayRecord.level(self) -> Level { @count.level(@warn_at_percent) }
 
 pub data Warning { level: Level, seats: Int, full_members: Int, issued_at: Moment }
+
+// A warning whose mail waits for its contract to catch up. `readers` are the administrators'
+// addresses as it was issued.
+pub data HeldWarning { day: time.Date, readers: List<Text> }
 
 // One person's part in a day.
 pub data Entry { standing: Standing, is_extra: Bool }
@@ -153,6 +162,9 @@ pub type State {
     store.Table(),
   pub warnings: store.Table<(Text, time.Date), Warning> = store.Table(),
 
+  // By customer and the contract's first day, so a later warning takes an earlier one's place.
+  pub held_warnings: store.Table<(Text, time.Date), HeldWarning> = store.Table(),
+
   // By customer and the quarter's first day, and then by person.
   pub statements: store.Table<(Text, time.Date), Statement> = store.Table(),
   pub lines: store.Table<(Text, time.Date, Text), Line, store.OnDisk> = store.Table(),
@@ -252,7 +264,8 @@ pub State is saved_state.Stored {
       last_removed: _,  // audit.stet checks these.
       days,
       entries,
-      warnings: _,  // audit.stet checks these.
+      warnings: _,       // audit.stet checks these.
+      held_warnings: _,  // These are only mail that's yet to be queued.
       statements,
       lines,
     } = after

@@ -21,9 +21,9 @@ pub fn person_for(state: State, customer: Str, address: Str) -> Text {
     result == email.normalize(address)
   }
 
-  as_spelled = email.normalize(address)
-  if is_known(state, customer, as_spelled) { return as_spelled }
-  email.normalize(email.visible(address))
+  (as_spelled, visible) = (email.normalize(address), email.visible(address))
+  if visible == address or is_known(state, customer, as_spelled) { return as_spelled }
+  email.normalize(visible)
 }
 
 // Returns false if there's nothing visible on one side of the @, and nobody has that spelling.

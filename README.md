@@ -69,7 +69,7 @@ There are four limits to know of:
 |-|-|
 | `OPERATOR_TOKENS`, `PRODUCT_TOKENS` | The vendor's staff, and the product. Each is `name:token` pairs with commas between. The server won't start if a name or a token is in both |
 | `HOST`, `PORT`, `DATA` | 127.0.0.1, 8080 and the folder data/, by default |
-| `SMTP`, `MAIL_FROM`, `SMTP_LOGIN` | A relay's `host:port` (or `log`), the sender, and `user:password@host` if it needs one. Without `SMTP`, warnings and statements are only in the API |
+| `SMTP`, `MAIL_FROM`, `SMTP_LOGIN` | A relay's `host:port` (or `log`), the sender, and `user:password@host` if it needs one. **The relay must offer TLS, or no mail goes:** from the start on port 465, and by STARTTLS on any other. Without `SMTP`, warnings and statements are only in the API |
 
 This bills a year that has passed. **Report the history, removals included, before you add a contract
 that has already started,** because its past days close at once, and for good. That's why it needs
@@ -94,7 +94,7 @@ goes on at `?cursor=NEXT`, and takes a `limit` of up to 1,000.
 |-|-|-|
 | `POST /customers`, `GET /customers` | operator | `{id, name}` |
 | `POST C/keys`, `GET C/keys`, `DELETE C/keys/:id` | operator | `{email, role}`, where the role is `admin` or `finance`. The token is shown once, and mail goes to that address, which gets 400 if it can't be mailed |
-| `PUT C/contracts/:first_day` | operator | `{seats, seat_price_cents, currency}`, and optionally `dormant_after_days` (30), `free_guest_projects` (2) and `warn_at_percent` (90). A new one whose first day is before today (UTC) gets 409 `would_backdate` unless it has `?backdate=true`. Any value of that but `true` or `false` gets 400. Sending it again amends it, and keeps any of the three optional terms that are left out, since the defaults are only for a new contract, including a renewal. `null` gets 400. An amendment gets 409 `seats_prepaid` if it has fewer seats than the contract's latest day to have begun closing. It gets 409 if it overlaps another, or if a later contract was billed with a window that these terms are too short for |
+| `PUT C/contracts/:first_day` | operator | `{seats, seat_price_cents, currency}`, and optionally `dormant_after_days` (30), `free_guest_projects` (2) and `warn_at_percent` (90). A new one whose first day is before today (UTC) gets 409 `would_backdate` unless it has `?backdate=true`. Any value of that but `true` or `false` gets 400. Sending it again amends it, and keeps any of the three optional terms that are left out, since the defaults are only for a new contract, including a renewal. `null` gets 400. An amendment gets 409 `seats_prepaid` if it has fewer seats than the contract's latest day to have begun closing. Any contract gets 409 if it overlaps another, or if a later contract was billed with a window that these terms are too short for |
 | `DELETE C/contracts/:first_day` | operator | Only until its first day closes |
 | `POST C/activity` | product | Up to 1,000 `events` in 2 MB. `role` is `member` or `guest`, and `action` is `view` or `edit`. `workspace` and `project` take up to 200 bytes. Send ids that don't change, since a renamed project counts as another. It's safe to repeat |
 | `POST C/removals` | product | Up to 1,000 `removals` in 2 MB, each `{email, workspace, change, at}`. `change` is `removed` or `made_guest`. Without `workspace`, it's for all of the customer's. The refusals and the reply are as for activity, and it's safe to repeat |
@@ -107,12 +107,16 @@ goes on at `?cursor=NEXT`, and takes a `limit` of up to 1,000.
 | `GET C/statements/:first_day/trace?email=` | admin, finance | A person's days and share, and each of their billable days with the activity behind it. Percent-encode the address |
 | `GET C/statements/:first_day/people/:email` | admin, finance | The same, for an address that a path can carry: one with no control character, and no part such as `/../` |
 
-On four cores, it took in 25,000 events a second, and closed a day of 50,000 people in about 5 seconds.
+On four cores, it took in 25,000 events a second. It closed a day of 50,000 people in about 5 seconds if
+the day was already past, as after backdating. One that began closing at 06:00 took 50 seconds, until
+06:00:50, since a day that's on time is paced at 1,000 people a second.
+
 It served all 50 pages of their statement in 0.3 seconds. The first request for a statement after a start
 reads all of its lines, to find who gets the leftover cents, which took 50 ms. slow/shares.sh tries that size.
 The first start on data from a release that had no index of dormant days builds one, and requests wait
 for it. That took about 3 seconds for each million rows, where a row is one person's day. Once a removal
-has been reported, a release from before there were removals won't start on the data.
+has been reported, a release from before there were removals won't start on the data. Nor will one from
+before warnings were held back, while a contract that's catching up has one waiting.
 
 ## What's proved, and what isn't
 The numbers are those of the rules in NOTES.md. A person's *window* is the days whose activity counts

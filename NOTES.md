@@ -1,12 +1,10 @@
 # Notes
 
 ## Open questions
-- **May a leftover cent go to someone with no extra days?** Here it may not. The ticket on shares gives
-  those cents to "the people on the statement", starting with the first. But a statement also lists
-  people who were dormant, free guests or in a prepaid seat all quarter, and a cent for them would break
-  rules 2 to 5. So they're passed over, and the cents go to the first who have an extra day. Say that
-  Abe is dormant, and Ann, Bob and Cy have 30 extra days each, with 2,465 cents due. The shares are 0,
-  822, 822 and 821, where the ticket's words give 1, 822, 821 and 821.
+- **Is every 5xx from the relay a refusal for good?** Here only one for a bad address or message is, such
+  as a plain `550`, `550 5.1.1` or `553`, which are the ones that have always dropped mail at once. Others,
+  such as `554` or `550 5.7.1`, may mean a wrong setting or a spent quota, and dropping mail for those
+  would lose everyone's. So it's tried every few minutes, until it goes or its reader's key is revoked.
 
 ## Rules that must always hold
 1. A person is counted once a day, however many of our workspaces they're in, and however often
@@ -29,6 +27,7 @@
 14. An amendment changes only the terms that it gives.
 15. No invisible character makes a new person, and everyone on an old statement can still be traced.
 16. Mail is never lost because the relay was down, however long that lasted.
+17. A leftover cent never goes to someone with no extra days.
 
 ## Other rules
 - Credit for unused seats is never paid out, and ends with the contract's year.

@@ -153,8 +153,8 @@ do, including that it reads rows in order.
   0, nothing is charged and the difference is the new credit. The amount is rounded in the customer's
   favor, by less than a cent. Carrying credit to the next quarter is checked, and not proved.
 - (12) A statement's shares add up to exactly the amount due, and each is as "How it bills" says. None
-  is negative, or more than a cent from that person's exact part. (2 to 5) Someone with no extra days
-  has a share of 0. This needs the people to be in order, and their extra days to add up to the
+  is negative, or more than a cent from that person's exact part. (2 to 5, 17) Someone with no extra
+  days has a share of 0. This needs the people to be in order, and their extra days to add up to the
   statement's, which is checked before shares are worked out.
 - (5) A contract's quarters don't overlap. That a day is in one of them is checked on every call, and
   that they fill the year is only tested.

@@ -130,7 +130,7 @@ do, including that it reads rows in order.
   and to no other. A repeat changes nothing. Which spellings are the same address is only tested.
 - (11) The same holds of recording a removal. It changes no person, place in line for seats, day or
   statement.
-- (15) Someone who's listed is found by their own spelling, even if it has an invisible character.
+- (1, 4) Someone who's listed is found by their own spelling, even if it has an invisible character.
 - (2, 3, 10) A person is classed as "How it bills" says. A full member's evidence is part of their
   activity, is in the window, would make them billable by itself, and isn't undone by a removal.
 - (2, 3, 10) Only some of a person's stored activity and removals are read, but their class is the one
@@ -153,7 +153,7 @@ do, including that it reads rows in order.
   0, nothing is charged and the difference is the new credit. The amount is rounded in the customer's
   favor, by less than a cent. Carrying credit to the next quarter is checked, and not proved.
 - (12) A statement's shares add up to exactly the amount due, and each is as "How it bills" says. None
-  is negative, or more than a cent from that person's exact part. (2 to 5, 17) Someone with no extra
+  is negative, or more than a cent from that person's exact part. (2 to 5, 12) Someone with no extra
   days has a share of 0. This needs the people to be in order, and their extra days to add up to the
   statement's, which is checked before shares are worked out.
 - (5) A contract's quarters don't overlap. That a day is in one of them is checked on every call, and
@@ -164,7 +164,7 @@ do, including that it reads rows in order.
   route makes the right check, and then reads only that customer's data.
 - (9) The check on a new contract's first day refuses exactly the days before today. That the route
   makes it with today's date, unless it's asked to backdate, is only tested.
-- (14) An amendment keeps each term that it leaves out, and takes each that it gives. That the route
+- (8) An amendment keeps each term that it leaves out, and takes each that it gives. That the route
   applies it to that contract's saved terms is only tested.
 
 **Proved of every route and job,** and checked on every change too
@@ -180,7 +180,7 @@ do, including that it reads rows in order.
 saved before a check was added aren't checked again.
 - (1) An address has one row, and is in a day at most once. A day closes only when everyone has been
   counted, and a contract's days close in turn.
-- (15) An address that's new to a customer has no invisible character.
+- (1) An address that's new to a customer has no invisible character.
 - (2) A new day's window starts no sooner than the day before's, or than that of the last day of an
   earlier contract that's still closing. It's shorter than agreed only as far as that requires. An
   earlier contract can't be given a window that would start after a later day's.
@@ -208,17 +208,17 @@ saved before a check was added aren't checked again.
 - That whole years of statements agree with a plain model, with removals and without, including who
   gets the prepaid seats and each person's share. The checks above wouldn't notice if the job saved a
   full member as free or dormant.
-- (12, 13) That every page, both forms of the trace and the sheet show those shares, before a restart
+- (12) That every page, both forms of the trace and the sheet show those shares, before a restart
   and after. The server remembers how far each statement's leftover cents reach, and no proof covers
   that.
 - Today's count and list of people, which aren't saved, so none of the checks above covers them. That
   includes `member_of`, which is compared with a plain model.
-- (4, 15) That any address which is charged can be traced by `trace?email=`, and that every route takes
+- (1, 4) That any address which is charged can be traced by `trace?email=`, and that every route takes
   an address as it would without its invisible characters. A stand-in writes the earlier release's data.
 - (7) That no route shows another customer's data, or changes its reply because of that data.
 - The dates of a contract's year and quarters, and so the number of days that a seat's price is divided
   by. The checks above use the same dates as the job does.
 - The default terms, the replies and the mail, including that it goes to each key's own address.
-- (16) That mail goes within an hour of the relay's return, after outages of up to 400 days.
+- (13) That mail goes within an hour of the relay's return, after outages of up to 400 days.
 - That just the latest warning is mailed of the days that close together, even across a restart.
 - That a crash, a power loss or a full disk while a day closes doesn't lose it or count it twice.

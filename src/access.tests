@@ -2,10 +2,7 @@
 import server/scenarios { TestClient, anonymous }
 import server/two_worlds
 import ./main
-import ./scenes {
-  add_customer, event, issue_key, operator, put_contract, removal, send_events, send_removals,
-  with_server,
-}
+import ./scenes { add_customer, backdate, event, issue_key, operator, removal, report, with_server }
 
 test "an outsider can't tell that we're a customer" with scenarios {
   set_time_limit(5m)
@@ -25,11 +22,10 @@ test "an outsider can't tell that we're a customer" with scenarios {
 }
 
 // Gives the customer these people, a warning and a statement.
-fn bill(customer: Str, people: [Str], active_on: Str, seats: Int) {
-  expect send_events(customer, people.map(name => event(name, active_on))).status() == 200
-  expect send_removals(customer, [removal(people[1], active_on, "at {active_on}")]).status() == 200
-  expect put_contract(customer, "2026-11-28", seats).status() == 201
-  scenarios.wait(10s)
+fn run_a_quarter(customer: Str, people: [Str], active_on: Str, seats: Int) {
+  events = people.map(name => event(name, active_on))
+  report(events, [removal(people[1], active_on, "at {active_on}")], customer)
+  backdate("2026-11-28", seats, customer: customer)
 }
 
 // The replies to these don't have a time or the customer's name in them.
@@ -56,7 +52,7 @@ fn replies(client: TestClient, customer: Str, paths: [Text]) -> List<(Int, Text)
 test "nor who we have or what we owe, even if we have some of their people" with scenarios {
   with_server(() => {
     for id in ["acme", "bolt", "cork"] { add_customer(id) }
-    bill("bolt", ["ann", "bo"], "2027-02-20", seats: 1)
+    run_a_quarter("bolt", ["ann", "bo"], "2027-02-20", seats: 1)
     outsiders =
       ["admin", "finance"].map(role => issue_key("bolt", role, role).client) + [anonymous()]
     paths = reads_of_people + [
@@ -66,12 +62,12 @@ test "nor who we have or what we owe, even if we have some of their people" with
 
     before = outsiders.map(it => replies(it, "acme", paths) + replies(it, "bolt", paths))
 
-    bill("acme", ["di", "bo", "ann"], "2027-02-10", seats: 0)
+    run_a_quarter("acme", ["di", "bo", "ann"], "2027-02-10", seats: 0)
     expect replies(operator(), "acme", paths).all(((status, _)) => status == 200)
     expect outsiders.map(it => replies(it, "acme", paths) + replies(it, "bolt", paths)) == before
 
     // Someone who comes after Acme is billed just as Bolt was before it.
-    bill("cork", ["ann", "bo"], "2027-02-20", seats: 1)
+    run_a_quarter("cork", ["ann", "bo"], "2027-02-20", seats: 1)
     expect replies(operator(), "cork", reads_of_people)
       == replies(operator(), "bolt", reads_of_people)
   })

@@ -1,13 +1,9 @@
 // An amendment changes only the terms that it gives.
 import tasks
 import server/scenarios { Reply, wait }
-import ./scenes { add_customer, event, operator, put_contract, send_events, skip_to, with_server }
-
-// Sends the required terms, and then `more`, each of which is a member of a JSON object.
-fn put_terms(starts: Str, seats: Int, more: [Text]) -> Reply {
-  required = "\"seats\":{seats},\"seat_price_cents\":36500,\"currency\":\"USD\""
-  body = "\{{([required] + more).join(",")}}"
-  operator().put("/customers/acme/contracts/{starts}?backdate=true", body)
+import ./scenes {
+  add_customer, backdate, begin_on, classes, days_and_cents, event, operator, put_contract, read,
+  send_events, skip_to, with_server,
 }
 
 const optional_terms: List<Text> = ["dormant_after_days", "free_guest_projects", "warn_at_percent"]
@@ -16,68 +12,61 @@ fn optional_terms_in(reply: Reply, at: Str = "terms") -> List<Int> {
   optional_terms.map(name => reply.int_at("{at}.{name}"))
 }
 
-fn listed_terms() -> List<Int> {
-  optional_terms_in(operator().get("/customers/acme/contracts"), "contracts.0.terms")
-}
-
-fn class_today() -> Text {
-  operator().get("/customers/acme/people").text_at("people.0.class")
-}
+fn listed_terms() -> List<Int> { optional_terms_in(read("contracts"), "contracts.0.terms") }
 
 test "adding a seat doesn't take away a guest's free projects" with scenarios {
   with_server(() => {
-    skip_to("2027-01-07T12:00:00Z")
-    add_customer("acme")
+    begin_on("2027-01-07")
     _ = send_events("acme", List.filled_by(4, i => {
       event("gus", "2027-01-04", role: "guest", project: "design/{i}", at: "12:00:00")
     }))
 
-    agreed: List<Text> = [
-      `"dormant_after_days":60`,
-      `"free_guest_projects":5`,
-      `"warn_at_percent":50`,
-    ]
-    expect put_terms("2027-01-01", seats: 0, agreed).status() == 201
+    agreed = put_contract(
+      "acme",
+      "2027-01-01",
+      seats: 0,
+      dormant_after_days: 60,
+      free_guest_projects: 5,
+      warn_at_percent: 50,
+    )
+    expect agreed.status() == 201
     wait(10s)
 
-    amended = put_terms("2027-01-01", seats: 1, [])
+    amended = put_contract("acme", "2027-01-01", seats: 1)
     expect amended.status() == 200 and optional_terms_in(amended) == [60, 5, 50]
-    expect listed_terms() == [60, 5, 50] and class_today() == "free_guest"
+    expect listed_terms() == [60, 5, 50] and classes("people") == ["free_guest"]
 
-    stricter = put_terms("2027-01-01", seats: 1, [`"free_guest_projects":2`])
-    expect optional_terms_in(stricter) == [60, 2, 50] and class_today() == "full_member"
+    stricter = put_contract("acme", "2027-01-01", seats: 1, free_guest_projects: 2)
+    expect optional_terms_in(stricter) == [60, 2, 50] and classes("people") == ["full_member"]
 
     for name in optional_terms {
-      expect put_terms("2027-01-01", seats: 1, ["\"{name}\":null"]).status() == 400
+      with_null = `{"seats":1,"seat_price_cents":36500,"currency":"USD",` + "\"{name}\":null}"
+      expect operator().put("/customers/acme/contracts/2027-01-01", with_null).status() == 400
     }
 
     expect listed_terms() == [60, 2, 50]
-    expect optional_terms_in(put_terms("2028-01-01", seats: 0, [])) == [30, 2, 90]
+    expect optional_terms_in(put_contract("acme", "2028-01-01", seats: 0)) == [30, 2, 90]
   })
 }
 
 test "a new price doesn't shorten the window" with scenarios {
   with_server(() => {
-    skip_to("2027-01-07T12:00:00Z")
-    add_customer("acme")
+    begin_on("2027-01-07")
     _ = send_events("acme", [event("ann", "2026-12-01", at: "12:00:00")])
-    expect put_terms("2026-12-01", seats: 0, [`"dormant_after_days":60`]).status() == 201
-    wait(10s)
+    backdate("2026-12-01", dormant_after_days: 60)
 
     expect put_contract("acme", "2026-12-01", seats: 0, price: 73_000).status() == 200
-    expect class_today() == "full_member"
+    expect classes("people") == ["full_member"]
 
     skip_to("2027-03-01T06:00:00Z")
-    statement = operator().get("/customers/acme/statements/2026-12-01")
-    expect statement.int_at("statement.totals.billable_days") == 60
-    expect statement.int_at("statement.totals.amount_due_cents") == 12_000
+    expect days_and_cents("2026-12-01") == (60, 12_000)
   })
 }
 
 test "an amendment still needs its seats, price and currency" with scenarios {
   with_server(() => {
     add_customer("acme")
-    expect put_terms("2027-04-01", seats: 1, []).status() == 201
+    expect put_contract("acme", "2027-04-01", seats: 1).status() == 201
     for (body, field) in [
       (`{"seat_price_cents":1,"currency":"USD"}`, "seats"),
       (`{"seats":1,"currency":"USD"}`, "seat_price_cents"),
@@ -105,18 +94,20 @@ test "each term is the last that was given for that contract, or else its defaul
     for sent in requests {
       starts = if sent.is_renewal { "2028-04-01" } else { "2027-04-01" }
       edit expected = agreed.get_or_insert(starts, [30, 2, 90])
-      var given = List<Text>()
-      for i, name in optional_terms {
-        value = sent.optional[i] else continue
-        given.push("\"{name}\":{value}")
-        expected[i] = value
-      }
+      for i, value in sent.optional { expected[i] = value else continue }
 
-      reply = put_terms(starts, sent.seats, given)
+      reply = put_contract(
+        "acme",
+        starts,
+        sent.seats,
+        dormant_after_days: sent.optional[0],
+        free_guest_projects: sent.optional[1],
+        warn_at_percent: sent.optional[2],
+      )
       expect reply.int_at("terms.seats") == sent.seats and optional_terms_in(reply) == expected
     }
 
-    listed = operator().get("/customers/acme/contracts")
+    listed = read("contracts")
     for i, starts in agreed.keys().sorted() {
       expect optional_terms_in(listed, "contracts.{i}.terms") == agreed.get(starts)
     }
@@ -126,9 +117,12 @@ test "each term is the last that was given for that contract, or else its defaul
 test "two amendments that come at once both keep what the other gave" with scenarios {
   with_server(() => {
     add_customer("acme")
-    expect put_terms("2027-04-01", seats: 1, []).status() == 201
+    expect put_contract("acme", "2027-04-01", seats: 1).status() == 201
     _ = simulate(only: [], () => {
-      tasks.map_index(2, i => put_terms("2027-04-01", seats: 1, ["\"{optional_terms[i]}\":7"]))
+      tasks.all(
+        () => put_contract("acme", "2027-04-01", seats: 1, dormant_after_days: 7),
+        () => put_contract("acme", "2027-04-01", seats: 1, free_guest_projects: 7),
+      )
     })
 
     expect listed_terms() == [7, 7, 90]

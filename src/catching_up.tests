@@ -1,8 +1,9 @@
 // When several of a contract's days are due to close at once, only their latest warning is mailed.
-import json
 import time
 import server/scenarios { Checkpoint, checkpoint, kill, move_clock, power_loss, start, wait }
-import ./scenes { add_customer, event, issue_key, operator, send_events, skip_to, with_mail }
+import ./scenes {
+  backdate, begin_on, column, event, issue_key, operator, read, report, skip_to, with_mail,
+}
 
 const new_year = time.Date { year: 2026, month: 1, day: 1 }
 
@@ -12,30 +13,16 @@ fn plus(day: time.Date, days: Int) -> time.Date {
 
 // It's noon on 2027-01-07. Al has an administrator's key, and Fay a finance key.
 fn set_up() {
-  skip_to("2027-01-07T12:00:00Z")
-  add_customer("acme")
+  begin_on("2027-01-07")
   for (name, role) in [("al", "admin"), ("fay", "finance")] { _ = issue_key("acme", name, role) }
 }
 
-fn report_edits(days: [Text]) {
-  expect send_events("acme", days.map(day => event("ann", day, at: "12:00:00"))).status() == 200
-}
+fn report_edits(days: [Text]) { report(days.map(day => event("ann", day, at: "12:00:00"))) }
 
-// With no seats, each day on which Ann returns from being dormant has a warning.
-fn backdate(starts: Str, seats: Int = 0, dormant_after_days: Int = 3) {
-  terms = json.object()
-    .put("seats", seats)
-    .put("seat_price_cents", 36_500)
-    .put("currency", "USD")
-    .put("dormant_after_days", dormant_after_days)
+// With no seats and this window, each day on which Ann returns from being dormant has a warning.
+const short_window = 3
 
-  path = "/customers/acme/contracts/{starts}?backdate=true"
-  expect operator().put(path, terms.finish()).status() == 201
-}
-
-fn warnings_listed() -> Int {
-  operator().get("/customers/acme/warnings?limit=1000").int_at("warnings.size")
-}
+fn warnings_listed() -> Int { read("warnings?limit=1000").int_at("warnings.size") }
 
 // The job may take a second to notice a contract, and then closes its year in less than that.
 fn wait_for_a_warning() {
@@ -60,7 +47,7 @@ test "a backdated year's 52 warnings bring one mail, even if the power fails as 
     set_up()
     report_edits(List.filled_by(52, week => "{plus(new_year, week * 7)}"))
     since = checkpoint()
-    backdate("2026-01-01")
+    backdate("2026-01-01", dormant_after_days: short_window, then_wait: 0s)
     if each(false, true) {
       wait_for_a_warning()
       expect warnings_listed() < 52
@@ -80,8 +67,7 @@ test "once a contract has caught up, each warning is mailed as its day closes" w
     set_up()
     report_edits(["2026-11-01", "2026-11-15", "2027-01-02"])
     since = checkpoint()
-    backdate("2026-11-01")
-    wait(1m)
+    backdate("2026-11-01", dormant_after_days: short_window)
     expect warnings_listed() == 3 and days_mailed(since) == ["2027-01-02"]
 
     for date in 7..=12 {
@@ -106,13 +92,13 @@ test "a held warning waits for the last day, and goes to those who had a key as 
     leaver = issue_key("acme", "lee", "admin")
     report_edits(["2026-01-01"])
     since = checkpoint()
-    backdate("2026-01-01")
+    backdate("2026-01-01", dormant_after_days: short_window, then_wait: 0s)
     wait_for_a_warning()
     _ = issue_key("acme", "nia", "admin")
     expect operator().delete(leaver.key_path).status() == 204
 
     wait(100ms)
-    expect operator().get("/customers/acme/days/2026-12-31").status() == 404
+    expect read("days/2026-12-31").status() == 404
     expect days_mailed(since).is_empty()
 
     kill()
@@ -128,8 +114,7 @@ type People = Int where 0 <= it <= 2
 type History = [People; 10]
 
 fn report_people(day: time.Date, people: Int) {
-  events = List.filled_by(people, i => event("person{i}", "{day}", at: "01:00:00"))
-  expect send_events("acme", events).status() == 200
+  report(List.filled_by(people, i => event("person{i}", "{day}", at: "01:00:00")))
 }
 
 // Reports come at 03:00, for the two days that are open. Then the server is down for some days, or
@@ -143,10 +128,8 @@ type Renews = Int where 1 <= it <= 12
 
 // Expects mail about each contract's latest warning from `first` to `last`, and about no other.
 fn expect_latest_mailed(since: Checkpoint, first: time.Date, last: time.Date, renews: time.Date) {
-  listed = operator().get("/customers/acme/warnings")
-  latest_first = List.filled_by(listed.int_at("warnings.size"), i => {
-    time.Date.parse(listed.text_at("warnings.{i}.day")) else panic("that's a date")
-  })
+  latest_first = column(read("warnings"), "warnings", "day")
+    .map(day => { time.Date.parse(day) else panic("that's a date") })
 
   issued = latest_first.filter(day => first <= day <= last)
   expected: List<Text> = [true, false].filter_map(is_first_year => {
@@ -171,7 +154,10 @@ test "of each contract's days that close together, just the latest warning is ma
     (starts, renews) =
       (time.Date { ..new_year, day: renews_on }, time.Date { ..today, day: renews_on })
     backdated = checkpoint()
-    for day in [starts, renews] { backdate("{day}", seats: 1, dormant_after_days: 1) }
+    for day in [starts, renews] {
+      backdate("{day}", seats: 1, dormant_after_days: 1, then_wait: 0s)
+    }
+
     wait(20s)
     expect_latest_mailed(backdated, starts, plus(today, -1), renews)
 

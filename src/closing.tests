@@ -1,7 +1,9 @@
-import json
 import tasks
 import server/scenarios
-import ./scenes { add_customer, event, operator, put_contract, send_events, skip_to, with_server }
+import ./scenes {
+  add_customer, backdate, classes, event, operator, put_contract, read, send_events, skip_to,
+  with_server,
+}
 import ./standing { Activity, Removal }
 import ./terms { Terms }
 
@@ -12,10 +14,10 @@ test "a day closes at 06:00 the next morning, and a late report only counts from
     _ = put_contract("acme", "2027-03-01", seats: 1)
     skip_to("2027-03-02T05:59:00Z")
     _ = send_events("acme", [event("zoe", "2027-03-01"), event("bo", "2027-03-01")])
-    expect operator().get("/customers/acme/days/2027-03-01").status() == 404
+    expect read("days/2027-03-01").status() == 404
 
     skip_to("2027-03-02T06:00:00Z")
-    closed = operator().get("/customers/acme/days/2027-03-01")
+    closed = read("days/2027-03-01")
     expect closed.int_at("totals.full_members") == 2 and closed.int_at("totals.extra_seats") == 1
 
     // Zoe was reported first, so the prepaid seat is hers.
@@ -26,9 +28,9 @@ test "a day closes at 06:00 the next morning, and a late report only counts from
     _ = send_events("acme", [event("cy", "2027-03-01")])
     _ = put_contract("acme", "2027-03-01", seats: 3)
     skip_to("2027-03-03T06:00:00Z")
-    expect operator().get("/customers/acme/days/2027-03-01").body == closed.body
+    expect read("days/2027-03-01").body == closed.body
 
-    days = operator().get("/customers/acme/days")
+    days = read("days")
     expect days.int_at("days.size") == 2
     expect days.int_at("days.0.full_members") == 3 and days.int_at("days.0.extra_seats") == 0
     expect operator().delete("/customers/acme/contracts/2027-03-01").status() == 409
@@ -37,7 +39,7 @@ test "a day closes at 06:00 the next morning, and a late report only counts from
 
 const march_1 = time.Date { year: 2027, month: 3, day: 1 }
 
-fn report(edit state: State, name: Str) {
+fn record_view(edit state: State, name: Str) {
   activity = Activity {
     at: march_1.start_of_day(),
     workspace: "w",
@@ -53,11 +55,11 @@ test "a newcomer and an amendment between two steps don't upset the day's count"
   var state = State {}
   terms = Terms { seats: 1, seat_price_cents: 100, currency: "USD" }
   state.contracts.insert(("acme", march_1), Contract { terms, open_day: march_1 })
-  for name in ["cy", "di", "ed"] { report(edit state, name) }
+  for name in ["cy", "di", "ed"] { record_view(edit state, name) }
 
   _ = step(edit state, "acme", march_1, Moment.epoch(), batch: 2)
   expect not state.is_closed("acme", march_1)
-  report(edit state, "ann")
+  record_view(edit state, "ann")
   expect state.contracts.update(("acme", march_1), contract => { contract.terms.seats = 9 })
 
   _ = step(edit state, "acme", march_1, Moment.epoch(), batch: 2)
@@ -72,31 +74,16 @@ test "a renewal with a longer window doesn't bring back someone who's dormant" w
     _ = send_events("acme", [event("ann", "2027-01-20"), event("bo", "2027-02-01")])
     _ = put_contract("acme", "2026-03-01", seats: 0)
     scenarios.wait(20s)
-    expect operator().get("/customers/acme/days/2027-02-28").int_at("totals.dormant") == 1
+    expect read("days/2027-02-28").int_at("totals.dormant") == 1
 
-    terms = `{"seats":0,"seat_price_cents":100,"currency":"USD","dormant_after_days":90}`
-    expect operator().put("/customers/acme/contracts/2027-03-01", terms).status() == 201
-    expect operator().get("/customers/acme/today").int_at("dormant") == 1
+    renewal = put_contract("acme", "2027-03-01", seats: 0, dormant_after_days: 90, query: "")
+    expect renewal.status() == 201
+    expect read("today").int_at("dormant") == 1
 
     // Bo wasn't dormant yet, so he gets the 90 days.
     skip_to("2027-03-11T06:00:00Z")
-    closed = operator().get("/customers/acme/days/2027-03-10")
-    expect [0, 1].map(i => closed.text_at("people.{i}.class")) == ["dormant", "full_member"]
+    expect classes("days/2027-03-10") == ["dormant", "full_member"]
   })
-}
-
-fn put_window(starts: Str, dormant_after_days: Int) -> scenarios.Reply {
-  terms = json.object()
-    .put("seats", 0)
-    .put("seat_price_cents", 100)
-    .put("currency", "USD")
-    .put("dormant_after_days", dormant_after_days)
-
-  operator().put("/customers/acme/contracts/{starts}?backdate=true", terms.finish())
-}
-
-fn class_on(day: Str) -> Text {
-  operator().get("/customers/acme/days/{day}").text_at("people.0.class")
 }
 
 test "nor does it when the year before is still being closed" {
@@ -106,7 +93,7 @@ test "nor does it when the year before is still being closed" {
   state.contracts.insert(("acme", earlier), Contract { terms, open_day: earlier })
   longer = Terms { ..terms, dormant_after_days: 120 }
   state.contracts.insert(("acme", later), Contract { terms: longer, open_day: later })
-  report(edit state, "ann")
+  record_view(edit state, "ann")
 
   for _ in 0..each(0, 1, 364, 365) {
     _ = step(edit state, "acme", earlier, Moment.epoch(), batch: 1)
@@ -121,10 +108,9 @@ test "nor when two backdated contracts are added one straight after the other" w
   with_server(() => {
     add_customer("acme")
     _ = send_events("acme", [event("ann", "2026-12-01")])
-    expect put_window("2026-02-01", 30).status() == 201
-    expect put_window("2027-02-01", 90).status() == 201
-    scenarios.wait(1m)
-    expect ["2027-01-31", "2027-02-01"].map(class_on) == ["dormant", "dormant"]
+    backdate("2026-02-01", dormant_after_days: 30, then_wait: 0s)
+    backdate("2027-02-01", dormant_after_days: 90)
+    for day in ["2027-01-31", "2027-02-01"] { expect classes("days/{day}") == ["dormant"] }
   })
 }
 
@@ -135,12 +121,16 @@ test "when both come at once, the earlier is refused or the dormant person stays
     add_customer("acme")
     _ = send_events("acme", [event("ann", "2026-12-01")])
     (earlier, later) = simulate(only: [], () => {
-      tasks.all(() => put_window("2026-02-01", 30), () => put_window("2027-02-01", 90))
+      tasks.all(
+        () => put_contract("acme", "2026-02-01", seats: 0, dormant_after_days: 30),
+        () => put_contract("acme", "2027-02-01", seats: 0, dormant_after_days: 90),
+      )
     })
 
     scenarios.wait(1m)
     expect later.status() == 201
-    expect (earlier.status(), class_on("2027-02-01")[..]) is (201, "dormant") | (409, "full_member")
+    class = classes("days/2027-02-01")[0]
+    expect (earlier.status(), class[..]) is (201, "dormant") | (409, "full_member")
   })
 }
 
@@ -149,21 +139,19 @@ test "an earlier contract can't make someone dormant before a day that they were
   with_server(() => {
     add_customer("acme")
     _ = send_events("acme", [event("ann", "2026-12-01")])
-    expect put_window("2027-02-01", 90).status() == 201
-    scenarios.wait(10s)
-    expect class_on("2027-02-01") == "full_member"
+    backdate("2027-02-01", dormant_after_days: 90)
+    expect classes("days/2027-02-01") == ["full_member"]
 
     for too_short in [30, 88] {
-      refused = put_window("2026-02-01", too_short)
+      refused = put_contract("acme", "2026-02-01", seats: 0, dormant_after_days: too_short)
       expect refused.status() == 409 and refused.contains("dormant_after_days")
     }
 
-    expect put_window("2026-02-01", 89).status() == 201
-    scenarios.wait(1m)
-    expect class_on("2027-01-31") == "full_member"
+    backdate("2026-02-01", dormant_after_days: 89)
+    expect classes("days/2027-01-31") == ["full_member"]
 
     // Once its last day is closed, its terms can't class anyone.
-    expect put_window("2026-02-01", 30).status() == 200
+    expect put_contract("acme", "2026-02-01", seats: 0, dormant_after_days: 30).status() == 200
   })
 }
 
@@ -188,7 +176,7 @@ test "whatever fails, no day is lost or counted twice" with scenarios {
     })
 
     scenarios.wait(2m)
-    shown = operator().get("/customers/acme/statements/2026-12-02")
+    shown = read("statements/2026-12-02")
     expect shown.int_at("statement.totals.amount_due_cents") == 500
     expect [0, 1].map(i => shown.int_at("people.{i}.billable_days")) == [3, 2]
   })
@@ -205,7 +193,7 @@ test "under the most generous terms, where one guest can take long to class, a s
   }
 
   state.contracts.insert(("acme", march_1), Contract { terms, open_day: march_1 })
-  for name in ["ann", "bo", "cy"] { report(edit state, name) }
+  for name in ["ann", "bo", "cy"] { record_view(edit state, name) }
 
   _ = step(edit state, "acme", march_1, Moment.epoch(), people_per_step)
   expect state.entries.size() == 2
@@ -217,7 +205,7 @@ test "so it does if people have left many workspaces, whose rows it may have to 
   state.contracts.insert(("acme", march_1), Contract { terms, open_day: march_1 })
   at = march_1.start_of_day()
   for name in ["ann", "bo", "cy"] {
-    report(edit state, name)
+    record_view(edit state, name)
     for workspace in 0..60 {
       removal = Removal { workspace: "{workspace}", change: :removed, at, reported_at: at }
       _ = history.record_removal(edit state, "acme", "{name}@example.com", removal)

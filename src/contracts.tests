@@ -2,7 +2,8 @@ import tasks
 import time
 import server/scenarios
 import ./scenes {
-  add_customer, event, issue_key, operator, put_contract, send_events, skip_to, with_server,
+  add_customer, backdate, begin_on, event, issue_key, operator, put_contract, read, send_events,
+  skip_to, with_server,
 }
 
 test "an operator adds, amends and withdraws a contract, which the customer can read"
@@ -60,34 +61,32 @@ test "a contract's numbers and dates have to be in range" with scenarios {
 }
 
 // It's noon on 6 January. Acme has 10 seats, 8 full members and five closed days.
-fn bill_five_days() {
-  skip_to("2027-01-06T12:00:00Z")
-  add_customer("acme")
+fn close_five_days() {
+  begin_on("2027-01-06")
   _ = send_events("acme", List.filled_by(8, i => event("person{i}", "2027-01-01", at: "12:00:00")))
-  expect put_contract("acme", "2027-01-01", seats: 10).status() == 201
-  scenarios.wait(10s)
-  expect operator().get("/customers/acme/days").int_at("days.size") == 5
+  backdate("2027-01-01", seats: 10)
+  expect read("days").int_at("days.size") == 5
 }
 
 test "seats that were prepaid can't be taken away" with scenarios {
   with_server(() => {
-    bill_five_days()
+    close_five_days()
     refused = put_contract("acme", "2027-01-01", seats: 5, price: 40_000)
     expect refused.status() == 409 and refused.text_at("error") == "seats_prepaid"
     expect refused.text_at("message").contains("10")
 
-    listed = operator().get("/customers/acme/contracts")
+    listed = read("contracts")
     expect listed.int_at("contracts.0.terms.seats") == 10
     expect listed.int_at("contracts.0.terms.seat_price_cents") == 36_500
 
-    today = operator().get("/customers/acme/today")
+    today = read("today")
     expect today.int_at("seats") == 10 and today.int_at("extra_seats") == 0
   })
 }
 
 test "a raise can be taken back until a day has used it" with scenarios {
   with_server(() => {
-    bill_five_days()
+    close_five_days()
     statuses =
       [100, 10, 9, 12].map(seats => put_contract("acme", "2027-01-01", seats, query: "").status())
     expect statuses == [200, 200, 409, 200]
@@ -100,8 +99,7 @@ test "a raise can be taken back until a day has used it" with scenarios {
 
 test "seats can be lowered until the first day begins to close" with scenarios {
   with_server(() => {
-    skip_to("2027-01-06T12:00:00Z")
-    add_customer("acme")
+    begin_on("2027-01-06")
     expect put_contract("acme", "2027-01-06", seats: 10, query: "").status() == 201
     expect put_contract("acme", "2027-01-06", seats: 5, query: "").status() == 200
 
@@ -153,7 +151,7 @@ test "an amendment is refused just if one of its contract's days had more seats"
 
 test "when a raise is taken back as a day closes, the day and the contract agree" with scenarios {
   with_server(() => {
-    bill_five_days()
+    close_five_days()
     expect put_contract("acme", "2027-01-01", seats: 100).status() == 200
     skip_to("2027-01-07T05:59:45Z")
 
@@ -164,8 +162,8 @@ test "when a raise is taken back as a day closes, the day and the contract agree
     })
 
     scenarios.wait(10s)
-    counted = operator().get("/customers/acme/days/2027-01-06").int_at("totals.seats")
-    agreed = operator().get("/customers/acme/contracts").int_at("contracts.0.terms.seats")
+    counted = read("days/2027-01-06").int_at("totals.seats")
+    agreed = read("contracts").int_at("contracts.0.terms.seats")
     expect (reply.status(), counted, agreed) is (200, 10, 10) | (409, 100, 100)
   })
 }
@@ -178,8 +176,7 @@ fn has_nothing(customer: Str) -> Bool {
 
 test "a mistyped first day bills nothing, and doesn't block the right one" with scenarios {
   with_server(() => {
-    skip_to("2027-01-06T12:00:00Z")
-    add_customer("acme")
+    begin_on("2027-01-06")
     for (starts, days) in [("2026-10-01", 97), ("2027-01-05", 1), ("2025-01-01", 365)] {
       for query in ["", "?backdate=false"] {
         refused = put_contract("acme", starts, seats: 1, query: query)

@@ -6,7 +6,9 @@ import ./history
 import ./standing { Action, Activity, Change, Class, Label, Policy, Removal, Role, Standing }
 import ./state { Contract, Entry, State }
 import ./terms { Terms }
-import ./scenes { add_customer, event, operator, put_contract, send_events, skip_to, with_server }
+import ./scenes {
+  backdate, begin_on, classes, days_and_cents, event, read, report, send_events, with_server,
+}
 
 const noon = "12:00:00"
 
@@ -14,37 +16,10 @@ const early_january: List<Text> = [
   "days/2027-01-01", "days/2027-01-02", "days/2027-01-03", "days/2027-01-04", "days/2027-01-05",
 ]
 
-fn read(path: Str) -> scenarios.Reply { operator().get("/customers/acme/{path}") }
-
-// `path` is a closed day's, or "people" for today. People are listed in alphabetical order.
-fn classes(path: Str) -> List<Text> {
-  listed = read(path)
-  List.filled_by(listed.int_at("people.size"), i => listed.text_at("people.{i}.class"))
-}
-
-// It's noon on 6 January, and these events have been reported.
-fn begin_with(events: [Text]) {
-  skip_to("2027-01-06T12:00:00Z")
-  add_customer("acme")
-  expect send_events("acme", events).status() == 200
-}
-
-fn backdate(starts: Str) {
-  expect put_contract("acme", starts, seats: 0).status() == 201
-  scenarios.wait(1m)
-}
-
-fn last_quarter() -> (Int, Int) {
-  shown = read("statements/2026-10-01")
-  (
-    shown.int_at("statement.totals.billable_days"),
-    shown.int_at("statement.totals.amount_due_cents"),
-  )
-}
-
 test "a late report doesn't bill someone who's dormant, but coming back does" with scenarios {
   with_server(() => {
-    begin_with([event("zoe", "2026-10-01", at: noon)])
+    begin_on("2027-01-06")
+    report([event("zoe", "2026-10-01", at: noon)])
     backdate("2026-01-01")
     expect classes("days/2026-12-31") == ["dormant"]
     if each(false, true) {
@@ -64,7 +39,7 @@ test "a late report doesn't bill someone who's dormant, but coming back does" wi
     expect today.int_at("people.1.evidence.size") == 1
     expect today.text_at("people.1.evidence.0.action") == "view"
     expect today.text_at("people.1.evidence.0.at").starts_with("2027-01-06T09:00:00")
-    expect last_quarter() == (30, 3000)
+    expect days_and_cents("2026-10-01") == (30, 3000)
   })
 }
 
@@ -74,7 +49,8 @@ fn guest_edit(name: Str, project: Str, day: Str, at: Str = noon) -> Text {
 
 test "nor does it add to the projects of a guest who was dormant" with scenarios {
   with_server(() => {
-    begin_with([guest_edit("gus", "A", "2026-10-01"), guest_edit("gil", "A", "2026-12-15")])
+    begin_on("2027-01-06")
+    report([guest_edit("gus", "A", "2026-10-01"), guest_edit("gil", "A", "2026-12-15")])
     backdate("2026-01-01")
     expect classes("days/2026-12-31") == ["free_guest", "dormant"]
 
@@ -93,7 +69,8 @@ test "nor does it add to the projects of a guest who was dormant" with scenarios
 
 test "it still counts on earlier days that weren't closed" with scenarios {
   with_server(() => {
-    begin_with([event("zoe", "2026-10-01", at: noon)])
+    begin_on("2027-01-06")
+    report([event("zoe", "2026-10-01", at: noon)])
     backdate("2027-01-01")
     for path in early_january { expect classes(path) == ["dormant"] }
 
@@ -103,7 +80,7 @@ test "it still counts on earlier days that weren't closed" with scenarios {
     backdate("2026-01-01")
     for day in ["10-31", "12-19"] { expect classes("days/2026-{day}") == ["dormant"] }
     for day in ["12-20", "12-31"] { expect classes("days/2026-{day}") == ["full_member"] }
-    expect last_quarter() == (42, 4200)
+    expect days_and_cents("2026-10-01") == (42, 4200)
     expect classes("people") == ["dormant"]
   })
 }

@@ -1,30 +1,17 @@
 // Characters that can't be seen are no part of a person's address.
-import server/scenarios { Reply, wait }
+import server/scenarios { Reply }
 import ./earlier { with_earlier_data }
 import ./scenes {
-  add_customer, event, operator, put_contract, removal, send_events, send_removals, skip_to,
-  with_server,
+  add_customer, backdate, begin_on, classes, column, event, read, removal, send_events,
+  send_removals, skip_to, with_server,
 }
 
-const statement = "/customers/acme/statements/2026-01-01"
-
-// An edit on that day, for a whole address. The scenes' helpers only take the part before the @.
-fn edit_by(address: Str, day: Str = "2026-01-10", at: Str = "12:00:00") -> Text {
-  event("x", day, at: at).replace("x@example.com", address)
-}
-
-fn removal_of(address: Str, day: Str) -> Text {
-  removal("x", day).replace("x@example.com", address)
-}
-
-fn bill_2026() {
-  expect put_contract("acme", "2026-01-01", seats: 0).status() == 201
-  wait(20s)
-}
+const statement = "statements/2026-01-01"
+const active_on = "2026-01-10"
 
 // Returns each address on the first statement, with its billable days and its share.
 fn billed() -> List<(Text, Int, Int)> {
-  shown = operator().get(statement)
+  shown = read(statement)
   List.filled_by(shown.int_at("people.size"), i => {
     line = "people.{i}"
     (
@@ -37,19 +24,16 @@ fn billed() -> List<(Text, Int, Int)> {
 
 fn expect_trace(asked: Str, person: Str, days: Int) {
   for form in ["trace?email=", "people/"] {
-    traced = operator().get("{statement}/{form}{asked.percent_encode()}")
+    traced = read("{statement}/{form}{asked.percent_encode()}")
     expect traced.text_at("person.email") == person and traced.int_at("days.size") == days
   }
 }
 
-fn removals_of(address: Str) -> Reply {
-  operator().get("/customers/acme/removals?email={address.percent_encode()}")
-}
+fn removals_of(address: Str) -> Reply { read("removals?email={address.percent_encode()}") }
 
 test "Ann is billed once, and traced, under five spellings that look the same" with scenarios {
   with_server(() => {
-    skip_to("2027-01-07T12:00:00Z")
-    add_customer("acme")
+    begin_on("2027-01-07")
     spellings: List<Text> = [
       "ann\u{200b}@example.com",
       "ann@example.com",
@@ -58,10 +42,10 @@ test "Ann is billed once, and traced, under five spellings that look the same" w
       "ann@example.com\u{200e}",
     ]
 
-    receipt = send_events("acme", spellings.map(it => edit_by(it)))
+    receipt = send_events("acme", spellings.map(it => event(it, active_on)))
     expect receipt.body == `{"recorded":1,"already_known":4}`
 
-    bill_2026()
+    backdate("2026-01-01")
     expect billed() == [("ann@example.com", 30, 3000)]
     for spelling in spellings { expect_trace(spelling, "ann@example.com", days: 30) }
   })
@@ -69,21 +53,20 @@ test "Ann is billed once, and traced, under five spellings that look the same" w
 
 test "a removal reaches someone whose activity has an invisible character" with scenarios {
   with_server(() => {
-    skip_to("2027-01-07T12:00:00Z")
-    add_customer("acme")
+    begin_on("2027-01-07")
     _ = send_events("acme", [
-      edit_by("bob\u{200b}@example.com"),
-      edit_by("e\u{200b}\u{301}va@example.com"),
+      event("bob\u{200b}@example.com", active_on),
+      event("e\u{200b}\u{301}va@example.com", active_on),
     ])
 
     _ = send_removals("acme", [
-      removal_of("bob@example.com", "2026-01-20"),
-      removal_of("éva\u{2060}@example.com", "2026-01-15"),
+      removal("bob@example.com", "2026-01-20"),
+      removal("éva\u{2060}@example.com", "2026-01-15"),
     ])
 
-    bill_2026()
+    backdate("2026-01-01")
     expect billed() == [("bob@example.com", 10, 1000), ("éva@example.com", 5, 500)]
-    expect operator().get(statement).int_at("statement.totals.amount_due_cents") == 1500
+    expect read(statement).int_at("statement.totals.amount_due_cents") == 1500
 
     bobs = removals_of("bob\u{200b}@example.com")
     expect bobs.int_at("removals.size") == 1
@@ -95,15 +78,16 @@ test "a removal reaches someone whose activity has an invisible character" with 
 test "an address with nothing visible on one side is refused like any bad one" with scenarios {
   with_server(() => {
     add_customer("acme")
-    (edited, removed) = (edit_by("ann@example.com"), removal_of("ann@example.com", "2026-01-20"))
+    (edited, removed) =
+      (event("ann@example.com", active_on), removal("ann@example.com", "2026-01-20"))
     for customer in ["acme", "nobody"] {
-      usual_event = send_events(customer, [edited, edit_by("@example.com")])
-      usual_removal = send_removals(customer, [removed, removal_of("@example.com", "2026-01-20")])
+      usual_event = send_events(customer, [edited, event("@example.com", active_on)])
+      usual_removal = send_removals(customer, [removed, removal("@example.com", "2026-01-20")])
       for bad in ["\u{200b}@example.com", "\u{feff} \u{ad}@example.com", "bo@ \u{200b}"] {
-        by_event = send_events(customer, [edited, edit_by(bad)])
+        by_event = send_events(customer, [edited, event(bad, active_on)])
         expect by_event.status() == 400 and by_event.body == usual_event.body
 
-        by_removal = send_removals(customer, [removed, removal_of(bad, "2026-01-20")])
+        by_removal = send_removals(customer, [removed, removal(bad, "2026-01-20")])
         expect by_removal.status() == 400 and by_removal.body == usual_removal.body
       }
     }
@@ -165,11 +149,12 @@ test "whichever are put in an address, and wherever, every route takes it as wit
   (active, removed, asked) =
     (typed_with(in_activity), typed_with(in_removal), typed_with(in_lookup))
   with_server(() => {
-    skip_to("2026-04-02T12:00:00Z")
-    add_customer("acme")
-    expect send_events("acme", [edit_by(active), edit_by(typed)]).int_at("recorded") == 1
-    expect send_removals("acme", [removal_of(removed, "2026-01-20")]).int_at("recorded") == 1
-    bill_2026()
+    begin_on("2026-04-02")
+    expect send_events("acme", [event(active, active_on), event(typed, active_on)])
+        .int_at("recorded")
+      == 1
+    expect send_removals("acme", [removal(removed, "2026-01-20")]).int_at("recorded") == 1
+    backdate("2026-01-01")
 
     shown = "é\u{3ac}\u{3b9}@x.org"
     expect billed() == [(shown, 10, 1000)]
@@ -185,23 +170,18 @@ test "a spelling that an earlier release stored stays its own person" with scena
   stored: List<Text> = ["ann@example.com", ann_hidden, cy_hidden]
   with_earlier_data(active: stored, removed: [], () => {
     skip_to("2027-01-07T12:00:00Z")
-    bill_2026()
+    backdate("2026-01-01")
     expect billed() == stored.map(it => (it, 30, 3000))
     for person in stored { expect_trace(person, person, days: 30) }
     expect_trace("CY\u{200b}@example.com", cy_hidden, days: 30)
     expect_trace("ann\u{ad}@example.com", "ann@example.com", days: 30)
 
-    expect put_contract("acme", "2027-01-01", seats: 0).status() == 201
-    wait(10s)
-    todays = [cy_hidden, "ann\u{ad}@example.com"].map(it => edit_by(it, "2027-01-07", "09:00:00"))
+    backdate("2027-01-01")
+    todays = [cy_hidden, "ann\u{ad}@example.com"].map(it => event(it, "2027-01-07", at: "09:00:00"))
     expect send_events("acme", todays).int_at("recorded") == 2
 
-    today = operator().get("/customers/acme/people")
-    expect today.int_at("people.size") == 3
-    for i, class in ["full_member", "dormant", "full_member"] {
-      expect today.text_at("people.{i}.email") == stored[i]
-      expect today.text_at("people.{i}.class") == class
-    }
+    expect column(read("people"), "people", "email") == stored
+    expect classes("people") == ["full_member", "dormant", "full_member"]
   })
 }
 
@@ -211,12 +191,13 @@ test "so does one with only a removal, or with nothing visible before its @" wit
     expect removals_of(bob).int_at("removals.size") == 1
     expect removals_of("bob@example.com").int_at("removals.size") == 0
 
-    receipt = send_events("acme", [bob, "bob@example.com", nameless].map(it => edit_by(it)))
+    receipt =
+      send_events("acme", [bob, "bob@example.com", nameless].map(it => event(it, active_on)))
     expect receipt.body == `{"recorded":2,"already_known":1}`
-    expect send_removals("acme", [removal_of(nameless, "2026-01-15")]).int_at("recorded") == 1
+    expect send_removals("acme", [removal(nameless, "2026-01-15")]).int_at("recorded") == 1
     expect removals_of(nameless).int_at("removals.size") == 1
 
-    bill_2026()
+    backdate("2026-01-01")
     expect billed() == [("bob@example.com", 30, 3000), (bob, 10, 1000), (nameless, 5, 500)]
     expect_trace(nameless, nameless, days: 5)
   })
@@ -226,8 +207,8 @@ test "such a spelling is no exception at another customer" with scenarios {
   nameless = "\u{200b}@example.com"
   with_earlier_data(active: [cy_hidden, nameless], removed: [], () => {
     add_customer("bolt")
-    receipt = send_events("bolt", [edit_by(cy_hidden), edit_by("cy@example.com")])
+    receipt = send_events("bolt", [event(cy_hidden, active_on), event("cy@example.com", active_on)])
     expect receipt.body == `{"recorded":1,"already_known":1}`
-    expect send_events("bolt", [edit_by(nameless)]).status() == 400
+    expect send_events("bolt", [event(nameless, active_on)]).status() == 400
   })
 }

@@ -5,7 +5,8 @@ import server/scenarios {
   set_peer, start, wait,
 }
 import ./scenes {
-  add_customer, event, issue_key, operator, put_contract, send_events, skip_to, with_mail,
+  add_customer, backdate, begin_on, event, issue_key, operator, put_contract, send_events,
+  with_mail,
 }
 
 // This brings one warning and one statement.
@@ -60,12 +61,10 @@ test "a statement's mail outlasts 40 days without a relay, but not a refusal for
     with scenarios {
   set_time_limit(120s)
   with_mail(() => {
-    skip_to("2027-01-07T12:00:00Z")
-    add_customer("acme")
+    begin_on("2027-01-07")
     holders = ["fay", "flo", "gil"].map(name => issue_key("acme", name, "finance"))
     set_peer("smtp", :down)
-    expect put_contract("acme", "2026-10-01", seats: 0).status() == 201
-    wait(1m)
+    backdate("2026-10-01")
     wait(day * 4, jumps: 20)
 
     kill()

@@ -1,25 +1,13 @@
 import time
-import server/scenarios { Reply, kill, start }
+import server/scenarios { kill, start }
 import ./scenes {
-  add_customer, event, issue_key, operator, product, put_contract, removal, send_events,
-  send_removals, skip_to, with_server,
-}
-
-fn read(path: Str) -> Reply { operator().get("/customers/acme/{path}") }
-
-// One field of each item in a reply's list.
-fn column(reply: Reply, list: Str, field: Str) -> List<Text> {
-  List.filled_by(reply.int_at("{list}.size"), i => reply.text_at("{list}.{i}.{field}"))
-}
-
-fn begin() {
-  skip_to("2027-01-06T12:00:00Z")
-  add_customer("acme")
+  add_customer, backdate, begin_on, classes, column, days_and_cents, event, issue_key, operator,
+  product, put_contract, read, removal, report, send_removals, skip_to, with_server,
 }
 
 test "only the product's good report is recorded, and it lists nobody" with scenarios {
   with_server(() => {
-    begin()
+    begin_on("2027-01-06")
     expect put_contract("acme", "2027-01-06", seats: 0, query: "").status() == 201
     good = removal("ann", "2027-01-06", "u")
 
@@ -41,7 +29,7 @@ test "only the product's good report is recorded, and it lists nobody" with scen
 
 test "a person's removals are listed in pages, latest day first" with scenarios {
   with_server(() => {
-    begin()
+    begin_on("2027-01-06")
     _ = send_removals("acme", [
       removal("ann", "2026-12-31", "a"),
       removal("ann", "2027-01-02", "b"),
@@ -67,25 +55,6 @@ fn did(name: Str, day: Str, project: Str = "u/A", role: Str = "member") -> Text 
   event(name, day, role: role, project: project, at: "12:00:00")
 }
 
-fn report(events: [Text], removals: [Text]) {
-  expect send_events("acme", events).status() == 200
-  expect send_removals("acme", removals).status() == 200
-}
-
-fn backdate(starts: Str, seats: Int = 0) {
-  expect put_contract("acme", starts, seats).status() == 201
-  scenarios.wait(1m)
-}
-
-// The quarter's billable days, and the cents that are due.
-fn bill(quarter: Str) -> (Int, Int) {
-  shown = read("statements/{quarter}")
-  (
-    shown.int_at("statement.totals.billable_days"),
-    shown.int_at("statement.totals.amount_due_cents"),
-  )
-}
-
 // Each day of 2026's first quarter on which the person's entry changes, and what it becomes.
 fn changes_of(name: Str) -> List<Text> {
   var changes = List<Text>(), was = ""
@@ -103,7 +72,7 @@ fn changes_of(name: Str) -> List<Text> {
 
 test "a removal stops the charge that day, unless they worked on it" with scenarios {
   with_server(() => {
-    begin()
+    begin_on("2027-01-06")
     report(
       [
         did("ann", "2026-01-10"),
@@ -116,13 +85,13 @@ test "a removal stops the charge that day, unless they worked on it" with scenar
     backdate("2026-01-01")
     expect changes_of("ann") == ["1/10 full_member", "1/15 dormant"]
     expect changes_of("bea") == ["1/10 full_member", "1/16 dormant"]
-    expect bill("2026-01-01") == (11, 1100)
+    expect days_and_cents("2026-01-01") == (11, 1100)
   })
 }
 
 test "a removal is for one workspace, or for all" with scenarios {
   with_server(() => {
-    begin()
+    begin_on("2027-01-06")
     report(
       ["cy", "di"].flat_map(name => [did(name, "2026-01-05"), did(name, "2026-01-10", "v/A")]),
       [removal("cy", "2026-01-12", "v"), removal("di", "2026-01-12")],
@@ -135,13 +104,13 @@ test "a removal is for one workspace, or for all" with scenarios {
       expect column(read("days/2026-{day}"), "people.0.evidence", "workspace") == [workspace]
     }
 
-    expect bill("2026-01-01") == (37, 3700)
+    expect days_and_cents("2026-01-01") == (37, 3700)
   })
 }
 
 test "a member who's made a guest is free, but a guest's projects still count" with scenarios {
   with_server(() => {
-    begin()
+    begin_on("2027-01-06")
     in_u = ["u/A", "u/B", "u/C"]
     report(
       in_u.map(it => did("eve", "2026-01-10", it))
@@ -160,19 +129,19 @@ test "a member who's made a guest is free, but a guest's projects still count" w
     }
 
     expect changes_of("gus") == ["1/10 full_member", "2/9 dormant"]
-    expect bill("2026-01-01") == (40, 4000)
+    expect days_and_cents("2026-01-01") == (40, 4000)
   })
 }
 
 test "a removal gives no place in line, and someone who comes back keeps theirs" with scenarios {
   with_server(() => {
-    begin()
+    begin_on("2027-01-06")
     report([], [removal("bob", "2026-01-01", "u")])
     report(
       [did("ann", "2026-01-10"), did("bob", "2026-01-12")],
       [removal("ann", "2026-01-12", "u")],
     )
-    report([did("ann", "2026-01-20")], [])
+    report([did("ann", "2026-01-20")])
 
     backdate("2026-01-01", seats: 1)
     expect changes_of("bob") == ["1/12 full_member", "2/11 dormant"]
@@ -186,7 +155,7 @@ test "a removal gives no place in line, and someone who comes back keeps theirs"
 
     expect column(read("warnings"), "warnings", "day") == ["2026-01-20", "2026-01-10"]
     expect column(read("warnings"), "warnings", "level") == ["over", "near"]
-    expect bill("2026-01-01") == (62, 0)
+    expect days_and_cents("2026-01-01") == (62, 0)
   })
 }
 
@@ -203,11 +172,8 @@ fn workspaces_today() -> List<Text> {
 
 test "a late removal lowers today's count, and leaves the closed days" with scenarios {
   with_server(() => {
-    begin()
-    report(
-      ["ann", "bob", "cy"].map(it => did(it, "2027-01-01")) + [did("cy", "2027-01-01", "v/A")],
-      [],
-    )
+    begin_on("2027-01-06")
+    report(["ann", "bob", "cy"].map(it => did(it, "2027-01-01")) + [did("cy", "2027-01-01", "v/A")])
     backdate("2027-01-01", seats: 2)
     expect counted_today() == [3, 0, 1]
     expect workspaces_today() == [`["u"]`, `["u"]`, `["u","v"]`]
@@ -219,7 +185,7 @@ test "a late removal lowers today's count, and leaves the closed days" with scen
     expect workspaces_today() == [`["u"]`, "[]", `["v"]`]
     expect column(read("days"), "days", "full_members") == List<Text>.filled(5, "3")
 
-    report([event("bob", "2027-01-06", action: "view", project: "u/A", at: "09:00:00")], [])
+    report([event("bob", "2027-01-06", action: "view", project: "u/A", at: "09:00:00")])
     expect read("people").text_at("people.1.class") == "full_member"
     expect column(read("people"), "people.1.evidence", "action") == ["view"]
 
@@ -248,33 +214,32 @@ test "a late removal lowers today's count, and leaves the closed days" with scen
 
 test "a removal holds across contracts, and so does the dormancy that it brings" with scenarios {
   with_server(() => {
-    begin()
+    begin_on("2027-01-06")
     report(
       [did("zoe", "2026-12-20"), did("yan", "2026-12-31")],
       [removal("zoe", "2026-12-28", "u"), removal("yan", "2026-12-31", "u")],
     )
 
     backdate("2026-01-01")
-    expect bill("2026-10-01") == (9, 900)
+    expect days_and_cents("2026-10-01") == (9, 900)
 
-    report([did("zoe", "2026-12-27", "v/A")], [])
+    report([did("zoe", "2026-12-27", "v/A")])
     backdate("2027-01-01")
     for path in [1, 2, 3, 4, 5].map(day => "days/2027-01-0{day}") + ["people"] {
-      expect column(read(path), "people", "class") == ["dormant", "dormant"]
+      expect classes(path) == ["dormant", "dormant"]
     }
   })
 }
 
 test "member_of has just the workspaces that count as a member's today" with scenarios {
   with_server(() => {
-    begin()
-    report([did("ann", "2026-10-01"), did("bo", "2027-01-06", "u/A", "guest")], [])
+    begin_on("2027-01-06")
+    report([did("ann", "2026-10-01"), did("bo", "2027-01-06", "u/A", "guest")])
     backdate("2026-01-01")
-    expect put_contract("acme", "2027-01-01", seats: 0).status() == 201
-    scenarios.wait(1m)
+    backdate("2027-01-01")
 
     // The closed days list Ann as dormant, and have never listed Cy.
-    report([did("ann", "2027-01-05", "late/A"), did("ann", "2027-01-06", "back/A")], [])
+    report([did("ann", "2027-01-05", "late/A"), did("ann", "2027-01-06", "back/A")])
     busy = List.filled_by(100, i => did("cy", "2027-01-04", "b/{i}"))
     others = ["é", "a", "Z", "b", "gone", "demoted"].map(it => did("cy", "2027-01-04", "{it}/A"))
     report(
@@ -297,24 +262,24 @@ test "member_of has just the workspaces that count as a member's today" with sce
 
 test "a late removal frees the days of an earlier year, and refunds no later ones" with scenarios {
   with_server(() => {
-    begin()
-    report([did("zoe", "2026-12-20")], [])
+    begin_on("2027-01-06")
+    report([did("zoe", "2026-12-20")])
     backdate("2027-01-01")
     report([], [removal("zoe", "2026-12-28", "u")])
     backdate("2026-01-01")
 
-    expect bill("2026-10-01") == (8, 800)
-    expect column(read("days/2026-12-31"), "people", "class") == ["dormant"]
-    expect column(read("days/2027-01-05"), "people", "class") == ["full_member"]
-    expect column(read("people"), "people", "class") == ["dormant"]
+    expect days_and_cents("2026-10-01") == (8, 800)
+    expect classes("days/2026-12-31") == ["dormant"]
+    expect classes("days/2027-01-05") == ["full_member"]
+    expect classes("people") == ["dormant"]
   })
 }
 
 test "a removal from long ago, or from just after midnight tonight, changes nothing"
     with scenarios {
   with_server(() => {
-    begin()
-    report([did("ann", "2027-01-01")], [])
+    begin_on("2027-01-06")
+    report([did("ann", "2027-01-01")])
     backdate("2027-01-01")
     skip_to("2027-01-06T23:57:00Z")
     ancient = `{"email":"ann@example.com","change":"removed","at":"0000-01-01T00:00:00Z"}`

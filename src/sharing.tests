@@ -1,10 +1,7 @@
 // Each person's share of a statement, as the routes show it.
 import tasks
 import server/scenarios { TestClient, kill, start }
-import ./scenes {
-  add_customer, event, issue_key, put_contract, removal, send_events, send_removals, skip_to,
-  with_server,
-}
+import ./scenes { add_customer, backdate, event, issue_key, removal, report, skip_to, with_server }
 
 const first_quarter = "/customers/acme/statements/2026-01-01"
 const second_quarter = "/customers/acme/statements/2026-04-01"
@@ -13,8 +10,8 @@ fn edits(names: [Str], day: Str) -> List<Text> {
   names.map(name => event(name, "2026-{day}", at: "12:00:00"))
 }
 
-// Bills 2026, and returns a client with a finance key.
-fn bill(
+// Closes all of 2026 for a new customer, and returns a client with a finance key.
+fn settle_2026(
   events: [Text],
   seats: Int,
   price: Int,
@@ -23,10 +20,8 @@ fn bill(
 ) -> TestClient {
   skip_to("2027-01-06T12:00:00Z")
   add_customer(customer)
-  expect send_events(customer, events).status() == 200
-  expect send_removals(customer, removals).status() == 200
-  expect put_contract(customer, "2026-01-01", seats, price).status() == 201
-  scenarios.wait(1m)
+  report(events, removals, customer)
+  backdate("2026-01-01", seats, price, customer: customer)
   issue_key(customer, "fay", "finance").client
 }
 
@@ -68,7 +63,8 @@ fn expect_shown_everywhere(client: TestClient, statement: Str, shares: List<(Tex
 
 test "each quarter is shared by its own extra days" with scenarios {
   with_server(() => {
-    finance = bill(edits(["ann"], "01-10") + edits(["bob"], "03-22"), seats: 0, price: 36_500)
+    finance =
+      settle_2026(edits(["ann"], "01-10") + edits(["bob"], "03-22"), seats: 0, price: 36_500)
     expect total(finance, first_quarter, "amount_due_cents") == 4000
     expect listed(finance, first_quarter) == [("ann", 3000), ("bob", 1000)]
     expect total(finance, second_quarter, "amount_due_cents") == 2000
@@ -79,7 +75,7 @@ test "each quarter is shared by its own extra days" with scenarios {
 test "a share is the same on any page, in a trace, in the sheet and after a restart"
     with scenarios {
   with_server(() => {
-    finance = bill(edits(["cy", "bob", "ann"], "01-10"), seats: 0, price: 10_000)
+    finance = settle_2026(edits(["cy", "bob", "ann"], "01-10"), seats: 0, price: 10_000)
     expect total(finance, first_quarter, "extra_days") == 90
     expect total(finance, first_quarter, "amount_due_cents") == 2465
     expect_shown_everywhere(finance, first_quarter, [("ann", 822), ("bob", 822), ("cy", 821)])
@@ -99,7 +95,7 @@ test "a leftover cent goes by the statement's order, and not by days or by who c
     with scenarios {
   with_server(() => {
     events = edits(["cy"], "03-28") + edits(["bob"], "03-30") + edits(["ann"], "03-31")
-    finance = bill(events, seats: 0, price: 10_000)
+    finance = settle_2026(events, seats: 0, price: 10_000)
     expect total(finance, first_quarter, "extra_days") == 7
     expect total(finance, first_quarter, "amount_due_cents") == 191
     expect listed(finance, first_quarter) == [("ann", 28), ("bob", 54), ("cy", 109)]
@@ -109,7 +105,7 @@ test "a leftover cent goes by the statement's order, and not by days or by who c
 test "credit is spread in proportion" with scenarios {
   with_server(() => {
     events = edits(["zoe"], "01-01") + edits(["zoe"], "01-31") + edits(["ann", "bob"], "01-10")
-    finance = bill(events, seats: 1, price: 36_500, removals: [removal("bob", "2026-01-25")])
+    finance = settle_2026(events, seats: 1, price: 36_500, removals: [removal("bob", "2026-01-25")])
     expect total(finance, first_quarter, "extra_days") == 45
     expect total(finance, first_quarter, "unused_days") == 30
     expect total(finance, first_quarter, "amount_due_cents") == 1500
@@ -119,7 +115,7 @@ test "credit is spread in proportion" with scenarios {
 
 test "nobody has a share when nothing is due, with extra days or without" with scenarios {
   with_server(() => {
-    finance = bill(edits(["ann", "bob"], "01-10"), seats: 1, price: 36_500)
+    finance = settle_2026(edits(["ann", "bob"], "01-10"), seats: 1, price: 36_500)
     expect finance.get(first_quarter).int_at("people.1.extra_days") == 30
     expect total(finance, second_quarter, "extra_days") == 0
     for statement in [first_quarter, second_quarter] {
@@ -134,7 +130,7 @@ test "the leftover cents of a large amount run on past the first page" with scen
   with_server(() => {
     names = List.filled_by(300, i => "p{i.zero_pad(3)}")
     events = names.map(name => event(name, "2026-01-10", at: "12:00:00"))
-    finance = bill(events, seats: 0, price: 10_000_000_000)
+    finance = settle_2026(events, seats: 0, price: 10_000_000_000)
     expect total(finance, first_quarter, "amount_due_cents") == 246_575_342_465
 
     shares = List.filled_by(300, i => (names[i], if i < 65 { 821_917_809 } else { 821_917_808 }))
@@ -146,7 +142,8 @@ test "no cent goes to someone who was dormant, a free guest or in a prepaid seat
   with_server(() => {
     seated = ["2026-01-01", "2026-01-31", "2026-03-02"].map(day => event("aaron", day))
     free = [event("abe", "2025-06-01"), event("ada", "2026-01-10", role: "guest")]
-    finance = bill(seated + free + edits(["ann", "bob", "cy"], "01-10"), seats: 1, price: 10_000)
+    finance =
+      settle_2026(seated + free + edits(["ann", "bob", "cy"], "01-10"), seats: 1, price: 10_000)
     expect total(finance, first_quarter, "amount_due_cents") == 2465
     expect_shown_everywhere(finance, first_quarter, [
       ("aaron", 0),
@@ -172,10 +169,10 @@ test "leftover cents follow the list, however odd its addresses" with scenarios 
       "a\u{1}",
       "a",
       "a.b",
-      "a@example.com\u{0}",
+      "a@example.com\u{0}@example.com",
     ]
     cents = each(1, 4, 8)
-    finance = bill(edits(names, "03-31"), seats: 0, price: (365 * cents).ceil_div(9))
+    finance = settle_2026(edits(names, "03-31"), seats: 0, price: (365 * cents).ceil_div(9))
     expect total(finance, first_quarter, "amount_due_cents") == cents
     expect listed(finance, first_quarter).map(it => it.1) == List.filled_by(9, i => Int(i < cents))
   })
@@ -186,8 +183,8 @@ test "readers of several statements at the same time each get their own statemen
   set_time_limit(5m)
   with_server(() => {
     events = edits(["ann", "bob", "cy"], "03-31")
-    acme = bill(events, seats: 0, price: 10_000)
-    bolt = bill(events, seats: 0, price: 20_000, customer: "bolt")
+    acme = settle_2026(events, seats: 0, price: 10_000)
+    bolt = settle_2026(events, seats: 0, price: 20_000, customer: "bolt")
     readers: List<(TestClient, Text, List<Int>)> = [
       (acme, first_quarter, [28, 27, 27]),
       (acme, second_quarter, [795, 794, 794]),
@@ -210,9 +207,8 @@ test "readers of several statements at the same time each get their own statemen
 
 test "asking before a statement is issued doesn't affect its shares" with scenarios {
   with_server(() => {
-    finance = bill(edits(["ann", "bob", "cy"], "12-31"), seats: 0, price: 10_000)
-    expect put_contract("acme", "2027-01-01", seats: 0, price: 10_000).status() == 201
-    scenarios.wait(10s)
+    finance = settle_2026(edits(["ann", "bob", "cy"], "12-31"), seats: 0, price: 10_000)
+    backdate("2027-01-01", price: 10_000)
     statement = "/customers/acme/statements/2027-01-01"
     for rest in ["", "/people.csv", "/trace?email=ann@example.com"] {
       expect finance.get("{statement}{rest}").status() == 404

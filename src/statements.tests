@@ -1,6 +1,7 @@
 import server/scenarios
 import ./scenes {
-  add_customer, event, issue_key, operator, put_contract, send_events, skip_to, with_server,
+  add_customer, backdate, event, issue_key, operator, put_contract, send_events, skip_to,
+  with_server,
 }
 
 // The quarter runs from 2026-12-02 to 2027-03-01, which is 90 days, and has one seat.
@@ -77,8 +78,9 @@ test "a new price applies to the whole open quarter, and new seats to its open d
   with_server(() => {
     run_a_quarter()
     scenarios.wait(10s)
-    terms = `{"seats":3,"seat_price_cents":73000,"currency":"EUR"}`
-    expect operator().put("/customers/acme/contracts/2026-12-02", terms).status() == 200
+    amended =
+      put_contract("acme", "2026-12-02", seats: 3, price: 73_000, currency: "EUR", query: "")
+    expect amended.status() == 200
 
     // The last day has a seat for Bo, and a spare one that cancels another extra day.
     skip_to("2027-03-02T06:00:00Z")
@@ -113,8 +115,7 @@ test "each of a person's billable days traces to their activity" with scenarios 
 fn expect_everyone_traces(names: [Text]) {
   add_customer("acme")
   for name in names { _ = send_events("acme", [event(name, "2027-02-27")]) }
-  expect put_contract("acme", "2026-11-28", seats: 0).status() == 201
-  scenarios.wait(10s)
+  backdate("2026-11-28")
 
   statement = "/customers/acme/statements/2026-11-28"
   shown = operator().get(statement)

@@ -3,7 +3,8 @@ import tasks
 import time
 import server/scenarios
 import ./scenes {
-  add_customer, begin_on, issue_key, operator, put_contract, read, skip_to, with_server,
+  add_customer, backdate, begin_on, days_and_cents, event, issue_key, operator, put_contract, read,
+  report, skip_to, with_server,
 }
 
 test "an operator adds, amends and withdraws a contract, which the customer can read"
@@ -133,5 +134,25 @@ test "backdate is true or false, and an amendment needs neither" with scenarios 
     for query in ["", "?backdate=false", "?backdate=true"] {
       expect put_contract("acme", "2027-02-01", seats: 2, query: query).status() == 200
     }
+  })
+}
+
+test "the days between two contracts aren't billed, but the window grows through them"
+    with scenarios {
+  with_server(() => {
+    begin_on("2027-01-07")
+    report([event("ann", "2025-12-25", at: "12:00:00")])
+    backdate("2025-01-01")
+    backdate("2026-01-11", dormant_after_days: 60)
+    for day in ["01", "10"] { expect read("days/2026-01-{day}").status() == 404 }
+    expect ["11", "29", "30"].map(
+      it => read("days/2026-01-{it}").int_at("policy.dormant_after_days")
+    ) == [41, 59, 60]
+
+    expect days_and_cents("2025-10-01") == (7, 700) and days_and_cents("2026-01-11") == (43, 4300)
+
+    refused = operator().delete("/customers/acme/contracts/2026-01-11")
+    expect refused.status() == 409 and refused.text_at("error") == "already_billed"
+    expect operator().delete("/customers/acme/contracts/2026-01-12").status() == 404
   })
 }

@@ -5,8 +5,8 @@ import server/scenarios {
   set_peer, start, wait,
 }
 import ./scenes {
-  add_customer, backdate, begin_on, event, issue_key, operator, put_contract, send_events,
-  with_mail,
+  add_customer, backdate, begin_on, event, issue_key, operator, put_contract, read, report,
+  send_events, with_mail,
 }
 
 // This brings one warning and one statement.
@@ -83,6 +83,50 @@ test "a statement's mail outlasts 40 days without a relay, but not a refusal for
     wait(day, jumps: 20)
     expect since.outgoing_calls("MAIL").size == 1
     expect since.outgoing_calls("RCPT gil@acme.example").size == 1
+  })
+}
+
+test "someone with two keys still gets their mail if one is revoked" with scenarios {
+  with_mail(() => {
+    begin_on("2027-01-07")
+    keys = [0, 1].map(_ => issue_key("acme", "al", "admin"))
+    set_peer("smtp", :down)
+    report([event("ann", "2027-01-06", at: "12:00:00")])
+    backdate("2027-01-06", seats: 1)
+    expect read("days/2027-01-06").status() == 200
+    expect [0, 1].map(_ => operator().delete(keys[0].key_path).status()) == [204, 404]
+
+    since = checkpoint()
+    set_peer("smtp", :ok)
+    wait(1h, jumps: 20)
+    mails = since.outgoing_calls("MAIL al@acme.example")
+    expect mails.size == 1
+    expect last_as_reply(mails).header("subject") == "acme is near its contracted number of users"
+  })
+}
+
+test "an address that's refused with 554 is tried again, but not one that's refused with 553"
+    with scenarios {
+  (code, is_for_good) = each((554, false), (553, true))
+  with_mail(() => {
+    begin_on("2027-01-07")
+    _ = issue_key("acme", "fay", "finance")
+    set_peer_behavior("smtp", Behavior { response: :status(code), path: "fay@acme.example" })
+    since = checkpoint()
+    backdate("2026-10-01", then_wait: 0s)
+    for _ in 0..300 {
+      if since.outgoing_calls("RCPT fay@acme.example").is_empty() { wait(10ms) }
+    }
+
+    expect since.outgoing_calls("RCPT fay@acme.example").size == 1
+    refused = checkpoint()
+    set_peer_behavior("smtp", Behavior { path: "fay@acme.example" }, optional: is_for_good)
+    for time in [1h, day] {
+      wait(time, jumps: 20)
+      expect since.outgoing_calls("MAIL fay@acme.example").size == Int(not is_for_good)
+    }
+
+    if is_for_good { expect refused.outgoing_calls("").is_empty() }
   })
 }
 

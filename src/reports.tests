@@ -1,7 +1,7 @@
 import tasks
-import server/scenarios { kill, start }
+import server/scenarios { Reply, kill, start }
 import ./scenes {
-  add_customer, event, issue_key, operator, product, removal, send_events, send_removals,
+  add_customer, begin_on, event, issue_key, operator, product, removal, send_events, send_removals,
   with_server,
 }
 
@@ -102,5 +102,53 @@ test "a bad removal refuses the whole report, and is named" with scenarios {
     expect send_removals("acme", List.filled(1001, good)).status() == 400
     expect send_removals("bolt", [good]).status() == 404
     expect send_removals("acme", List.filled(1000, good)).int_at("recorded") == 1
+  })
+}
+
+fn refusal(reply: Reply) -> Text { "{reply.status()} {reply.text_at("field")}" }
+
+test "so does a bad event, or one too many" with scenarios {
+  with_server(() => {
+    begin_on("2027-01-07")
+    good = event("ann", "2026-01-10", at: "12:00:00")
+    for (bad, field) in [
+      (event("ann", "2026-01-10", project: "design/{"p".repeat(201)}"), "project"),
+      (event("ann", "2026-01-10", project: "/logo"), "workspace"),
+      (event("ann", "2026-01-10", role: "owner"), "role"),
+    ] {
+      expect refusal(send_events("acme", [good, bad])) == "400 events[1].{field}"
+    }
+
+    expect refusal(send_events("acme", List.filled(1001, good))) == "400 events"
+
+    longest = event("ann", "2026-01-10", project: "design/{"p".repeat(200)}", at: "12:00:00")
+    expect send_events("acme", List.filled(999, good) + [longest]).body
+      == `{"recorded":2,"already_known":998}`
+  })
+}
+
+// Reports an edit or a removal for each person and day, as `list` says.
+fn send_list(customer: Str, list: Str, items: [(Str, Str)]) -> Reply {
+  if list == "events" {
+    send_events(customer, items.map(((who, day)) => event(who, day, at: "12:00:00")))
+  } else {
+    send_removals(customer, items.map(((who, day)) => removal(who, day)))
+  }
+}
+
+test "a report is refused for an address first, then for its customer, and then for a time"
+    with scenarios {
+  with_server(() => {
+    begin_on("2027-01-07")
+    for list in ["events", "removals"] {
+      for customer in ["acme", "nobody"] {
+        both = send_list(customer, list, [("ann", "2027-01-09"), ("\u{200b}", "2026-01-10")])
+        expect refusal(both) == "400 {list}[1].email"
+      }
+
+      early = send_list("acme", list, [("ann", "2027-01-09")])
+      expect refusal(early) == "400 {list}[0].at" and early.text_at("error") == "in_the_future"
+      expect send_list("nobody", list, [("ann", "2027-01-09")]).status() == 404
+    }
   })
 }

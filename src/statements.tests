@@ -1,7 +1,7 @@
 import server/scenarios
 import ./scenes {
-  add_customer, backdate, event, issue_key, operator, put_contract, send_events, skip_to,
-  with_server,
+  add_customer, backdate, begin_on, column, event, issue_key, operator, put_contract, read, report,
+  send_events, skip_to, with_server,
 }
 
 // The quarter runs from 2026-12-02 to 2027-03-01, which is 90 days, and has one seat.
@@ -159,5 +159,46 @@ test "a statement downloads as a sheet, in which an address can't run as a formu
     )
     expect rows[1..3] == ["'=1/2@example.com,1,1,0,0,100", "ann@example.com,90,0,0,0,0"]
     expect operator().get("{path}/people/=1%2F2@example.com").int_at("days.size") == 1
+  })
+}
+
+test "a leap year's day costs a 366th, and an empty address traces to nobody" with scenarios {
+  with_server(() => {
+    begin_on("2027-01-07")
+    report([event("ann", "2024-02-01", at: "12:00:00")])
+    backdate("2024-01-01")
+    shown = read("statements/2024-01-01")
+    expect shown.int_at("statement.days_in_year") == 366
+    expect shown.int_at("statement.totals.charged_days") == 30
+    expect shown.int_at("statement.totals.amount_due_cents") == 2991
+    expect column(shown, "people", "share_cents") == ["2991"]
+
+    expect read("statements/2024-01-01/trace").status() == 400
+    for empty in ["", "\u{200b}".percent_encode()] {
+      expect read("statements/2024-01-01/trace?email={empty}").status() == 404
+      expect read("removals?email={empty}").status() == 400
+    }
+  })
+}
+
+test "someone is listed from their earliest activity, and a day's evidence is its first report"
+    with scenarios {
+  with_server(() => {
+    begin_on("2027-01-07")
+    for (day, at, known) in [("20", "15:00:00", 0), ("20", "09:00:00", 1), ("10", "12:00:00", 0)] {
+      receipt = send_events("acme", [event("ann", "2026-01-{day}", at: at)])
+      expect receipt.int_at("already_known") == known
+    }
+
+    backdate("2026-01-01")
+    expect column(read("days/2026-01-09"), "people", "email").is_empty()
+    expect column(read("days/2026-01-10"), "people", "email") == ["ann@example.com"]
+
+    traced = read("statements/2026-01-01/trace?email=ann@example.com")
+    expect ["billable_days", "dormant_days", "share_cents"].map(it => traced.int_at("person.{it}"))
+      == [40, 41, 4000]
+    expect traced.text_at("days.10.day") == "2026-01-20"
+    expect column(traced, "days.10.evidence", "at").map(it => it.first_bytes(16))
+      == ["2026-01-20T15:00"]
   })
 }

@@ -1,5 +1,8 @@
 import server/scenarios { day, move_clock }
-import ./scenes { add_customer, event, issue_key, put_contract, send_events, with_server }
+import ./scenes {
+  add_customer, backdate, begin_on, column, event, issue_key, put_contract, read, report,
+  send_events, with_server,
+}
 
 test "today's count has each person once, whatever their workspaces and roles" with scenarios {
   with_server(() => {
@@ -67,8 +70,29 @@ test "a renewal that's still over gets a warning of its own" with scenarios {
     for starts in ["2026-02-25", "2027-02-25"] { _ = put_contract("acme", starts, seats: 0) }
     scenarios.wait(1m)
 
-    listed = scenes.operator().get("/customers/acme/warnings")
+    listed = read("warnings")
     expect listed.int_at("warnings.size") == 2
     expect [0, 1].map(i => listed.text_at("warnings.{i}.day")) == ["2027-02-25", "2027-02-20"]
+  })
+}
+
+test "days and warnings are listed in pages, latest first" with scenarios {
+  with_server(() => {
+    begin_on("2027-01-07")
+    report([1, 3, 5].map(it => event("ann", "2027-01-0{it}", at: "12:00:00")))
+    backdate("2027-01-01", dormant_after_days: 1)
+    pages: List<(Str, List<Int>, List<Int>)> = [
+      ("days", [6, 5, 4, 3], [2, 1]),
+      ("warnings", [5, 3], [1]),
+    ]
+    for (list, on_first, on_second) in pages {
+      path = "{list}?limit={on_first.size}"
+      first = read(path)
+      second = read("{path}&cursor={first.text_at("next").percent_encode()}")
+      expect column(first, list, "day") == on_first.map(it => "2027-01-0{it}")
+      expect column(second, list, "day") == on_second.map(it => "2027-01-0{it}")
+      expect not second.contains(`"next"`)
+      expect [1000, 0, 1001].map(it => read("{list}?limit={it}").status()) == [200, 400, 400]
+    }
   })
 }

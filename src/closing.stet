@@ -10,6 +10,7 @@ import ./settlement { settle }
 import ./standing { Policy }
 import ./state { Contract, DayRecord, Entry, Line, Person, State, Statement, Warning, database }
 import ./terms { Period, Terms, contract_year, quarter_of }
+import ./windows { begin_day }
 
 pub fn add_job(edit router: http.Router<Text>) {
   router.background(
@@ -53,7 +54,7 @@ pub fn step(
   quarter = quarter_of(starts, day)
 
   // The whole day is counted under the terms that it was begun with.
-  var record = state.days.get((customer, day)) else state.begin_day(customer, day, contract.terms)
+  var record = state.days.get((customer, day)) else begin_day(state, customer, day, contract.terms)
 
   people = next_people(state, customer, contract, record.policy, batch)
   for (key, person) in people {

@@ -179,59 +179,6 @@ pub fn State.contract_on(self, customer: Str, day: time.Date) -> (time.Date, Con
   if contract_year(starts).has(day) { (starts, contract) } else { none }
 }
 
-// Returns a record for `day` with nobody counted yet. Its window starts no sooner than any earlier
-// day's, which is what keeps a dormant person dormant.
-pub fn State.begin_day(self, customer: Str, day: time.Date, terms: Terms) -> DayRecord {
-  claim result.count == Headcount(terms.seats) and result.warn_at_percent == terms.warn_at_percent
-  claim result.policy.free_guest_projects == terms.free_guest_projects
-  claim result.policy.dormant_after_days <= terms.dormant_after_days
-
-  // It reaches no further back than an earlier contract will on its last day.
-  claim every starts: time.Date {
-    if contract_year(starts) returns year {
-      ends = year.last_day
-      if @contracts.row((customer, starts)) is some(earlier)
-          and ends < day
-          and @days.row((customer, ends)) is none {
-        day.day_number() - result.policy.dormant_after_days
-          >= ends.day_number() - earlier.terms.dormant_after_days
-      }
-    }
-  }
-
-  latest = @days.all().under(customer).before((customer, day)).reversed().limit(1).to_list()
-  var policy = terms.policy()
-  if latest.first() is some(((_, was), earlier)) {
-    policy = policy.following(earlier.policy, time.days_between(was, day))
-  }
-
-  // Backdated contracts close side by side, so some earlier days may not have been saved yet.
-  contracts = @contracts.all().under(customer).to_list()
-  for done, ((_, starts), contract) in contracts {
-    invariant every (key, earlier) in contracts[..done] {
-      if contract_year(key.1) returns year {
-        if year.last_day < day and @days.row((customer, year.last_day)) is none {
-          day.day_number() - policy.dormant_after_days
-            >= year.last_day.day_number() - earlier.terms.dormant_after_days
-        }
-      }
-    }
-
-    ends = contract_year(starts).last_day
-    if ends < day and not @days.has((customer, ends)) {
-      policy = policy.following(contract.terms.policy(), time.days_between(ends, day))
-    }
-  }
-
-  prove every starts: time.Date {
-    if @contracts.row((customer, starts)) is some(earlier) {
-      contracts.has(((customer, starts), earlier))
-    }
-  }
-
-  DayRecord { policy, warn_at_percent: terms.warn_at_percent, count: Headcount(terms.seats) }
-}
-
 pub fn State.is_closed(self, customer: Str, day: time.Date) -> Bool {
   @contract_on(customer, day) is some((_, contract)) and day < contract.open_day
 }

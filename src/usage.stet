@@ -11,6 +11,7 @@ import ./paging { Paging }
 import ./standing { Activity, Class, Policy, Standing }
 import ./state { DayRecord, State, Warning, database }
 import ./terms { Terms }
+import ./windows { begin_day }
 
 pub fn add_routes(edit router: http.Router<Text>) {
   // These class people on the spot, which takes over a second for 50,000 of them.
@@ -106,7 +107,7 @@ fn begin_today(state: State, customer: Str, today: time.Date) -> DayRecord {
   (_, contract) = state.contract_on(customer, today)
     else fail error.conflict("no contract covers today", code: "no_contract")
 
-  state.begin_day(customer, today, contract.terms)
+  begin_day(state, customer, today, contract.terms)
 }
 
 data DayList is Json { days: List<DayView>, next: Text? }

@@ -1,13 +1,113 @@
-// Adds, amends and closes three years' contracts in any order. The daily job must never be held up
-// by `State.rules`, and nobody who's dormant may be billed before they return.
-import time
+// No day's window starts before an earlier day's, so nobody who's dormant is billed before they
+// return.
+import tasks
 import server/saved_state
+import server/scenarios
 import ./closing
-import ./headcount { Headcount }
 import ./history
+import ./scenes {
+  add_customer, backdate, classes, event, put_contract, read, send_events, skip_to, with_server,
+}
 import ./standing { Activity }
-import ./state { Contract, DayRecord, State, operator_role }
-import ./terms { Terms, contract_year }
+import ./state { Contract, operator_role }
+
+fn date(text: Str) -> time.Date { time.Date.parse(text) else panic("that's a date") }
+
+fn record_view(edit state: State, address: Str, day: Str) {
+  at = date(day).start_of_day()
+  activity = Activity { at, workspace: "w", project: "p", role: :member, action: :view }
+  _ = history.record(edit state, "acme", address, activity)
+}
+
+test "a renewal with a longer window doesn't bring back someone who's dormant" with scenarios {
+  with_server(() => {
+    add_customer("acme")
+    _ = send_events("acme", [event("ann", "2027-01-20"), event("bo", "2027-02-01")])
+    _ = put_contract("acme", "2026-03-01", seats: 0)
+    scenarios.wait(20s)
+    expect read("days/2027-02-28").int_at("totals.dormant") == 1
+
+    renewal = put_contract("acme", "2027-03-01", seats: 0, dormant_after_days: 90, query: "")
+    expect renewal.status() == 201
+    expect read("today").int_at("dormant") == 1
+
+    // Bo wasn't dormant yet, so he gets the 90 days.
+    skip_to("2027-03-11T06:00:00Z")
+    expect classes("days/2027-03-10") == ["dormant", "full_member"]
+  })
+}
+
+test "nor does it when the year before is still being closed" {
+  var state = State {}
+  terms = Terms { seats: 0, seat_price_cents: 100, currency: "USD" }
+  (earlier, later) = (date("2026-06-01"), date("2027-06-01"))
+  state.contracts.insert(("acme", earlier), Contract { terms, open_day: earlier })
+  longer = Terms { ..terms, dormant_after_days: 120 }
+  state.contracts.insert(("acme", later), Contract { terms: longer, open_day: later })
+  record_view(edit state, "ann@example.com", "2027-03-01")
+
+  for _ in 0..each(0, 1, 364, 365) {
+    _ = closing.step(edit state, "acme", earlier, Moment.epoch(), batch: 1)
+  }
+
+  _ = closing.step(edit state, "acme", later, Moment.epoch(), batch: 1)
+  expect state.days.get(("acme", later))?.policy.dormant_after_days == 31
+  expect state.entries.get(("acme", later, "ann@example.com"))?.standing.class == some(:dormant)
+}
+
+test "nor when two backdated contracts are added one straight after the other" with scenarios {
+  with_server(() => {
+    add_customer("acme")
+    _ = send_events("acme", [event("ann", "2026-12-01")])
+    backdate("2026-02-01", dormant_after_days: 30, then_wait: 0s)
+    backdate("2027-02-01", dormant_after_days: 90)
+    for day in ["2027-01-31", "2027-02-01"] { expect classes("days/{day}") == ["dormant"] }
+  })
+}
+
+test "when both come at once, the earlier is refused or the dormant person stays so"
+    with scenarios {
+  set_time_limit(120s)
+  with_server(() => {
+    add_customer("acme")
+    _ = send_events("acme", [event("ann", "2026-12-01")])
+    (earlier, later) = simulate(only: [], () => {
+      tasks.all(
+        () => put_contract("acme", "2026-02-01", seats: 0, dormant_after_days: 30),
+        () => put_contract("acme", "2027-02-01", seats: 0, dormant_after_days: 90),
+      )
+    })
+
+    scenarios.wait(1m)
+    expect later.status() == 201
+    class = classes("days/2027-02-01")[0]
+    expect (earlier.status(), class[..]) is (201, "dormant") | (409, "full_member")
+  })
+}
+
+test "an earlier contract can't make someone dormant before a day that they were billed for"
+    with scenarios {
+  with_server(() => {
+    add_customer("acme")
+    _ = send_events("acme", [event("ann", "2026-12-01")])
+    backdate("2027-02-01", dormant_after_days: 90)
+    expect classes("days/2027-02-01") == ["full_member"]
+
+    for too_short in [30, 88] {
+      refused = put_contract("acme", "2026-02-01", seats: 0, dormant_after_days: too_short)
+      expect refused.status() == 409 and refused.contains("dormant_after_days")
+    }
+
+    backdate("2026-02-01", dormant_after_days: 89)
+    expect classes("days/2027-01-31") == ["full_member"]
+
+    // Once its last day is closed, its terms can't class anyone.
+    expect put_contract("acme", "2026-02-01", seats: 0, dormant_after_days: 30).status() == 200
+  })
+}
+
+// The rest of these tests add, amend and close three years' contracts in any order, and the daily
+// job must never be held up by `State.rules`.
 
 // The second year follows the first at once, and there's a gap before the third.
 table Year | starts: Str {
@@ -36,8 +136,6 @@ type Seats = Int where 0 <= it <= 2
 // An operator adds or amends a year's contract, and the job then takes some steps on it.
 data Move { year: Year, window: Window, seats: Seats = 0, run: Run }
 type Moves = List<Move> where 2 <= it.size <= 6
-
-fn date(text: Str) -> time.Date { time.Date.parse(text) else panic("that's a date") }
 
 // All that the two people ever do.
 const active_days: List<(Text, Text)> = [
@@ -106,11 +204,7 @@ fn close(edit state: State, year: Year, run: Run) {
 
 fn with_activity() -> State {
   var state = State {}
-  for (person, day) in active_days {
-    at = date(day).start_of_day()
-    activity = Activity { at, workspace: "w", project: "p", role: :member, action: :view }
-    _ = history.record(edit state, "acme", person, activity)
-  }
+  for (address, day) in active_days { record_view(edit state, address, day) }
 
   state
 }

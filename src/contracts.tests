@@ -41,6 +41,21 @@ test "a contract may follow another, but not share a day with it" with scenarios
   })
 }
 
+test "an overlap is the reason that's given, whatever else is wrong with the contract"
+    with scenarios {
+  with_server(() => {
+    begin_on("2027-01-07")
+    backdate("2025-06-01", seats: 5, dormant_after_days: 90)
+
+    // The first is also too short for the days after it. The second also starts on a closed day,
+    // which was counted with more seats.
+    for starts in ["2025-01-01", "2026-01-01"] {
+      refused = put_contract("acme", starts, seats: 0)
+      expect refused.status() == 409 and refused.contains("That overlaps another contract.")
+    }
+  })
+}
+
 test "of two overlapping contracts that come at once, one is saved" with scenarios {
   with_server(() => {
     add_customer("acme")

@@ -1,4 +1,6 @@
-// The stored data, and the rules that every change to it has to pass.
+// The stored data. state_rules.stet has the rules that every change to it has to pass.
+part state_rules
+
 import error
 import time
 import server/saved_state { Tx }
@@ -183,209 +185,4 @@ pub fn State.is_closed(self, customer: Str, day: time.Date) -> Bool {
   @contract_on(customer, day) is some((_, contract)) and day < contract.open_day
 }
 
-fn State.is_open_day(self, customer: Str, day: time.Date) -> Bool {
-  @contract_on(customer, day) is some((_, contract)) and day == contract.open_day
-}
-
 pub const database = saved_state.Database<State>.new()
-
-pub State is saved_state.Stored {
-  keeps_jobs = true
-
-  fn check_caller(self, user: saved_state.AppUser, _now: Moment) {
-    hash = user.key_hash else return
-    if @keys.find(it => it.hash, hash) is none { fail error.new(401, code: "key_revoked") }
-  }
-
-  // This runs after every change, whichever route or job made it. If a rule is broken, nothing is
-  // saved. state.tests breaks each one. A `keeps_rule` is also proved of every route and job.
-  fn rules(before: State, after: State, edit tx: Tx) {
-    // A new table won't compile until it's listed here.
-    State {
-      customers,
-      keys,
-      contracts,
-      people,
-      activity,
-      removals,
-      last_removed: _,  // audit.stet checks these.
-      days,
-      entries,
-      warnings: _,       // audit.stet checks these.
-      held_warnings: _,  // These are only mail that's yet to be queued.
-      statements,
-      lines,
-    } = after
-
-    is_operator = tx.role == operator_role
-    by_operator = customers.all_changes(before.customers, (_, _, _) => is_operator)
-      and keys.all_changes(before.keys, (_, _, _) => is_operator)
-    tx.guard_rule("only an operator sets up customers and keys", by_operator)
-
-    terms_by_operator = contracts.all_changes(before.contracts, (_, was, now) => {
-      is_operator or was?.terms == now?.terms
-    })
-
-    tx.guard_rule("only an operator sets a contract's terms", terms_by_operator)
-
-    // A request may break this rule, and gets 409 with the message.
-    are_apart = contracts.all_changes(before.contracts, ((customer, starts), was, _) => {
-      was is not none or contracts.all().under(customer).keys().all(((_, other)) => {
-        other == starts or not contract_year(other).overlaps(contract_year(starts))
-      })
-    })
-
-    tx.guard_rule(
-      "no day is under two contracts",
-      are_apart,
-      message: "That overlaps another contract.",
-    )
-
-    tx.guard_rule(
-      "a contract's terms suit the days that were billed after it",
-      audit.terms_suit_later_days(before, after),
-      message: "A later contract has been billed with a longer dormant_after_days, so these terms could charge for someone who was dormant.",
-    )
-
-    tx.guard_rule(
-      "no amendment takes away a seat that a day was counted with",
-      audit.counted_seats_are_kept(before, after),
-    )
-
-    by_product = activity.all_changes(before.activity, (_, was, _) => {
-      was is none and tx.role == product_role
-    })
-
-    tx.guard_rule("only the product adds activity, and nobody alters it", by_product)
-
-    removals_by_product = removals.all_changes(before.removals, (_, was, _) => {
-      was is none and tx.role == product_role
-    })
-
-    tx.guard_rule("only the product adds a removal, and nobody alters it", removals_by_product)
-    tx.guard_rule(
-      "a removal is kept where it's looked for",
-      audit.removals_can_be_found(before, after),
-    )
-
-    // A day is closed by walking the people in order of their numbers, over several changes.
-    same_numbers = people.all_changes(before.people, (_, was, now) => {
-      was is none or was?.number == now?.number
-    })
-
-    kept_same_numbers = tx.keeps_rule("a person keeps their number", same_numbers)
-    proved require kept_same_numbers
-    tx.guard_rule("a person is listed once", audit.people_are_listed_once(before, after))
-    tx.guard_rule(
-      "no invisible character makes a new person",
-      audit.new_addresses_are_visible(before, after),
-    )
-
-    can_be_found = audit.activity_can_be_found(before, after)
-    kept_can_be_found = tx.keeps_rule("activity is kept where it's looked for", can_be_found)
-    proved require kept_can_be_found
-
-    days_are_final = days.all_changes(before.days, ((customer, day), _, _) => {
-      before.is_open_day(customer, day)
-    })
-
-    entries_are_final = entries.all_changes(before.entries, ((customer, day, _), was, _) => {
-      was is none and before.is_open_day(customer, day)
-    })
-
-    none_reopen = contracts.all_changes(before.contracts, (key, was, now) => match (was, now) {
-      (some(earlier), some(later)) => earlier.open_day <= later.open_day
-      else => not days.has(key)
-    })
-
-    tx.guard_rule(
-      "a closed day never changes",
-      days_are_final and entries_are_final and none_reopen,
-    )
-
-    tx.guard_rule(
-      "a day's window never starts before an earlier day's",
-      audit.windows_move_forward(before, after),
-    )
-
-    tx.guard_rule(
-      "a day is counted under its contract's terms",
-      audit.days_follow_terms(before, after),
-    )
-
-    tx.guard_rule(
-      "a day's window is cut short only as far as an earlier day's requires",
-      audit.windows_are_cut_only_as_needed(before, after),
-    )
-
-    has_evidence = entries.all_changes(before.entries, ((customer, _, person), _, now) => {
-      entry = now else return true
-      entry.standing.evidence.all(
-        it => activity.get(activity_key(customer, person, it)) == some(it)
-      )
-    })
-
-    tx.guard_rule("a person is billed only on their own reported activity", has_evidence)
-    tx.guard_rule(
-      "a person is billed only on activity that's recent and enough",
-      audit.evidence_is_enough(before, after),
-    )
-
-    tx.guard_rule(
-      "someone who was dormant is billed only on what they did afterward",
-      audit.evidence_follows_dormancy(before, after),
-    )
-
-    tx.guard_rule(
-      "nobody is billed on activity that a removal cancelled or reduced",
-      audit.evidence_outlasts_removals(before, after),
-    )
-
-    billable = entries.total_change(before.entries, it => Int(it.standing.class is :full_member))
-    extra = entries.total_change(before.entries, it => Int(it.is_extra))
-    days_add_up = days.total_change(before.days, it => it.count.full_members) == billable
-      and days.total_change(before.days, it => it.count.extra_seats()) == extra
-
-    kept_days_add_up = tx.keeps_rule("a day's count is of named people", days_add_up)
-    proved require kept_days_add_up
-    tx.guard_rule("a person is counted on their own day", audit.counts_match_entries(before, after))
-
-    statements_are_final = statements.all_old_rows(before.statements, _ => false)
-    kept_statements_are_final = tx.keeps_rule("a statement never changes", statements_are_final)
-    proved require kept_statements_are_final
-
-    lines_are_final = lines.all_changes(before.lines, ((customer, quarter, _), _, _) => {
-      not before.statements.has((customer, quarter))
-    })
-
-    tx.guard_rule("an issued statement's lines never change", lines_are_final)
-
-    lines_add_up = lines.total_change(before.lines, it => it.billable_days) == billable
-      and lines.total_change(before.lines, it => it.extra_days) == extra
-
-    kept_lines_add_up = tx.keeps_rule("a statement's lines add up to its days", lines_add_up)
-    proved require kept_lines_add_up
-    tx.guard_rule("a day goes on its own person's line", audit.lines_match_entries(before, after))
-    tx.guard_rule(
-      "days close in turn, with everyone counted",
-      audit.days_close_in_turn(before, after),
-    )
-    tx.guard_rule(
-      "a day has a warning just if its level rose",
-      audit.warnings_match_days(before, after),
-    )
-
-    tx.guard_rule(
-      "a statement is issued as its quarter closes",
-      audit.statements_are_timely(before, after),
-    )
-    tx.guard_rule(
-      "a statement follows from its days and the one before",
-      audit.statements_follow_from_days(before, after),
-    )
-    tx.guard_rule(
-      "a contract's credit is what its last statement left",
-      audit.credit_is_carried(before, after),
-    )
-  }
-}

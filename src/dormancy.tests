@@ -116,16 +116,16 @@ fn Done.activity(self) -> Activity {
   Activity { at, workspace: "{@workspace}", project: "{@project}", role: @role, action: @action }
 }
 
-data Left { person: Person, day: Day, is_at_night: Bool, workspace: Bool?, change: Change }
+data Departure { person: Person, day: Day, is_at_night: Bool, workspace: Bool?, change: Change }
 
-fn Left.removal(self) -> Removal {
+fn Departure.removal(self) -> Removal {
   at = moment_of(@day, @is_at_night)
   workspace: Label? = if @workspace is some(which) { "{which}" } else { none }
   Removal { workspace, change: @change, at, reported_at: at }
 }
 
 // The product reports something, and the job then counts some people under each contract.
-data Turn { done: Done, left: Left?, steps_last_year: Few, steps_this_year: Few }
+data Turn { done: Done, departure: Departure?, steps_last_year: Few, steps_this_year: Few }
 type Turns = List<Turn> where 4 <= it.size <= 16
 
 // Both people did something long ago, and the last four days of 2026 are still to be closed.
@@ -167,7 +167,7 @@ fn dormant_days(state: State, person: Str) -> List<time.Date> {
 fn expect_standing(
   state: State,
   reported: [Done],
-  removals: [Left],
+  removals: [Departure],
   terms: Terms,
   person: Int,
   day: time.Date,
@@ -201,7 +201,7 @@ fn expect_standing(
 }
 
 // Returns what the activity counts as on that day, if anything.
-fn after_removals(done: Done, removals: [Left], day: time.Date) -> Done? {
+fn after_removals(done: Done, removals: [Departure], day: time.Date) -> Done? {
   if date_of(done.day) == day { return done }
   taken = removals.filter(it => {
     it.person == done.person
@@ -234,14 +234,14 @@ test "however reports and two years' days are mixed, only what follows dormancy 
     free_guest_projects,
   }
 
-  var state = near_new_year(terms), reported = List<Done>(), removals = List<Left>()
+  var state = near_new_year(terms), reported = List<Done>(), removals = List<Departure>()
   has_removals = each(false, true)
   for turn in turns {
     _ = history.record(edit state, "acme", people[turn.done.person], turn.done.activity())
     reported.push(turn.done)
-    if has_removals and turn.left is some(left) {
-      _ = history.record_removal(edit state, "acme", people[left.person], left.removal())
-      removals.push(left)
+    if has_removals and turn.departure is some(departure) {
+      _ = history.record_removal(edit state, "acme", people[departure.person], departure.removal())
+      removals.push(departure)
     }
 
     for (starts, steps) in [(last_year, turn.steps_last_year), (new_year, turn.steps_this_year)] {

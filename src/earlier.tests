@@ -59,7 +59,7 @@ fn run_earlier(_name: Str) -> u8 {
 fn save(reported: Reported) {
   at = time.parse("2026-01-10T12:00:00Z") else panic("that's a time")
   edited = Activity { at, workspace: "design", project: "logo", role: :member, action: :edit }
-  left = Removal { workspace: none, change: :removed, at: at + 240h, reported_at: at + 240h }
+  removal = Removal { workspace: none, change: :removed, at: at + 240h, reported_at: at + 240h }
   with saved_state.Store = saved_state_disk.open(database) {
     database.change(rules.no_caller(), (state, _) => {
       state.customers.insert("acme", Customer { name: "Acme" })
@@ -69,8 +69,8 @@ fn save(reported: Reported) {
       }
 
       for person in reported.removed {
-        state.removals.insert(removal_key("acme", person, left), left)
-        state.last_removed.insert(("acme", person), time.date(left.at))
+        state.removals.insert(removal_key("acme", person, removal), removal)
+        state.last_removed.insert(("acme", person), time.date(removal.at))
       }
     })
   }

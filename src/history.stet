@@ -5,8 +5,8 @@ import time
 import server/store
 import ./email
 import ./standing {
-  Activity, Cutoff, Policy, Removal, Standing, applies, cancelling, class_of, classify, counts,
-  counts_in_full, has_edit_of, is_cancelled, is_ended, is_left, is_since, projects_edited,
+  Activity, Cutoff, Policy, Removal, Standing, any_applies, applies, cancelling, class_of, classify,
+  counts_in_full, day_of, has_edit_of, is_cancelled, is_recent, is_since, projects_edited,
 }
 import ./state {
   ActivityKey, ActivityKind, Person, RemovalKey, State, activity_key, kind_of, removal_key,
@@ -436,13 +436,13 @@ fn latest_rows(
         state.activity.row(key) == some(activity) and is_in_window(sought, key)
       }
 
-      if cutoff.ends_everywhere(activity.at) {
+      if cutoff.applies_everywhere(activity.at) {
         prove every other: ActivityKey {
           if is_sound
               and other < key
               and is_in_window(sought, other)
               and state.activity.row(other) is some(it) {
-            cutoff.ends_everywhere(it.at) and cutoff.ends(it)
+            cutoff.applies_everywhere(it.at) and cutoff.applies_to(it)
           }
         } by {
           keys_go_by_day(state, sought, other, key)
@@ -451,7 +451,7 @@ fn latest_rows(
         return found
       }
 
-      if cutoff.ends(activity) {
+      if cutoff.applies_to(activity) {
         passed += 1
         if passed < rows_between_skips { continue }
         prove every other: ActivityKey {
@@ -518,7 +518,7 @@ pub fn member_of(state: State, key: (Text, Text), policy: Policy, day: time.Date
       .to_list()
 
     for (_, activity) in rows {
-      if not cutoff.ends(activity) { found.add(activity.workspace) }
+      if not cutoff.applies_to(activity) { found.add(activity.workspace) }
     }
 
     if rows.size < rows_between_skips { return found.keys().sorted() }

@@ -3,7 +3,7 @@ import ./standing { Action, Change, Label, Role }
 type Few = Int where 0 <= it <= 3
 type Hour = Int where 0 <= it < 24 * 6
 data Done { hour: Hour, workspace: Bool, project: Few, role: Role, action: Action }
-data Left { hour: Hour, workspace: Bool?, change: Change }
+data Departure { hour: Hour, workspace: Bool?, change: Change }
 
 const first_day = time.Date { year: 2027, month: 3, day: 1 }
 
@@ -12,14 +12,14 @@ fn workspace_name(is_first: Bool) -> Label {
   if is_first { "w" } else { "w\u{0}" }
 }
 
-fn Left.removal(self) -> Removal {
+fn Departure.removal(self) -> Removal {
   at = first_day.start_of_day() + 1h * @hour
   Removal { workspace: @workspace.map(workspace_name), change: @change, at, reported_at: at }
 }
 
 test "what's stored and read back classes a person as all of their activity would" (
   done: List<Done>,
-  left: List<Left>,
+  departures: List<Departure>,
   is_only_a_guest: Bool,
   days: Few,
   free_projects: Few,
@@ -32,7 +32,7 @@ test "what's stored and read back classes a person as all of their activity woul
     action: it.action,
   })
 
-  removals = left.first_items(each(0, 2, left.size)).map(it => it.removal())
+  removals = departures.first_items(each(0, 2, departures.size)).map(it => it.removal())
   var state = State {}
   for activity in everything { _ = record(edit state, "acme", "ann@example.com", activity) }
   for removal in removals {
@@ -89,7 +89,7 @@ test "a busy workspace that's been left hides none of its neighbors' rows" {
     }
   }
 
-  removals = [Left { hour: 48, workspace: false, change: :removed }.removal()]
+  removals = [Departure { hour: 48, workspace: false, change: :removed }.removal()]
   policy = Policy { dormant_after_days: 30, free_guest_projects: 2 }
   (day, kind) = (time.Date { ..first_day, day: 4 }, kind_of(role, :edit))
   expect latest_of_kind(state, "acme", "ann@example.com", policy, day, kind, removals, limit: 10)

@@ -136,7 +136,7 @@ spec fn is_in_window(sought: Sought, key: ActivityKey) -> Bool {
 spec fn is_sought(state: State, sought: Sought, key: ActivityKey) -> Bool {
   is_in_window(sought, key)
     and state.activity.row(key) is some(it)
-    and not is_ended(sought.removals, sought.day, it)
+    and not any_applies(sought.removals, sought.day, it)
 }
 
 spec fn are_sought(state: State, sought: Sought, rows: [(ActivityKey, Activity)]) -> Bool {
@@ -163,21 +163,23 @@ proof fn keys_go_by_day(state: State, sought: Sought, lower: ActivityKey, key: A
     and is_under_own_keys(state, sought.customer, sought.person)
   require lower < key and is_in_window(sought, lower) and is_in_window(sought, key)
   claim if state.activity.row(lower) is some(one) and state.activity.row(key) is some(other) {
-    day_of(one) <= day_of(other) and (day_of(one) == day_of(other)) == (lower.3 == key.3)
+    day_of(one.at) <= day_of(other.at)
+      and (day_of(one.at) == day_of(other.at)) == (lower.3 == key.3)
   }
 
   one = state.activity.row(lower) else return
   other = state.activity.row(key) else return
-  counts_by_date(sought.policy, sought.day, one)
-  counts_by_date(sought.policy, sought.day, other)
+  is_recent_by_date(sought.policy, sought.day, one)
+  is_recent_by_date(sought.policy, sought.day, other)
 }
 
-// The rows that a skip passes have the day and workspace of one that's ended, so they're ended too.
+// A removal that applies to one row applies to the rest of that day and workspace, which a skip
+// passes.
 proof fn skips_nothing_sought(state: State, sought: Sought, lower: ActivityKey, key: ActivityKey) {
   require 2000 <= sought.day.year <= 3000
     and is_under_own_keys(state, sought.customer, sought.person)
   require lower < key and is_sought(state, sought, lower) and is_in_window(sought, key)
-  require state.activity.row(key) is some(it) and is_ended(sought.removals, sought.day, it)
+  require state.activity.row(key) is some(it) and any_applies(sought.removals, sought.day, it)
   claim lower < start_of_workspace(key)
 
   keys_go_by_day(state, sought, lower, key)
@@ -186,8 +188,8 @@ proof fn skips_nothing_sought(state: State, sought: Sought, lower: ActivityKey, 
 // The two lists of removals do the same to all the activity in the window.
 spec fn have_same_effect(one: [Removal], other: [Removal], policy: Policy, day: time.Date) -> Bool {
   every it: Activity {
-    if counts(policy, day, it) {
-      is_ended(one, day, it) == is_ended(other, day, it)
+    if is_recent(policy, day, it) {
+      any_applies(one, day, it) == any_applies(other, day, it)
         and is_cancelled(one, day, it) == is_cancelled(other, day, it)
     }
   }
@@ -220,14 +222,14 @@ proof fn window_has_every_effect(
   found = rows.map(row => row.1)
   prove every activity: Activity {
     every it in reported {
-      if counts(policy, day, activity) and applies(it, day, activity) {
+      if is_recent(policy, day, activity) and applies(it, day, activity) {
         found.any(kept => kept.change == it.change and applies(kept, day, activity))
       }
     }
   } by {
     key = removal_key(customer, person, it)
     if state.removals.row(key) is some(kept) {
-      counts_by_date(policy, day, Activity { ..activity, at: kept.at })
+      is_recent_by_date(policy, day, Activity { ..activity, at: kept.at })
     }
   }
 }
@@ -262,7 +264,7 @@ spec fn is_sample(
   (every it in found {
     everything.has(it) and is_wanted(policy, day, kind, removals, it)
   })
-    and found.all_distinct(it => (day_of(it), project_of(it)))
+    and found.all_distinct(it => (day_of(it.at), project_of(it)))
     and (found.size >= limit or every it in everything {
       if is_wanted(policy, day, kind, removals, it) {
         found.any(other => project_of(other) == project_of(it))
@@ -278,18 +280,19 @@ spec fn is_wanted(
   it: Activity,
 ) -> Bool {
   kind_of(it.role, it.action) == kind
-    and counts(policy, day, it)
-    and not is_ended(removals, day, it)
+    and is_recent(policy, day, it)
+    and not any_applies(removals, day, it)
 }
 
-spec fn day_of(activity: Activity) -> Int { activity.at.ms().floor_div(86_400_000) }
 spec fn project_of(activity: Activity) -> (Text, Text) { (activity.workspace, activity.project) }
 
-proof fn counts_by_date(policy: Policy, day: time.Date, activity: Activity) {
+proof fn is_recent_by_date(policy: Policy, day: time.Date, activity: Activity) {
   require 2000 <= day.year <= 3000
-  claim counts(policy, day, activity)
+  claim is_recent(policy, day, activity)
     == (time.date(policy.window(day).from) <= time.date(activity.at) <= day)
-  claim if counts(policy, day, activity) { day_of(activity) == time.date(activity.at).day_number() }
+  claim if is_recent(policy, day, activity) {
+    day_of(activity.at) == time.date(activity.at).day_number()
+  }
 }
 
 proof fn rows_are_a_sample(
@@ -318,9 +321,9 @@ proof fn rows_are_a_sample(
   }
 
   prove every (key, it) in rows {
-    counts(policy, day, it) and day_of(it) == key.3.day_number()
+    is_recent(policy, day, it) and day_of(it.at) == key.3.day_number()
   } by {
-    counts_by_date(policy, day, it)
+    is_recent_by_date(policy, day, it)
   }
 
   prove every it in everything {
@@ -329,9 +332,9 @@ proof fn rows_are_a_sample(
     }
   } by {
     key = activity_key(customer, person, it)
-    counts_by_date(policy, day, it)
+    is_recent_by_date(policy, day, it)
     if state.activity.row(key) is some(kept) {
-      counts_by_date(policy, day, kept)
+      is_recent_by_date(policy, day, kept)
       prove found.has(kept)
     }
   }
@@ -347,7 +350,7 @@ proof fn sample_has_enough_projects(
   removed: [Removal],
 ) {
   require every it: Activity {
-    is_ended(removed, day, it) == is_cancelled(removals, day, it)
+    any_applies(removed, day, it) == is_cancelled(removals, day, it)
   }
 
   require is_sample(found, everything, policy, day, :guest_edit, removed, enough_edits(policy))
@@ -400,15 +403,15 @@ proof fn no_more_projects(some_of: [Activity], all_of: [Activity]) {
 
 // A project has at most one row for each day of the window.
 proof fn one_row_a_day(found: [Activity], among: [(Text, Text)], policy: Policy, day: time.Date) {
-  require found.all_distinct(it => (day_of(it), project_of(it)))
-  require every it in found { counts(policy, day, it) }
+  require found.all_distinct(it => (day_of(it.at), project_of(it)))
+  require every it in found { is_recent(policy, day, it) }
   claim found.count(it => among.has(project_of(it))) <= policy.dormant_after_days * among.size
 
   last = among.last() else return
   earlier = among[..among.size - 1]
   one_row_a_day(found, earlier, policy, day)
   of_last = found.filter(it => project_of(it) == last)
-  pigeonhole_in_range(of_last, it => day.day_number() - day_of(it), 0, policy.dormant_after_days)
+  pigeonhole_in_range(of_last, it => day.day_number() - day_of(it.at), 0, policy.dormant_after_days)
 }
 
 // More removals never make someone billable, and nor does the shorter window that follows if they
@@ -449,6 +452,6 @@ pub proof fn no_day_of_work_is_free(
   history: [Activity],
   removals: [Removal],
 ) {
-  require history.any(it => it.role is :member and day_of(it) == day.day_number())
+  require history.any(it => it.role is :member and day_of(it.at) == day.day_number())
   claim class_of(policy, day, history, removals) is :full_member
 }

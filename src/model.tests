@@ -24,7 +24,7 @@ data Done {
 }
 
 // A removal, up to three days after a week's activity, which was reported `days_late`.
-data Left {
+data Departure {
   person: Few,
   week: Week,
   days_after: Few,
@@ -33,7 +33,7 @@ data Left {
   change: Change,
 }
 
-fn Left.day(self) -> Int { @week * 7 + @days_after }
+fn Departure.day(self) -> Int { @week * 7 + @days_after }
 
 const starts = time.Date { year: 2027, month: 1, day: 1 }
 const quarter_days = [90, 91, 92, 92]
@@ -55,14 +55,14 @@ fn report(edit state: State, customer: Str, done: Done) {
   _ = history.record(edit state, customer, "{name}{done.person}@example.com", activity)
 }
 
-fn report_removal(edit state: State, customer: Str, left: Left) {
-  at = date_of(left.day()).start_of_day() + 6h
-  workspace: Label? = if left.workspace is some(which) { "{which}" } else { none }
-  removal = Removal { workspace, change: left.change, at, reported_at: at }
-  _ = history.record_removal(edit state, customer, "Person{left.person}@example.com", removal)
+fn report_removal(edit state: State, customer: Str, departure: Departure) {
+  at = date_of(departure.day()).start_of_day() + 6h
+  workspace: Label? = if departure.workspace is some(which) { "{which}" } else { none }
+  removal = Removal { workspace, change: departure.change, at, reported_at: at }
+  _ = history.record_removal(edit state, customer, "Person{departure.person}@example.com", removal)
 }
 
-fn run_year(everything: [Done], removals: [Left], terms: Terms, batch: Int) -> State {
+fn run_year(everything: [Done], removals: [Departure], terms: Terms, batch: Int) -> State {
   var state = State {}
   state.contracts.insert(("acme", starts), Contract { terms, open_day: starts })
   for day in -14..365 {
@@ -73,10 +73,13 @@ fn run_year(everything: [Done], removals: [Left], terms: Terms, batch: Int) -> S
       if day == 0 { report(edit state, "acme2", Done { ..done, role: :member }) }
     }
 
-    for left in removals {
-      if left.day() + left.days_late == day { report_removal(edit state, "acme", left) }
+    for departure in removals {
+      if departure.day() + departure.days_late == day {
+        report_removal(edit state, "acme", departure)
+      }
+
       if day == 0 {
-        report_removal(edit state, "acme2", Left { ..left, workspace: none })
+        report_removal(edit state, "acme2", Departure { ..departure, workspace: none })
       }
     }
 
@@ -89,7 +92,7 @@ fn run_year(everything: [Done], removals: [Left], terms: Terms, batch: Int) -> S
 }
 
 // Returns what the activity counts as on that day, if anything.
-fn after_removals(done: Done, removals: [Left], day: Int) -> Done? {
+fn after_removals(done: Done, removals: [Departure], day: Int) -> Done? {
   if done.week * 7 == day { return done }
   taken = removals.filter(it => {
     it.person == done.person
@@ -107,7 +110,12 @@ fn after_removals(done: Done, removals: [Left], day: Int) -> Done? {
 }
 
 // Returns whether the person is billable, for each day of the year.
-fn billable_days(everything: [Done], removals: [Left], terms: Terms, person: Int) -> List<Bool> {
+fn billable_days(
+  everything: [Done],
+  removals: [Departure],
+  terms: Terms,
+  person: Int,
+) -> List<Bool> {
   var billable = List<Bool>(), dormant_days = List<Int>()
   for day in 0..365 {
     known = everything.filter(it => it.person == person and it.week * 7 + it.days_late <= day)
@@ -142,7 +150,7 @@ fn shares_of(due: Int, extra_days: [Int]) -> List<Int> {
 
 test "a year's statements agree with the model" (
   everything: List<Done>,
-  all_removals: List<Left>,
+  all_removals: List<Departure>,
   seats: Few,
   window: Window,
   free_guest_projects: Few,
@@ -203,7 +211,7 @@ test "a year's statements agree with the model" (
 
 test "over a year, removals bill nobody on more days, and free no day of a member's work" (
   everything: List<Done>,
-  removals: List<Left>,
+  removals: List<Departure>,
   window: Window,
   free_guest_projects: Few,
 ) {

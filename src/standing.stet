@@ -22,16 +22,18 @@ pub type Change = removed | made_guest
 pub data Removal { workspace: Label?, change: Change, at: Moment, reported_at: Moment }
 pub Removal is Json
 
-// What some removals have ended, as of one day: the activity from before these day numbers. A busy
+// What some removals apply to, as of one day: the activity from before these day numbers. A busy
 // person's rows can be tested against it without going through the removals for each.
 pub type Cutoff { everywhere: Int? = none, by_workspace: Map<Text, Int> = Map() }
 
 pub fn Cutoff.new(removals: [Removal], day: time.Date) -> Cutoff {
-  claim every it: Activity { result.ends(it) == is_ended(removals, day, it) }
+  claim every it: Activity { result.applies_to(it) == any_applies(removals, day, it) }
 
   var cutoff = Cutoff {}
   for done, removal in removals {
-    invariant every it: Activity { cutoff.ends(it) == is_ended(removals[..done], day, it) }
+    invariant every it: Activity {
+      cutoff.applies_to(it) == any_applies(removals[..done], day, it)
+    }
 
     if day_number(removal.at) > day.day_number() { continue }
 
@@ -47,21 +49,23 @@ pub fn Cutoff.new(removals: [Removal], day: time.Date) -> Cutoff {
   cutoff
 }
 
-pub fn Cutoff.ends(self, activity: Activity) -> Bool {
-  @ends_everywhere(activity.at)
+pub fn Cutoff.applies_to(self, activity: Activity) -> Bool {
+  @applies_everywhere(activity.at)
     or (@by_workspace.get(activity.workspace) is some(until) and day_number(activity.at) < until)
 }
 
-pub fn Cutoff.ends_everywhere(self, at: Moment) -> Bool {
+pub fn Cutoff.applies_everywhere(self, at: Moment) -> Bool {
   @everywhere is some(until) and day_number(at) < until
 }
 
 fn day_number(at: Moment) -> Int { at.ms().floor_div(86_400_000) }
 
-// These end all kinds of activity. The others only stop it from counting as a member's.
+// These cancel all kinds of activity. The others only reduce a member's to a guest's view.
 pub fn cancelling(removals: [Removal]) -> List<Removal> {
   claim every day: time.Date {
-    every it: Activity { is_ended(result, day, it) == is_cancelled(removals, day, it) }
+    every it: Activity {
+      any_applies(result, day, it) == is_cancelled(removals, day, it)
+    }
   }
 
   removals.filter(it => it.change is :removed)
@@ -97,31 +101,27 @@ pub fn Policy.after_dormancy(self, dormant_on: time.Date?, day: time.Date) -> Po
   require if dormant_on is some(was) { was < day } else { true }
   claim result.free_guest_projects == @free_guest_projects
   claim every it: Activity {
-    counts(result, day, it) == (counts(self, day, it) and is_since(dormant_on, it))
+    is_recent(result, day, it) == (is_recent(self, day, it) and is_since(dormant_on, it))
   }
 
   was = dormant_on else return self
   Policy { ..self, dormant_after_days: min(@dormant_after_days, time.days_between(was, day)) }
 }
 
-// Whatever the terms become, someone who was dormant stays so until they do something.
-pub proof fn dormant_until_they_return(
+// Whatever the terms become, the policy that follows doesn't start its window any sooner.
+pub proof fn following_never_moves_a_window_back(
   earlier: Policy,
   agreed: Policy,
   was: time.Date,
   day: time.Date,
-  history: [Activity],
-  removals: [Removal],
 ) {
   require was < day
-  require every it in history { it.at < was.start_of_day() + 24h }
-  claim if classify(earlier, was, history, removals).class is :dormant {
-    classify(agreed.following(earlier, time.days_between(was, day)), day, history, removals).class
-      is :dormant
-  }
+  claim earlier.window(was).from
+    <= agreed.following(earlier, time.days_between(was, day)).window(day).from
 }
 
-// The same holds of any two days whose windows start in order, as `State.rules` has saved days do.
+// Someone who was dormant stays so until they do something, if the two days' windows start in
+// order. `State.rules` has saved days do that.
 pub proof fn dormant_while_windows_move_forward(
   earlier: Policy,
   later: Policy,
@@ -164,15 +164,16 @@ pub fn classify(
   }
 
   window = policy.window(day)
-  cancelled = Cutoff(cancelling(removals), day)
-  left = history.filter(it => window.from <= it.at < window.until and not cancelled.ends(it))
-  prove left == history.filter(it => is_left(policy, day, removals, it))
-  if left.is_empty() { return Standing { class: :dormant } }
+  removed = Cutoff(cancelling(removals), day)
+  counting =
+    history.filter(it => window.from <= it.at < window.until and not removed.applies_to(it))
+  prove counting == history.filter(it => counts_at_all(policy, day, removals, it))
+  if counting.is_empty() { return Standing { class: :dormant } }
 
   // What's been reduced to a guest's view can't make them billable.
-  reduced = Cutoff(removals, day)
-  in_full = left.filter(it => it.role is :guest or not reduced.ends(it))
-  prove in_full == left.filter(it => counts_in_full(policy, day, removals, it))
+  any_change = Cutoff(removals, day)
+  in_full = counting.filter(it => it.role is :guest or not any_change.applies_to(it))
+  prove in_full == counting.filter(it => counts_in_full(policy, day, removals, it))
   proof filtering_twice(policy, day, history, removals)
   if in_full.filter(it => it.role is :member).max_by(it => it.at) is some(latest) {
     return Standing { class: :full_member, evidence: [latest] }
@@ -184,8 +185,8 @@ pub fn classify(
 }
 
 proof fn filtering_twice(policy: Policy, day: time.Date, history: [Activity], removals: [Removal]) {
-  spec left = history.filter(it => is_left(policy, day, removals, it))
-  claim left.filter(it => counts_in_full(policy, day, removals, it))
+  spec counting = history.filter(it => counts_at_all(policy, day, removals, it))
+  claim counting.filter(it => counts_in_full(policy, day, removals, it))
     == history.filter(it => counts_in_full(policy, day, removals, it))
 
   if history.size > 0 {
@@ -219,7 +220,7 @@ pub spec fn class_of(
   history: [Activity],
   removals: [Removal],
 ) -> Class {
-  if not history.any(it => is_left(policy, day, removals, it)) { return :dormant }
+  if not history.any(it => counts_at_all(policy, day, removals, it)) { return :dormant }
   is_billable = history.any(it => counts_in_full(policy, day, removals, it) and it.role is :member)
     or projects_edited(history.filter(it => counts_in_full(policy, day, removals, it)))
       > policy.free_guest_projects
@@ -227,21 +228,26 @@ pub spec fn class_of(
   if is_billable { :full_member } else { :free_guest }
 }
 
-// Whether the activity was on `day`, or so few days before it that it still counts.
-pub spec fn counts(policy: Policy, day: time.Date, activity: Activity) -> Bool {
-  days_ago = day.day_number() - activity.at.ms().floor_div(86_400_000)
+// The number of a moment's UTC day. Only claims use this, and the code has `day_number`.
+pub spec fn day_of(at: Moment) -> Int { at.ms().floor_div(86_400_000) }
+
+// Whether the activity is in the window that ends with `day`.
+pub spec fn is_recent(policy: Policy, day: time.Date, activity: Activity) -> Bool {
+  days_ago = day.day_number() - day_of(activity.at)
   0 <= days_ago < policy.dormant_after_days
 }
 
-// Whether the removal bears on the activity when `day` is classed. Only their UTC days matter.
+// Whether the removal bears on the activity when `day` is classed. Only their UTC days matter. If
+// it does, `removed` *cancels* the activity, and `made_guest` *reduces* a member's to a guest's
+// view.
 pub spec fn applies(removal: Removal, day: time.Date, activity: Activity) -> Bool {
-  done_on = activity.at.ms().floor_div(86_400_000)
+  done_on = day_of(activity.at)
   (removal.workspace is none or removal.workspace == some(activity.workspace))
     and done_on < day.day_number()
-    and done_on <= removal.at.ms().floor_div(86_400_000) <= day.day_number()
+    and done_on <= day_of(removal.at) <= day.day_number()
 }
 
-pub spec fn is_ended(removals: [Removal], day: time.Date, activity: Activity) -> Bool {
+pub spec fn any_applies(removals: [Removal], day: time.Date, activity: Activity) -> Bool {
   removals.any(it => applies(it, day, activity))
 }
 
@@ -249,14 +255,14 @@ pub spec fn is_cancelled(removals: [Removal], day: time.Date, activity: Activity
   removals.any(it => it.change is :removed and applies(it, day, activity))
 }
 
-// Whether it counts, if only as a guest's view.
-pub spec fn is_left(
+// Whether it keeps them from being dormant, if only as a guest's view.
+pub spec fn counts_at_all(
   policy: Policy,
   day: time.Date,
   removals: [Removal],
   activity: Activity,
 ) -> Bool {
-  counts(policy, day, activity) and not is_cancelled(removals, day, activity)
+  is_recent(policy, day, activity) and not is_cancelled(removals, day, activity)
 }
 
 // Whether it counts as what it was. Being made a guest leaves what they did as one alone.
@@ -266,14 +272,14 @@ pub spec fn counts_in_full(
   removals: [Removal],
   activity: Activity,
 ) -> Bool {
-  is_left(policy, day, removals, activity)
-    and not (activity.role is :member and is_ended(removals, day, activity))
+  counts_at_all(policy, day, removals, activity)
+    and not (activity.role is :member and any_applies(removals, day, activity))
 }
 
 // Whether the activity came after the whole of the dormant day, if there was one.
 pub spec fn is_since(dormant_on: time.Date?, activity: Activity) -> Bool {
   was = dormant_on else return true
-  activity.at.ms().floor_div(86_400_000) > was.day_number()
+  day_of(activity.at) > was.day_number()
 }
 
 // How many different projects were edited.

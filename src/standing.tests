@@ -50,14 +50,14 @@ test "a third project makes a guest billable, in any workspace, until one is too
 
 expect standing_on("2027-03-01", []).class is :dormant
 
-fn left(workspace: Label?, change: Change, at: Str = "2027-03-05T12:00:00Z") -> Removal {
+fn departure(workspace: Label?, change: Change, at: Str = "2027-03-05T12:00:00Z") -> Removal {
   moment = time.parse(at) else panic("that's a time")
   Removal { workspace, change, at: moment, reported_at: moment }
 }
 
 test "a removal cancels earlier activity from its own day on, at any time of that day" {
   at = each("2027-03-05T00:00:00Z", "2027-03-05T23:59:59.999Z", "2027-03-06T01:00:00+02:00")
-  removals = [left(each(some("w"), none), :removed, at)]
+  removals = [departure(each(some("w"), none), :removed, at)]
   history = [did(:member, :edit, "w/a")]
   expect standing_on("2027-03-04", history, removals).class is :full_member
   expect standing_on("2027-03-05", history, removals).class is :dormant
@@ -74,7 +74,7 @@ test "the latest removal that has happened counts, whatever the order" {
   history = [did(:member, :edit, "w/a", "2027-03-03T12:00:00Z")]
   days = ["01", "09", "05", "02"]
   workspace: Label? = each(some("w"), none)
-  removals = days.map(day => left(workspace, :removed, "2027-03-{day}T12:00:00Z"))
+  removals = days.map(day => departure(workspace, :removed, "2027-03-{day}T12:00:00Z"))
   expect standing_on("2027-03-04", history, removals).class is :full_member
   expect standing_on("2027-03-05", history, removals).class is :dormant
 }
@@ -82,14 +82,15 @@ test "the latest removal that has happened counts, whatever the order" {
 test "a removal from one workspace leaves the others, which are then the evidence" {
   other = did(:member, :view, "other/a")
   history = [other, did(:member, :edit, "w/a", "2027-03-02T12:00:00Z")]
-  expect standing_on("2027-03-05", history, [left("w", each(Change.all))]).evidence == [other]
+  expect standing_on("2027-03-05", history, [departure("w", each(Change.all))]).evidence == [other]
 }
 
 test "being made a guest turns a member's edits into views, and leaves a guest's alone" {
-  made_guest = [left("w", :made_guest)]
+  made_guest = [departure("w", :made_guest)]
   as_member = ["w/a", "w/b", "w/c"].map(project => did(:member, :edit, project))
   as_guest = ["w/d", "w/e", "w/f"].map(project => did(:guest, :edit, project))
   expect standing_on("2027-03-05", as_member + as_guest[..2], made_guest).class is :free_guest
   expect standing_on("2027-03-05", as_member + as_guest, made_guest).evidence == as_guest
-  expect standing_on("2027-03-05", as_member, made_guest + [left(none, :removed)]).class is :dormant
+  expect standing_on("2027-03-05", as_member, made_guest + [departure(none, :removed)]).class
+    is :dormant
 }

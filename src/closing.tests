@@ -1,5 +1,6 @@
 import tasks
 import server/scenarios
+import ./recording
 import ./scenes {
   add_customer, event, operator, put_contract, read, send_events, skip_to, with_server,
 }
@@ -47,7 +48,7 @@ fn record_view(edit state: State, name: Str) {
     action: :view,
   }
 
-  _ = history.record(edit state, "acme", "{name}@example.com", activity)
+  _ = recording.record(edit state, "acme", "{name}@example.com", activity)
 }
 
 test "a newcomer and an amendment between two steps don't upset the day's count" {
@@ -120,7 +121,7 @@ test "so it does if people have left many workspaces, whose rows it may have to 
     record_view(edit state, name)
     for workspace in 0..60 {
       removal = Removal { workspace: "{workspace}", change: :removed, at, reported_at: at }
-      _ = history.record_removal(edit state, "acme", "{name}@example.com", removal)
+      _ = recording.record_removal(edit state, "acme", "{name}@example.com", removal)
     }
   }
 

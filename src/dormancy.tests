@@ -3,6 +3,7 @@ import time
 import server/scenarios { kill, start }
 import ./closing
 import ./history
+import ./recording
 import ./standing { Action, Activity, Change, Class, Label, Policy, Removal, Role, Standing }
 import ./state { Contract, Entry, State }
 import ./terms { Terms }
@@ -151,7 +152,7 @@ fn near_new_year(terms: Terms) -> State {
 
   for person in people {
     long_ago = Activity { ..done.activity(), at: last_year.start_of_day() }
-    _ = history.record(edit state, "acme", person, long_ago)
+    _ = recording.record(edit state, "acme", person, long_ago)
   }
 
   state
@@ -237,10 +238,15 @@ test "however reports and two years' days are mixed, only what follows dormancy 
   var state = near_new_year(terms), reported = List<Done>(), removals = List<Departure>()
   has_removals = each(false, true)
   for turn in turns {
-    _ = history.record(edit state, "acme", people[turn.done.person], turn.done.activity())
+    _ = recording.record(edit state, "acme", people[turn.done.person], turn.done.activity())
     reported.push(turn.done)
     if has_removals and turn.departure is some(departure) {
-      _ = history.record_removal(edit state, "acme", people[departure.person], departure.removal())
+      _ = recording.record_removal(
+        edit state,
+        "acme",
+        people[departure.person],
+        departure.removal(),
+      )
       removals.push(departure)
     }
 
@@ -286,7 +292,7 @@ test "someone whom an earlier release billed on a late report is dormant again" 
   }
 
   var state = State {}
-  _ = history.record(edit state, "acme", people[0], late.activity())
+  _ = recording.record(edit state, "acme", people[0], late.activity())
 
   // Being dormant at one customer makes no difference at another.
   dormant_at = each("acm", "acme", "bolt")

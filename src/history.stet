@@ -1,134 +1,15 @@
-// What the product has reported about each person.
+// Classes a person from what's stored about them, while reading as few rows as it can.
 part history_proofs
 
 import time
 import server/store
-import ./email
+import ./recording { has_removals, is_stored }
 import ./standing {
   Activity, Cutoff, Policy, Removal, Standing, any_applies, applies, cancelling, class_of, classify,
   counts_in_full, day_of, has_edit_of, is_cancelled, is_recent, is_since, projects_edited,
 }
 import ./state {
   ActivityKey, ActivityKind, Person, RemovalKey, State, activity_key, kind_of, removal_key,
-}
-
-// Returns the address under which the customer's person is stored and shown. Invisible characters
-// are no part of it, unless an earlier release stored that very spelling, which stays its own
-// person.
-pub fn person_for(state: State, customer: Str, address: Str) -> Text {
-  // Someone who's listed is never merged with anyone else, or left with no way to reach them.
-  claim if state.people.row((customer, email.normalize(address))) is not none {
-    result == email.normalize(address)
-  }
-
-  (as_spelled, visible) = (email.normalize(address), email.visible(address))
-  if visible == address or is_known(state, customer, as_spelled) { return as_spelled }
-  email.normalize(visible)
-}
-
-// Returns false if there's nothing visible on one side of the @, and nobody has that spelling.
-pub fn is_reportable(state: State, customer: Str, address: email.Address) -> Bool {
-  email.is_address(email.visible(address)) or is_known(state, customer, email.normalize(address))
-}
-
-// Returns whether the person has any activity or any removal.
-fn is_known(state: State, customer: Str, person: Str) -> Bool {
-  state.people.has((customer, person)) or state.last_removed.has((customer, person))
-}
-
-// Returns false if the person is already known to have done this in that project on that day. So a
-// report can be repeated, or overlap another, without changing anything.
-pub fn record(
-  edit state: State,
-  customer: Str,
-  address: email.Address,
-  activity: Activity,
-) -> Bool {
-  spec whom = person_for(old state, customer, address)
-
-  // It joins the history of this person at this customer, whatever its workspace, and no other.
-  claim every whose: (Text, Text) {
-    every everything: List<Activity> {
-      if is_stored(old state, whose.0, whose.1, everything) {
-        is_theirs = whose.0 == customer and whose.1 == whom
-        is_stored(
-          state,
-          whose.0,
-          whose.1,
-          if is_theirs { everything + [activity] } else { everything },
-        )
-      }
-    }
-  }
-
-  // A repeat changes nothing.
-  claim result == ((old state).activity.row(activity_key(customer, whom, activity)) is none)
-  claim result or identical(state, old state)
-
-  person = person_for(state, customer, address)
-  key = activity_key(customer, person, activity)
-  if state.activity.has(key) { return false }
-  state.activity.insert(key, activity)
-
-  day = time.date(activity.at)
-  if state.people.get((customer, person)) is some(known) {
-    if day < known.first_day {
-      state.people.put((customer, person), Person { ..known, first_day: day })
-    }
-  } else {
-    number = state.people.count_under(customer)
-    state.people.insert((customer, person), Person { number, first_day: day })
-  }
-
-  true
-}
-
-// Returns false if the same change is already known for that person, day and workspace.
-pub fn record_removal(
-  edit state: State,
-  customer: Str,
-  address: email.Address,
-  removal: Removal,
-) -> Bool {
-  spec whom = person_for(old state, customer, address)
-
-  // It joins the removals of this person at this customer, and no other.
-  claim every whose: (Text, Text) {
-    every reported: List<Removal> {
-      if has_removals(old state, whose.0, whose.1, reported) {
-        is_theirs = whose.0 == customer and whose.1 == whom
-        has_removals(
-          state,
-          whose.0,
-          whose.1,
-          if is_theirs { reported + [removal] } else { reported },
-        )
-      }
-    }
-  }
-
-  // It lists nobody, gives nobody a place in line, and changes no day.
-  claim identical(state, State {
-    ..old state,
-    removals: state.removals,
-    last_removed: state.last_removed,
-  })
-
-  // A repeat changes nothing.
-  claim result == ((old state).removals.row(removal_key(customer, whom, removal)) is none)
-  claim result or identical(state, old state)
-
-  person = person_for(state, customer, address)
-  key = removal_key(customer, person, removal)
-  if state.removals.has(key) { return false }
-  state.removals.insert(key, removal)
-
-  day = time.date(removal.at)
-  state.last_removed.put(
-    (customer, person),
-    max(day, state.last_removed.get((customer, person)) else day),
-  )
-  true
 }
 
 // Returns none for a day before the person's first activity. `key` is their key in `people`.

@@ -1,3 +1,4 @@
+import ./recording { record, record_removal }
 import ./standing { Action, Change, Label, Role }
 
 type Few = Int where 0 <= it <= 3

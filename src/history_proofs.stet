@@ -30,43 +30,12 @@ spec fn was_last_dormant_on(
     }
 }
 
-// Each report has a row, and each row is a report that's under its own key.
-spec fn is_stored(state: State, customer: Str, person: Str, everything: [Activity]) -> Bool {
-  (every it in everything {
-    state.activity.row(activity_key(customer, person, it)) is not none
-  })
-    and every key: ActivityKey {
-      if key.0 == customer and key.1 == person and state.activity.row(key) is some(it) {
-        everything.has(it) and key == activity_key(customer, person, it)
-      }
-    }
-}
-
 spec fn is_under_own_keys(state: State, customer: Str, person: Str) -> Bool {
   every key: ActivityKey {
     if key.0 == customer and key.1 == person and state.activity.row(key) is some(it) {
       key == activity_key(customer, person, it)
     }
   }
-}
-
-// The same of the removals that have been reported, none of which is after `last_removed`.
-spec fn has_removals(state: State, customer: Str, person: Str, reported: [Removal]) -> Bool {
-  (every it in reported {
-    state.removals.row(removal_key(customer, person, it)) is not none
-      and state.last_removed.row((customer, person)) is some(last)
-      and time.date(it.at) <= last
-  })
-    and every key: RemovalKey {
-      if key.0 == customer and key.1 == person and state.removals.row(key) is some(it) {
-        reported.has(it) and key == removal_key(customer, person, it)
-      }
-    }
-}
-
-// So they're true of a new store, and `record` and `record_removal` keep them true.
-pub proof fn nothing_is_stored_at_first(customer: Str, person: Str) {
-  claim is_stored(State {}, customer, person, []) and has_removals(State {}, customer, person, [])
 }
 
 // The store sorts keys by their parts, but the prover doesn't know that a walk's limits do.

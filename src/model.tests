@@ -2,7 +2,7 @@
 // README.md's words. The model calls none of the code that it checks.
 import time
 import ./closing
-import ./history
+import ./recording
 import ./shares { Sharer }
 import ./standing { Action, Activity, Change, Label, Removal, Role }
 import ./state { Contract, State }
@@ -52,14 +52,19 @@ fn report(edit state: State, customer: Str, done: Done) {
 
   // Each workspace spells the address its own way.
   name = if done.workspace { "PERSON" } else { "person" }
-  _ = history.record(edit state, customer, "{name}{done.person}@example.com", activity)
+  _ = recording.record(edit state, customer, "{name}{done.person}@example.com", activity)
 }
 
 fn report_removal(edit state: State, customer: Str, departure: Departure) {
   at = date_of(departure.day()).start_of_day() + 6h
   workspace: Label? = if departure.workspace is some(which) { "{which}" } else { none }
   removal = Removal { workspace, change: departure.change, at, reported_at: at }
-  _ = history.record_removal(edit state, customer, "Person{departure.person}@example.com", removal)
+  _ = recording.record_removal(
+    edit state,
+    customer,
+    "Person{departure.person}@example.com",
+    removal,
+  )
 }
 
 fn run_year(everything: [Done], removals: [Departure], terms: Terms, batch: Int) -> State {

@@ -4,7 +4,7 @@ import server/http { Request, SignedIn }
 import server/verbs { Verbs }
 import ./access
 import ./email
-import ./history
+import ./identity
 import ./paging { Paging }
 import ./standing { Removal }
 import ./state { database }
@@ -28,7 +28,7 @@ fn list(
 ) -> RemovalList {
   database.read(request, state => {
     viewer = access.viewer(state, caller, customer, :billing)
-    address = history.person_for(state, viewer.customer, whose.email)
+    address = identity.person_for(state, viewer.customer, whose.email)
     rows = state.removals.all().under((viewer.customer, address)).reversed()
     page = rows.page<Removal>(paging.cursor, paging.limit, (_, removal) => removal)
     RemovalList { removals: page.items, next: page.next }

@@ -5,7 +5,8 @@ import server/http { Request, Response, SignedIn }
 import server/verbs { Verbs }
 import ./access
 import ./email
-import ./history
+import ./identity
+import ./recording
 import ./standing { Action, Activity, Change, Label, Removal, Role }
 import ./state { State, database }
 
@@ -40,7 +41,7 @@ fn in_the_future(field: Str) -> error.Error {
 
 // This can't be part of `email.Address`, since it depends on who's stored. The refusal is the same.
 fn check_addresses(state: State, customer: Str, list: Str, addresses: [email.Address]) {
-  index = addresses.find_where(it => not history.is_reportable(state, customer, it)) else return
+  index = addresses.find_where(it => not identity.is_reportable(state, customer, it)) else return
   fail error.with_field(error.bad_request("must be an email address"), "{list}[{index}].email")
 }
 
@@ -56,7 +57,7 @@ fn report(caller: SignedIn<Text>, request: Request, customer: Str, sent: Report)
       if is_in_the_future(at, tx.now) { fail in_the_future("events[{index}].at") }
 
       activity = Activity { at, workspace, project, role, action }
-      if history.record(edit state, customer, address, activity) { recorded += 1 }
+      if recording.record(edit state, customer, address, activity) { recorded += 1 }
     }
 
     http.json_of(200, Receipt { recorded, already_known: sent.events.size - recorded })
@@ -85,7 +86,7 @@ fn report_removals(
       if is_in_the_future(at, tx.now) { fail in_the_future("removals[{index}].at") }
 
       removal = Removal { workspace, change, at, reported_at: tx.now }
-      if history.record_removal(edit state, customer, address, removal) { recorded += 1 }
+      if recording.record_removal(edit state, customer, address, removal) { recorded += 1 }
     }
 
     http.json_of(200, Receipt { recorded, already_known: sent.removals.size - recorded })

@@ -2,7 +2,7 @@
 // would notice if a rule were weakened or removed.
 
 import ./closing
-import ./history
+import ./recording
 import ./standing { Class }
 
 // Returns the first rule that a caller with this role would break by the edit.
@@ -64,7 +64,7 @@ fn a_removal() -> Removal {
 test "only the product adds a removal, and nobody alters it" {
   (role, key) = (each(0..=operator_role), removal_key("a", "ann", a_removal()))
   is_added = is_allowed(State {}, role, state => {
-    _ = history.record_removal(edit state, "a", "ann@a.example", a_removal())
+    _ = recording.record_removal(edit state, "a", "ann@a.example", a_removal())
   })
 
   expect is_added == (role == product_role)
@@ -545,7 +545,7 @@ test "a day has a warning just if its level rose" {
 fn before_second_statement() -> State {
   var state = with_statement()
   for name in ["bo", "cy", "di"] {
-    _ = history.record(edit state, "a", "{name}@a.example", Activity {
+    _ = recording.record(edit state, "a", "{name}@a.example", Activity {
       ..an_edit(),
       at: june_1.start_of_day(),
     })

@@ -8,7 +8,7 @@ import server/http { Request, Response, SignedIn }
 import server/sheets
 import server/verbs { Verbs }
 import ./access { Viewer }
-import ./history
+import ./identity
 import ./paging { Paging }
 import ./settlement { Settlement }
 import ./shares { Sharer, Split }
@@ -147,7 +147,7 @@ fn trace_person(
   database.read(request, state => {
     viewer = access.viewer(state, caller, customer, :billing)
     period = issued(state, viewer, quarter).quarter
-    address = history.person_for(state, viewer.customer, person)
+    address = identity.person_for(state, viewer.customer, person)
     line = error.found(state.lines.get((viewer.customer, quarter, address)))
     days = period.first_day.through(period.last_day).filter_map(day => {
       Entry { standing, is_extra } = try state.entries.get((viewer.customer, day, address))

@@ -4,7 +4,7 @@ import tasks
 import server/saved_state
 import server/scenarios
 import ./closing
-import ./history
+import ./recording
 import ./scenes {
   add_customer, backdate, classes, event, put_contract, read, send_events, skip_to, with_server,
 }
@@ -16,7 +16,7 @@ fn date(text: Str) -> time.Date { time.Date.parse(text) else panic("that's a dat
 fn record_view(edit state: State, address: Str, day: Str) {
   at = date(day).start_of_day()
   activity = Activity { at, workspace: "w", project: "p", role: :member, action: :view }
-  _ = history.record(edit state, "acme", address, activity)
+  _ = recording.record(edit state, "acme", address, activity)
 }
 
 test "a renewal with a longer window doesn't bring back someone who's dormant" with scenarios {

@@ -7,6 +7,6 @@ limits src/main.stet
   may read $BACKUP_SENT
   // `including` lets an operator link a subfolder to another disk, which they name in MORE_DATA.
   may edit ($DATA or data) including $MORE_DATA
-  // A route finds a person by identity.person_for, which also sees through invisible characters.
+  // A route finds a person by identity.key_for, which also sees through invisible characters.
   only src/audit, src/identity may use src/email.normalize
   nobody may use saved_state.Tx.skip_proof

@@ -7,8 +7,8 @@ import ./email
 import ./headcount { Level }
 import ./standing { Activity, Policy }
 import ./state {
-  Contract, DayRecord, Entry, Line, State, Statement, activity_key, operator_role, product_role,
-  removal_key,
+  Contract, DayRecord, Entry, Line, PersonKey, State, Statement, activity_key, operator_role,
+  product_role, removal_key,
 }
 import ./terms { contract_year, quarter_of }
 
@@ -43,7 +43,7 @@ pub fn new_people_are_visible(before: State, after: State) -> Bool {
   after.people.all_changes(before.people, (key, _, _) => is_known_or_visible(before, key))
 }
 
-fn is_known_or_visible(state: State, key: (Text, Text)) -> Bool {
+fn is_known_or_visible(state: State, key: PersonKey) -> Bool {
   not key.1.char_list().any(unicode.is_default_ignorable)
     or state.people.has(key)
     or state.last_removed.has(key)
@@ -60,7 +60,7 @@ pub fn activity_can_be_found(before: State, after: State) -> Bool {
   after.activity.all_changes(before.activity, (key, _, now) => {
     activity = now else return true
     (customer, address, _, day, _, _) = key
-    key == activity_key(customer, address, activity)
+    key == activity_key((customer, address), activity)
       and after.people.get((customer, address)) is some(person)
       and person.first_day <= day
   })
@@ -82,7 +82,7 @@ pub fn removals_can_be_found(before: State, after: State) -> Bool {
   none_is_hidden and after.removals.all_changes(before.removals, (key, _, now) => {
     removal = now else return true
     (customer, address, day, _, _) = key
-    key == removal_key(customer, email.normalize(address), removal)
+    key == removal_key((customer, email.normalize(address)), removal)
       and after.last_removed.get((customer, address)) is some(last)
       and day <= last
   })
@@ -172,10 +172,10 @@ pub fn entries_are_added_to_open_days(before: State, after: State) -> Bool {
 }
 
 pub fn evidence_was_reported(before: State, after: State) -> Bool {
-  after.entries.all_changes(before.entries, ((customer, _, person), _, now) => {
+  after.entries.all_changes(before.entries, ((customer, _, address), _, now) => {
     entry = now else return true
     entry.standing.evidence.all(it => {
-      after.activity.get(activity_key(customer, person, it)) == some(it)
+      after.activity.get(activity_key((customer, address), it)) == some(it)
     })
   })
 }
@@ -202,22 +202,22 @@ fn is_enough(evidence: [Activity], policy: Policy, day: time.Date) -> Bool {
 
 // No day lists a full member as dormant between any of their evidence and the day that it bills.
 pub fn evidence_follows_dormancy(before: State, after: State) -> Bool {
-  after.entries.all_changes(before.entries, ((customer, day, person), _, now) => {
+  after.entries.all_changes(before.entries, ((customer, day, address), _, now) => {
     entry = now else return true
     oldest = entry.standing.evidence.map(it => time.date(it.at)).min() else return true
-    dormant = after.entries.all_with_key(it => it.dormant, person)
+    dormant = after.entries.all_with_key(it => it.dormant, address)
     dormant.from((customer, oldest)).before((customer, day)).limit(1).keys().is_empty()
   })
 }
 
 // No removal that's been reported cancels a full member's evidence, or reduces it to a view.
 pub fn evidence_outlasts_removals(before: State, after: State) -> Bool {
-  after.entries.all_changes(before.entries, ((customer, day, person), _, now) => {
+  after.entries.all_changes(before.entries, ((customer, day, address), _, now) => {
     entry = now else return true
-    if not after.last_removed.has((customer, person)) { return true }
+    if not after.last_removed.has((customer, address)) { return true }
     earlier = entry.standing.evidence.filter(it => time.date(it.at) < day)
     oldest = earlier.map(it => time.date(it.at)).min() else return true
-    since = after.removals.all().from((customer, person, oldest)).through((customer, person, day))
+    since = after.removals.all().from((customer, address, oldest)).through((customer, address, day))
     not since.values().any(removal => earlier.any(it => {
       time.date(it.at) <= time.date(removal.at)
         and (removal.workspace else it.workspace) == it.workspace
@@ -312,9 +312,9 @@ pub fn lines_match_entries(before: State, after: State) -> Bool {
   var unmatched = Map<(Text, time.Date, Text), Line>()
   all_under_contract = after.entries.all_changes(
     before.entries,
-    ((customer, day, person), was, now) => {
+    ((customer, day, address), was, now) => {
       (starts, _) = after.contract_on(customer, day) else return false
-      key = (customer, quarter_of(starts, day).first_day, person)
+      key = (customer, quarter_of(starts, day).first_day, address)
       add_change(edit unmatched, key, was.map(days_of_entry), now.map(days_of_entry))
     },
   )

@@ -8,7 +8,9 @@ import ./history { standing_of }
 import ./notices { Notice }
 import ./settlement { settle }
 import ./standing { Policy }
-import ./state { Contract, DayRecord, Entry, Line, Person, State, Statement, Warning, database }
+import ./state {
+  Contract, DayRecord, Entry, Line, Person, PersonKey, State, Statement, Warning, database,
+}
 import ./terms { Period, Terms, contract_year, quarter_of }
 import ./windows { begin_day }
 
@@ -57,13 +59,13 @@ pub fn step(
   var record = state.days.get((customer, day)) else begin_day(state, customer, day, contract.terms)
 
   people = next_people(state, customer, contract, record.policy, batch)
-  for (key, person) in people {
-    standing = standing_of(state, key, person, record.policy, day) else continue
+  for (whose, person) in people {
+    standing = standing_of(state, whose, person, record.policy, day) else continue
     is_extra = record.count.add(standing.class)
     entry = Entry { standing, is_extra }
-    state.entries.insert((customer, day, key.1), entry)
+    state.entries.insert((customer, day, whose.1), entry)
 
-    line_key = (customer, quarter.first_day, key.1)
+    line_key = (customer, quarter.first_day, whose.1)
     state.lines.put(line_key, with_day(state.lines.get(line_key) else Line {}, entry))
   }
 
@@ -82,11 +84,11 @@ fn next_people(
   contract: Contract,
   policy: Policy,
   batch: Int,
-) -> List<((Text, Text), Person)> {
+) -> List<(PersonKey, Person)> {
   waiting =
     state.people.all_by(it => it.number).under(customer).from((customer, contract.next_person))
 
-  var people = List<((Text, Text), Person)>(), rows = 0
+  var people = List<(PersonKey, Person)>(), rows = 0
   for row in waiting.limit(batch) {
     people.push((row.key(), row.value()))
     rows += history.rows_to_class(state, row.key(), policy, contract.open_day)

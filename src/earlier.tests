@@ -65,11 +65,11 @@ fn save(reported: Reported) {
       state.customers.insert("acme", Customer { name: "Acme" })
       for number, person in reported.active {
         state.people.insert(("acme", person), Person { number, first_day: time.date(at) })
-        state.activity.insert(activity_key("acme", person, edited), edited)
+        state.activity.insert(activity_key(("acme", person), edited), edited)
       }
 
       for person in reported.removed {
-        state.removals.insert(removal_key("acme", person, removal), removal)
+        state.removals.insert(removal_key(("acme", person), removal), removal)
         state.last_removed.insert(("acme", person), time.date(removal.at))
       }
     })

@@ -11,7 +11,7 @@ pub fn is_address(text: Str) -> Bool {
   text.size <= 320 and not local.is_empty() and domain is some(name) and not name.is_empty()
 }
 
-// Evens out case, accents and the spaces at either end. `identity.person_for` says whose address it
+// Evens out case, accents and the spaces at either end. `identity.key_for` says whose address it
 // is. Don't send mail to the result, since it may be someone else's address: ß becomes ss, for one.
 pub fn normalize(address: Str) -> Text { unicode.name_key(address) }
 

@@ -9,13 +9,14 @@ import ./standing {
   counts_in_full, day_of, has_edit_of, is_cancelled, is_recent, is_since, projects_edited,
 }
 import ./state {
-  ActivityKey, ActivityKind, Person, RemovalKey, State, activity_key, kind_of, removal_key,
+  ActivityKey, ActivityKind, Person, PersonKey, RemovalKey, State, activity_key, kind_of,
+  removal_key,
 }
 
-// Returns none for a day before the person's first activity. `key` is their key in `people`.
+// Returns none for a day before the person's first activity.
 pub fn standing_of(
   state: State,
-  key: (Text, Text),
+  whose: PersonKey,
   person: Person,
   policy: Policy,
   day: time.Date,
@@ -25,13 +26,12 @@ pub fn standing_of(
   // Only a few rows are read, but the class is the one that all of their activity and removals
   // would give, in the part of the window that follows the last day to list them as dormant.
   claim every dormant_on: time.Date? {
-    if was_last_dormant_on(key, policy, day, dormant_on)
+    if was_last_dormant_on(whose, policy, day, dormant_on)
         and result is some(found)
         and policy.after_dormancy(dormant_on, day) returns own {
       every everything: List<Activity> {
         every reported: List<Removal> {
-          if is_readable(state, key.0, key.1, day, everything)
-              and has_removals(state, key.0, key.1, reported) {
+          if is_readable(state, whose, day, everything) and has_removals(state, whose, reported) {
             found.class == class_of(own, day, everything, reported)
           }
         }
@@ -41,61 +41,56 @@ pub fn standing_of(
 
   // Nobody is billed on what they did before they were dormant,
   claim every dormant_on: time.Date? {
-    if was_last_dormant_on(key, policy, day, dormant_on) and result is some(found) {
+    if was_last_dormant_on(whose, policy, day, dormant_on) and result is some(found) {
       every shown in found.evidence { is_since(dormant_on, shown) }
     }
   }
 
   // or on what any removal has cancelled or reduced.
   claim every reported: List<Removal> {
-    if result is some(found)
-        and is_in_order(key.0, key.1, day)
-        and has_removals(state, key.0, key.1, reported) {
+    if result is some(found) and is_in_order(whose, day) and has_removals(state, whose, reported) {
       every shown in found.evidence { counts_in_full(policy, day, reported, shown) }
     }
   }
 
   if day < person.first_day { return none }
-  (customer, address) = key
-
-  removals = removals_in_window(state, customer, address, policy, day)
+  removals = removals_in_window(state, whose, policy, day)
 
   // Nearly everyone is either dormant anyway, or wasn't on any day in the window.
-  usual = standing_since(state, customer, address, policy, day, removals, none)
+  usual = standing_since(state, whose, policy, day, removals, none)
   if usual.class is :dormant { return usual }
-  dormant_on = last_dormant_day(state, customer, address, policy, day) else return usual
-  standing_since(state, customer, address, policy, day, removals, dormant_on)
+  dormant_on = last_dormant_day(state, whose, policy, day) else return usual
+  standing_since(state, whose, policy, day, removals, dormant_on)
 }
 
 // A removal from before the window, or after the day, has no bearing on it.
 fn removals_in_window(
   state: State,
-  customer: Str,
-  person: Str,
+  whose: PersonKey,
   policy: Policy,
   day: time.Date,
 ) -> List<Removal> {
   claim every reported: List<Removal> {
-    if is_in_order(customer, person, day) and has_removals(state, customer, person, reported) {
+    if is_in_order(whose, day) and has_removals(state, whose, reported) {
       have_same_effect(result, reported, policy, day)
     }
   }
 
   since = time.date(policy.window(day).from)
-  found = if state.last_removed.get((customer, person)) is some(last) and since <= last {
-    state.removals.all().from((customer, person, since)).through((customer, person, day)).to_list()
+  found = if state.last_removed.get(whose) is some(last) and since <= last {
+    state.removals.all().from((whose.0, whose.1, since)).through((whose.0, whose.1, day)).to_list()
   } else {
     []
   }
 
   removals = found.map(row => row.1)
   prove every reported: List<Removal> {
-    if is_in_order(customer, person, day) and has_removals(state, customer, person, reported) {
+    if is_in_order(whose, day) and has_removals(state, whose, reported) {
       have_same_effect(removals, reported, policy, day)
     }
   } by {
-    prove has_dates_in_order(customer, person, since, day)
-    window_has_every_effect(state, customer, person, policy, day, found, reported)
+    prove has_dates_in_order(whose, since, day)
+    window_has_every_effect(state, whose, policy, day, found, reported)
   }
 
   removals
@@ -103,23 +98,17 @@ fn removals_in_window(
 
 // Returns the latest earlier day in the window to list the person as dormant, under any contract.
 // That day may still be closing, but its entries are already final.
-fn last_dormant_day(
-  state: State,
-  customer: Str,
-  person: Str,
-  policy: Policy,
-  day: time.Date,
-) -> time.Date? {
+fn last_dormant_day(state: State, whose: PersonKey, policy: Policy, day: time.Date) -> time.Date? {
   since = time.date(policy.window(day).from)
-  listed = state.entries.all_with_key(it => it.dormant, person).from((customer, since))
+  (customer, address) = whose
+  listed = state.entries.all_with_key(it => it.dormant, address).from((customer, since))
   (_, was, _) = try listed.before((customer, day)).reversed().limit(1).keys().first()
   was
 }
 
 fn standing_since(
   state: State,
-  customer: Str,
-  person: Str,
+  whose: PersonKey,
   policy: Policy,
   day: time.Date,
   removals: [Removal],
@@ -128,7 +117,7 @@ fn standing_since(
   claim if policy.after_dormancy(dormant_on, day) returns own {
     every everything: List<Activity> {
       every reported: List<Removal> {
-        if is_readable(state, customer, person, day, everything)
+        if is_readable(state, whose, day, everything)
             and have_same_effect(removals, reported, policy, day) {
           result.class == class_of(own, day, everything, reported)
         }
@@ -151,13 +140,13 @@ fn standing_since(
     same_effect_same_class(policy, own, day, everything, removals, reported)
   }
 
-  classify(own, day, relevant_activity(state, customer, person, own, day, removals), removals)
+  classify(own, day, relevant_activity(state, whose, own, day, removals), removals)
 }
 
 // Returns roughly the most rows that are read to class this person. Each workspace that they've
 // left may have some to pass over on every day.
-pub fn rows_to_class(state: State, key: (Text, Text), policy: Policy, day: time.Date) -> Int {
-  removals = removals_in_window(state, key.0, key.1, policy, day)
+pub fn rows_to_class(state: State, whose: PersonKey, policy: Policy, day: time.Date) -> Int {
+  removals = removals_in_window(state, whose, policy, day)
   workspaces = Set.of(removals.filter_map(it => it.workspace)).size
   enough_edits(policy) + removals.size + workspaces * policy.dormant_after_days * rows_between_skips
 }
@@ -172,22 +161,21 @@ fn enough_edits(policy: Policy) -> Int {
 // read depends on the policy and their removals, and not on how busy they were.
 fn relevant_activity(
   state: State,
-  customer: Str,
-  person: Str,
+  whose: PersonKey,
   policy: Policy,
   day: time.Date,
   removals: [Removal],
 ) -> List<Activity> {
   claim every everything: List<Activity> {
-    if is_readable(state, customer, person, day, everything) {
+    if is_readable(state, whose, day, everything) {
       class_of(policy, day, result, removals) == class_of(policy, day, everything, removals)
     }
   }
 
   // Any activity of an earlier kind here makes the later kinds irrelevant.
-  as_member = latest_of_kind(state, customer, person, policy, day, :as_member, removals, limit: 1)
+  as_member = latest_of_kind(state, whose, policy, day, :as_member, removals, limit: 1)
   prove every everything: List<Activity> {
-    if is_readable(state, customer, person, day, everything) and not as_member.is_empty() {
+    if is_readable(state, whose, day, everything) and not as_member.is_empty() {
       everything.has(as_member[0])
         and as_member[0].role is :member
         and counts_in_full(policy, day, removals, as_member[0])
@@ -198,9 +186,9 @@ fn relevant_activity(
 
   removed = cancelling(removals)
   enough = enough_edits(policy)
-  edits = latest_of_kind(state, customer, person, policy, day, :guest_edit, removed, enough)
+  edits = latest_of_kind(state, whose, policy, day, :guest_edit, removed, enough)
   prove every everything: List<Activity> {
-    if is_readable(state, customer, person, day, everything) {
+    if is_readable(state, whose, day, everything) {
       (projects_edited(edits.filter(it => counts_in_full(policy, day, removals, it)))
           > policy.free_guest_projects)
         == (projects_edited(everything.filter(it => counts_in_full(policy, day, removals, it)))
@@ -212,9 +200,9 @@ fn relevant_activity(
 
   if not edits.is_empty() { return edits }
 
-  views = latest_of_kind(state, customer, person, policy, day, :guest_view, removed, limit: 1)
+  views = latest_of_kind(state, whose, policy, day, :guest_view, removed, limit: 1)
   prove every everything: List<Activity> {
-    if is_readable(state, customer, person, day, everything) {
+    if is_readable(state, whose, day, everything) {
       projects_edited(views.filter(it => counts_in_full(policy, day, removals, it))) == 0
     }
   } by {
@@ -226,9 +214,9 @@ fn relevant_activity(
   if not views.is_empty() or removals.all(it => it.change is :removed) { return views }
 
   // What they did before they were made a guest still keeps them from being dormant.
-  reduced = latest_of_kind(state, customer, person, policy, day, :as_member, removed, limit: 1)
+  reduced = latest_of_kind(state, whose, policy, day, :as_member, removed, limit: 1)
   prove every everything: List<Activity> {
-    if is_readable(state, customer, person, day, everything) {
+    if is_readable(state, whose, day, everything) {
       reduced.filter(it => counts_in_full(policy, day, removals, it)).is_empty()
     }
   }
@@ -239,8 +227,7 @@ fn relevant_activity(
 // Leaves out the activity that any of `removals` applies to.
 fn latest_of_kind(
   state: State,
-  customer: Str,
-  person: Str,
+  whose: PersonKey,
   policy: Policy,
   day: time.Date,
   kind: ActivityKind,
@@ -249,19 +236,19 @@ fn latest_of_kind(
 ) -> List<Activity> {
   require 1 <= limit <= 100_000
   claim every everything: List<Activity> {
-    if is_readable(state, customer, person, day, everything) {
+    if is_readable(state, whose, day, everything) {
       is_sample(result, everything, policy, day, kind, removals, limit)
     }
   }
 
-  rows = latest_rows(state, customer, person, policy, day, kind, removals, limit)
+  rows = latest_rows(state, whose, policy, day, kind, removals, limit)
   found = rows.map(row => row.1)
   prove every everything: List<Activity> {
-    if is_readable(state, customer, person, day, everything) {
+    if is_readable(state, whose, day, everything) {
       is_sample(found, everything, policy, day, kind, removals, limit)
     }
   } by {
-    rows_are_a_sample(state, customer, person, policy, day, kind, removals, limit, rows, everything)
+    rows_are_a_sample(state, whose, policy, day, kind, removals, limit, rows, everything)
   }
 
   found
@@ -269,8 +256,7 @@ fn latest_of_kind(
 
 fn latest_rows(
   state: State,
-  customer: Str,
-  person: Str,
+  whose: PersonKey,
   policy: Policy,
   day: time.Date,
   kind: ActivityKind,
@@ -278,8 +264,8 @@ fn latest_rows(
   limit: Int,
 ) -> List<(ActivityKey, Activity)> {
   require 1 <= limit <= 100_000
-  spec sought = Sought { customer, person, policy, day, kind, removals }
-  spec is_sound = is_in_order(customer, person, day) and is_under_own_keys(state, customer, person)
+  spec sought = Sought { whose, policy, day, kind, removals }
+  spec is_sound = is_in_order(whose, day) and is_under_own_keys(state, whose)
   claim if is_sound { are_sought(state, sought, result) }
   claim if is_sound and result.size < limit { misses_only(state, sought, result, _ => false) }
 
@@ -297,7 +283,7 @@ fn latest_rows(
     }
 
     var passed = 0
-    for row in latest_first(state, customer, person, policy, day, kind, resume.take()) {
+    for row in latest_first(state, whose, policy, day, kind, resume.take()) {
       invariant found.size < limit and resume is none
       invariant if is_sound { are_sought(state, sought, found) }
       invariant if is_sound {
@@ -366,16 +352,15 @@ fn latest_rows(
 // Walks the person's rows of this kind in the window, or just those before the key `resume`.
 fn latest_first(
   state: State,
-  customer: Str,
-  person: Str,
+  whose: PersonKey,
   policy: Policy,
   day: time.Date,
   kind: ActivityKind,
   resume: ActivityKey?,
 ) -> store.Iter<ActivityKey, Activity, store.OnDisk> {
   state.activity.all()
-    .from((customer, person, kind.name, time.date(policy.window(day).from)))
-    .through((customer, person, kind.name, day))
+    .from((whose.0, whose.1, kind.name, time.date(policy.window(day).from)))
+    .through((whose.0, whose.1, kind.name, day))
     .before(resume)
     .reversed()
 }
@@ -388,15 +373,13 @@ const rows_between_skips = 16
 fn start_of_workspace(key: ActivityKey) -> ActivityKey { (key.0, key.1, key.2, key.3, key.4, "") }
 
 // Returns the workspaces where the person's activity counts as a member's on `day`, in byte order.
-pub fn member_of(state: State, key: (Text, Text), policy: Policy, day: time.Date) -> List<Text> {
-  (customer, person) = key
-  own = policy.after_dormancy(last_dormant_day(state, customer, person, policy, day), day)
-  cutoff = Cutoff(removals_in_window(state, customer, person, own, day), day)
+pub fn member_of(state: State, whose: PersonKey, policy: Policy, day: time.Date) -> List<Text> {
+  own = policy.after_dormancy(last_dormant_day(state, whose, policy, day), day)
+  cutoff = Cutoff(removals_in_window(state, whose, own, day), day)
   var found = Set<Text>(), resume: ActivityKey? = none
   loop {
-    rows = latest_first(state, customer, person, own, day, :as_member, resume)
-      .limit(rows_between_skips)
-      .to_list()
+    rows =
+      latest_first(state, whose, own, day, :as_member, resume).limit(rows_between_skips).to_list()
 
     for (_, activity) in rows {
       if not cutoff.applies_to(activity) { found.add(activity.workspace) }

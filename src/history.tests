@@ -7,6 +7,8 @@ data Done { hour: Hour, workspace: Bool, project: Few, role: Role, action: Actio
 data Departure { hour: Hour, workspace: Bool?, change: Change }
 
 const first_day = time.Date { year: 2027, month: 3, day: 1 }
+const ann: PersonKey = ("acme", "ann@example.com")
+const near_misses: List<PersonKey> = [("acm", "ann@example.com"), ("acme", "ann@example.co")]
 
 // One name begins with the other, which tries the order of the keys.
 fn workspace_name(is_first: Bool) -> Label {
@@ -42,14 +44,14 @@ test "what's stored and read back classes a person as all of their activity woul
 
   policy = Policy { dormant_after_days: days + 1, free_guest_projects: free_projects }
   for day in first_day.through(time.Date { ..first_day, day: 11 }) {
-    recent = removals_in_window(state, "acme", "ann@example.com", policy, day)
-    found = relevant_activity(state, "acme", "ann@example.com", policy, day, recent)
+    recent = removals_in_window(state, ann, policy, day)
+    found = relevant_activity(state, ann, policy, day, recent)
     expect classify(policy, day, found, recent).class
       == classify(policy, day, everything, removals).class
 
-    for (customer, person) in [("acm", "ann@example.com"), ("acme", "ann@example.co")] {
-      expect relevant_activity(state, customer, person, policy, day, []).is_empty()
-      expect removals_in_window(state, customer, person, policy, day).is_empty()
+    for other in near_misses {
+      expect relevant_activity(state, other, policy, day, []).is_empty()
+      expect removals_in_window(state, other, policy, day).is_empty()
     }
   }
 }
@@ -72,7 +74,7 @@ test "daily edits of the free projects don't hide an older edit of one more" {
 
   (policy, day) =
     (Policy { dormant_after_days: 30, free_guest_projects: 2 }, time.Date { ..first_day, day: 30 })
-  found = relevant_activity(state, "acme", "ann@example.com", policy, day, [])
+  found = relevant_activity(state, ann, policy, day, [])
   expect classify(policy, day, found, []).class is :full_member
 }
 
@@ -93,8 +95,7 @@ test "a busy workspace that's been left hides none of its neighbors' rows" {
   removals = [Departure { hour: 48, workspace: false, change: :removed }.removal()]
   policy = Policy { dormant_after_days: 30, free_guest_projects: 2 }
   (day, kind) = (time.Date { ..first_day, day: 4 }, kind_of(role, :edit))
-  expect latest_of_kind(state, "acme", "ann@example.com", policy, day, kind, removals, limit: 10)
-    == kept.reversed()
+  expect latest_of_kind(state, ann, policy, day, kind, removals, limit: 10) == kept.reversed()
 }
 
 const awkward_texts: List<Text> = ["", "w", "w\u{0}", "é"]

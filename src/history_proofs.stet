@@ -5,60 +5,59 @@ part of history
 // order and with any repeats.
 spec fn is_readable(
   state: State,
-  customer: Str,
-  person: Str,
+  whose: PersonKey,
   day: time.Date,
   everything: [Activity],
 ) -> Bool {
   opaque
-  is_in_order(customer, person, day) and is_stored(state, customer, person, everything)
+  is_in_order(whose, day) and is_stored(state, whose, everything)
 }
 
 // Which day last listed them as dormant is taken as given: it's whatever `last_dormant_day` answers
 // for this person and window. Where that isn't asked, this is true of any earlier day.
 spec fn was_last_dormant_on(
-  key: (Text, Text),
+  whose: PersonKey,
   policy: Policy,
   day: time.Date,
   dormant_on: time.Date?,
 ) -> Bool {
   not (dormant_on is some(was) and was >= day)
-    and every last_dormant_day(_, customer, person, asked_policy, asked_day) returned found {
-      if customer == key.0 and person == key.1 and asked_policy == policy and asked_day == day {
+    and every last_dormant_day(_, asked_whose, asked_policy, asked_day) returned found {
+      if asked_whose == whose and asked_policy == policy and asked_day == day {
         found == dormant_on
       }
     }
 }
 
-spec fn is_under_own_keys(state: State, customer: Str, person: Str) -> Bool {
+spec fn is_under_own_keys(state: State, whose: PersonKey) -> Bool {
   every key: ActivityKey {
-    if key.0 == customer and key.1 == person and state.activity.row(key) is some(it) {
-      key == activity_key(customer, person, it)
+    if (key.0, key.1) == whose and state.activity.row(key) is some(it) {
+      key == activity_key(whose, it)
     }
   }
 }
 
 // The store sorts keys by their parts, but the prover doesn't know that a walk's limits do.
 // history.tests tries it.
-spec fn is_in_order(customer: Str, person: Str, day: time.Date) -> Bool {
+spec fn is_in_order(whose: PersonKey, day: time.Date) -> Bool {
   opaque
   2000 <= day.year <= 3000
-    and (every since: time.Date { has_dates_in_order(customer, person, since, day) })
+    and (every since: time.Date { has_dates_in_order(whose, since, day) })
     and every end: ActivityKey {
       every key: ActivityKey { follows(end, key) == (key < end) }
     }
 }
 
-spec fn has_dates_in_order(customer: Str, person: Str, since: time.Date, day: time.Date) -> Bool {
+spec fn has_dates_in_order(whose: PersonKey, since: time.Date, day: time.Date) -> Bool {
   (every kind: ActivityKind {
     every key: ActivityKey {
-      is_between((customer, person, kind.name, since), (customer, person, kind.name, day), key)
-        == (key.0 == customer and key.1 == person and key.2 == kind.name and since <= key.3 <= day)
+      is_between((whose.0, whose.1, kind.name, since), (whose.0, whose.1, kind.name, day), key)
+        == ((key.0, key.1) == whose and key.2 == kind.name and since <= key.3 <= day)
     }
   })
     and every key: RemovalKey {
-      is_removal_between((customer, person, since), (customer, person, day), key)
-        == (key.0 == customer and key.1 == person and since <= key.2 <= day)
+      is_removal_between((whose.0, whose.1, since), (whose.0, whose.1, day), key)
+        == ((key.0, key.1) == whose and since <= key.2 <= day)
     }
 }
 
@@ -87,8 +86,7 @@ spec fn is_before(key: ActivityKey, resume: ActivityKey?) -> Bool {
 
 // Which of a person's rows a walk is looking for.
 spec data Sought {
-  customer: Text,
-  person: Text,
+  whose: PersonKey,
   policy: Policy,
   day: time.Date,
   kind: ActivityKind,
@@ -96,8 +94,7 @@ spec data Sought {
 }
 
 spec fn is_in_window(sought: Sought, key: ActivityKey) -> Bool {
-  key.0 == sought.customer
-    and key.1 == sought.person
+  (key.0, key.1) == sought.whose
     and key.2 == sought.kind.name
     and time.date(sought.policy.window(sought.day).from) <= key.3 <= sought.day
 }
@@ -128,8 +125,7 @@ spec fn misses_only(
 }
 
 proof fn keys_go_by_day(state: State, sought: Sought, lower: ActivityKey, key: ActivityKey) {
-  require 2000 <= sought.day.year <= 3000
-    and is_under_own_keys(state, sought.customer, sought.person)
+  require 2000 <= sought.day.year <= 3000 and is_under_own_keys(state, sought.whose)
   require lower < key and is_in_window(sought, lower) and is_in_window(sought, key)
   claim if state.activity.row(lower) is some(one) and state.activity.row(key) is some(other) {
     day_of(one.at) <= day_of(other.at)
@@ -145,8 +141,7 @@ proof fn keys_go_by_day(state: State, sought: Sought, lower: ActivityKey, key: A
 // A removal that applies to one row applies to the rest of that day and workspace, which a skip
 // passes.
 proof fn skips_nothing_sought(state: State, sought: Sought, lower: ActivityKey, key: ActivityKey) {
-  require 2000 <= sought.day.year <= 3000
-    and is_under_own_keys(state, sought.customer, sought.person)
+  require 2000 <= sought.day.year <= 3000 and is_under_own_keys(state, sought.whose)
   require lower < key and is_sought(state, sought, lower) and is_in_window(sought, key)
   require state.activity.row(key) is some(it) and any_applies(sought.removals, sought.day, it)
   claim lower < start_of_workspace(key)
@@ -166,20 +161,19 @@ spec fn have_same_effect(one: [Removal], other: [Removal], policy: Policy, day: 
 
 proof fn window_has_every_effect(
   state: State,
-  customer: Str,
-  person: Str,
+  whose: PersonKey,
   policy: Policy,
   day: time.Date,
   rows: [(RemovalKey, Removal)],
   reported: [Removal],
 ) {
-  require 2000 <= day.year <= 3000 and has_removals(state, customer, person, reported)
+  require 2000 <= day.year <= 3000 and has_removals(state, whose, reported)
   require every (key, it) in rows {
-    key.0 == customer and key.1 == person and state.removals.row(key) == some(it)
+    (key.0, key.1) == whose and state.removals.row(key) == some(it)
   }
 
   require every it in reported {
-    key = removal_key(customer, person, it)
+    key = removal_key(whose, it)
     if time.date(policy.window(day).from) <= key.2 <= day
         and state.removals.row(key) is some(kept) {
       rows.has((key, kept))
@@ -196,7 +190,7 @@ proof fn window_has_every_effect(
       }
     }
   } by {
-    key = removal_key(customer, person, it)
+    key = removal_key(whose, it)
     if state.removals.row(key) is some(kept) {
       is_recent_by_date(policy, day, Activity { ..activity, at: kept.at })
     }
@@ -266,8 +260,7 @@ proof fn is_recent_by_date(policy: Policy, day: time.Date, activity: Activity) {
 
 proof fn rows_are_a_sample(
   state: State,
-  customer: Str,
-  person: Str,
+  whose: PersonKey,
   policy: Policy,
   day: time.Date,
   kind: ActivityKind,
@@ -276,18 +269,16 @@ proof fn rows_are_a_sample(
   rows: [(ActivityKey, Activity)],
   everything: [Activity],
 ) {
-  spec sought = Sought { customer, person, policy, day, kind, removals }
+  spec sought = Sought { whose, policy, day, kind, removals }
 
-  require 2000 <= day.year <= 3000 and is_stored(state, customer, person, everything)
+  require 2000 <= day.year <= 3000 and is_stored(state, whose, everything)
   require are_sought(state, sought, rows)
   require rows.size >= limit or misses_only(state, sought, rows, _ => false)
 
   claim is_sample(rows.map(row => row.1), everything, policy, day, kind, removals, limit)
 
   found = rows.map(row => row.1)
-  prove every (key, it) in rows {
-    key == activity_key(customer, person, it) and everything.has(it)
-  }
+  prove every (key, it) in rows { key == activity_key(whose, it) and everything.has(it) }
 
   prove every (key, it) in rows {
     is_recent(policy, day, it) and day_of(it.at) == key.3.day_number()
@@ -300,7 +291,7 @@ proof fn rows_are_a_sample(
       found.any(other => project_of(other) == project_of(it))
     }
   } by {
-    key = activity_key(customer, person, it)
+    key = activity_key(whose, it)
     is_recent_by_date(policy, day, it)
     if state.activity.row(key) is some(kept) {
       is_recent_by_date(policy, day, kept)

@@ -28,7 +28,7 @@ fn list(
 ) -> RemovalList {
   database.read(request, state => {
     viewer = access.viewer(state, caller, customer, :billing)
-    address = identity.person_for(state, viewer.customer, whose.email)
+    (_, address) = identity.key_for(state, viewer.customer, whose.email)
     rows = state.removals.all().under((viewer.customer, address)).reversed()
     page = rows.page<Removal>(paging.cursor, paging.limit, (_, removal) => removal)
     RemovalList { removals: page.items, next: page.next }

@@ -95,6 +95,9 @@ pub data Line {
   dormant_days: Int = 0,
 }
 
+// A customer, and the address under which one of its people is stored.
+pub type PersonKey = (Text, Text)
+
 // `number` counts a customer's people from 0, in the order that they were first reported.
 // `first_day` is the date of their earliest activity.
 pub data Person { number: Int, first_day: time.Date }
@@ -116,20 +119,20 @@ pub table kind_of(role: standing.Role, action: standing.Action) -> ActivityKind 
   :guest  | :view => :guest_view
 }
 
-// A customer, a person, the name of an ActivityKind, a date, a workspace and a project.
+// A customer, an address, the name of an ActivityKind, a date, a workspace and a project.
 pub type ActivityKey = (Text, Text, Text, time.Date, Text, Text)
 
-pub fn activity_key(customer: Str, person: Str, activity: Activity) -> ActivityKey {
+pub fn activity_key(whose: PersonKey, activity: Activity) -> ActivityKey {
   kind = kind_of(activity.role, activity.action)
-  (customer, person, kind.name, time.date(activity.at), activity.workspace, activity.project)
+  (whose.0, whose.1, kind.name, time.date(activity.at), activity.workspace, activity.project)
 }
 
-// A customer, a person, a date, a workspace and the name of a Change. No workspace has an empty
+// A customer, an address, a date, a workspace and the name of a Change. No workspace has an empty
 // name, so that stands for all of them.
 pub type RemovalKey = (Text, Text, time.Date, Text, Text)
 
-pub fn removal_key(customer: Str, person: Str, removal: Removal) -> RemovalKey {
-  (customer, person, time.date(removal.at), removal.workspace else "", removal.change.name)
+pub fn removal_key(whose: PersonKey, removal: Removal) -> RemovalKey {
+  (whose.0, whose.1, time.date(removal.at), removal.workspace else "", removal.change.name)
 }
 
 // The roles that sign-in gives to callers.

@@ -42,12 +42,12 @@ fn an_edit() -> Activity {
 fn with_ann() -> State {
   var state = State {}
   state.people.insert(("a", "ann"), Person { number: 0, first_day: march_1 })
-  state.activity.insert(activity_key("a", "ann", an_edit()), an_edit())
+  state.activity.insert(activity_key(("a", "ann"), an_edit()), an_edit())
   state
 }
 
 test "only the product adds activity, and nobody alters it" {
-  (role, key) = (each(0..=operator_role), activity_key("a", "ann", an_edit()))
+  (role, key) = (each(0..=operator_role), activity_key(("a", "ann"), an_edit()))
   is_added = is_allowed(State {}, role, state => {
     state.people.put(("a", "ann"), Person { number: 0, first_day: march_1 })
     state.activity.put(key, an_edit())
@@ -62,7 +62,7 @@ fn a_removal() -> Removal {
 }
 
 test "only the product adds a removal, and nobody alters it" {
-  (role, key) = (each(0..=operator_role), removal_key("a", "ann", a_removal()))
+  (role, key) = (each(0..=operator_role), removal_key(("a", "ann"), a_removal()))
   is_added = is_allowed(State {}, role, state => {
     _ = recording.record_removal(edit state, "a", "ann@a.example", a_removal())
   })
@@ -81,17 +81,17 @@ test "a removal is kept where it's looked for" {
   var before = State {}
   for address in ["ann", "Ann"] { before.last_removed.insert(("a", address), march_1) }
   for key in [
-    removal_key("a", "Ann", a_removal()),
-    removal_key("a", "ann", Removal { ..a_removal(), workspace: none }),
-    removal_key("a", "ann", Removal { ..a_removal(), change: :made_guest }),
-    removal_key("a", "ann", Removal { ..a_removal(), at: a_removal().at - 1ms }),
+    removal_key(("a", "Ann"), a_removal()),
+    removal_key(("a", "ann"), Removal { ..a_removal(), workspace: none }),
+    removal_key(("a", "ann"), Removal { ..a_removal(), change: :made_guest }),
+    removal_key(("a", "ann"), Removal { ..a_removal(), at: a_removal().at - 1ms }),
   ] {
     expect broken_rule(before, product_role, state => state.removals.put(key, a_removal())) == rule
   }
 
   later = Removal { ..a_removal(), at: march_2.start_of_day() }
   for (address, removal) in [("bo", a_removal()), ("ann", later)] {
-    key = removal_key("a", address, removal)
+    key = removal_key(("a", address), removal)
     expect broken_rule(before, product_role, state => state.removals.put(key, removal)) == rule
   }
 
@@ -146,10 +146,10 @@ test "activity is kept where it's looked for" {
   guests = Activity { ..an_edit(), role: :guest }
   too_soon = Activity { ..an_edit(), at: an_edit().at - 1ms }
   for (key, activity) in [
-    (activity_key("a", "ann", guests), an_edit()),
-    (activity_key("a", "bo", guests), guests),
-    (activity_key("b", "ann", guests), guests),
-    (activity_key("a", "ann", too_soon), too_soon),
+    (activity_key(("a", "ann"), guests), an_edit()),
+    (activity_key(("a", "bo"), guests), guests),
+    (activity_key(("b", "ann"), guests), guests),
+    (activity_key(("a", "ann"), too_soon), too_soon),
   ] {
     expect broken_rule(with_ann(), product_role, state => state.activity.put(key, activity))
       == "activity is kept where it's looked for"
@@ -322,7 +322,7 @@ fn billing_on(
 ) -> Text? {
   var before = with_contract()
   if removed is some((customer, person, removal)) {
-    before.removals.put(removal_key(customer, person, removal), removal)
+    before.removals.put(removal_key((customer, person), removal), removal)
     before.last_removed.put((customer, person), time.date(removal.at))
   }
 
@@ -330,7 +330,7 @@ fn billing_on(
     before.entries.put(key, Entry { standing: Standing { class: :dormant }, is_extra: false })
   }
 
-  for it in evidence { before.activity.put(activity_key("a", "ann", it), it) }
+  for it in evidence { before.activity.put(activity_key(("a", "ann"), it), it) }
   broken_by_job(before, state => {
     close_a_day(edit state)
     _ = state.entries.update(("a", march_1, "ann"), it => { it.standing.evidence = evidence })

@@ -147,7 +147,7 @@ fn trace_person(
   database.read(request, state => {
     viewer = access.viewer(state, caller, customer, :billing)
     period = issued(state, viewer, quarter).quarter
-    address = identity.person_for(state, viewer.customer, person)
+    (_, address) = identity.key_for(state, viewer.customer, person)
     line = error.found(state.lines.get((viewer.customer, quarter, address)))
     days = period.first_day.through(period.last_day).filter_map(day => {
       Entry { standing, is_extra } = try state.entries.get((viewer.customer, day, address))

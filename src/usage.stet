@@ -83,16 +83,16 @@ fn list_people(
     viewer = access.viewer(state, caller, customer, :usage)
     policy = begin_today(state, viewer.customer, today).policy
     rows = state.people.all().under(viewer.customer)
-    page = rows.page(paging.cursor, paging.limit, (key, person) => {
-      found = try standing_of(state, key, person, policy, today)
+    page = rows.page(paging.cursor, paging.limit, (whose, person) => {
+      found = try standing_of(state, whose, person, policy, today)
       workspaces = if found.class is :full_member {
-        member_of(state, key, policy, today)
+        member_of(state, whose, policy, today)
       } else {
         []
       }
 
       PersonView {
-        email: key.1,
+        email: whose.1,
         class: found.class,
         evidence: found.evidence,
         member_of: workspaces,

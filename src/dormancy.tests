@@ -3,6 +3,7 @@ import time
 import server/scenarios { kill, start }
 import ./closing
 import ./history
+import ./membership
 import ./recording
 import ./standing { Action, Activity, Change, Class, Label, Policy, Removal, Role, Standing }
 import ./state { Contract, Entry, State }
@@ -182,7 +183,7 @@ fn expect_standing(
 
   counting = recent.filter_map(it => after_removals(it, removals, day))
   workspaces = Set.of(counting.filter(it => it.role is :member).map(it => "{it.workspace}"))
-  expect history.member_of(state, ("acme", people[person]), terms.policy(), day)
+  expect membership.member_of(state, ("acme", people[person]), terms.policy(), day)
     == workspaces.keys().sorted()
 
   edited = Set.of(counting.filter(it => it.action is :edit).map(it => (it.workspace, it.project)))

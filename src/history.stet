@@ -64,7 +64,7 @@ pub fn standing_of(
 }
 
 // A removal from before the window, or after the day, has no bearing on it.
-fn removals_in_window(
+pub fn removals_in_window(
   state: State,
   whose: PersonKey,
   policy: Policy,
@@ -98,7 +98,12 @@ fn removals_in_window(
 
 // Returns the latest earlier day in the window to list the person as dormant, under any contract.
 // That day may still be closing, but its entries are already final.
-fn last_dormant_day(state: State, whose: PersonKey, policy: Policy, day: time.Date) -> time.Date? {
+pub fn last_dormant_day(
+  state: State,
+  whose: PersonKey,
+  policy: Policy,
+  day: time.Date,
+) -> time.Date? {
   since = time.date(policy.window(day).from)
   (customer, address) = whose
   listed = state.entries.all_with_key(it => it.dormant, address).from((customer, since))
@@ -241,7 +246,7 @@ fn latest_of_kind(
     }
   }
 
-  rows = latest_rows(state, whose, policy, day, kind, removals, limit)
+  rows = latest_rows(state, whose, policy, day, kind, removals, :up_to(limit))
   found = rows.map(row => row.1)
   prove every everything: List<Activity> {
     if is_readable(state, whose, day, everything) {
@@ -254,39 +259,45 @@ fn latest_of_kind(
   found
 }
 
-fn latest_rows(
+// Which of the rows that it finds a walk returns.
+pub type Wanted = up_to(Int) | one_per_workspace
+
+// Returns the person's rows of this kind in the window, latest first, leaving out those that any of
+// `removals` applies to.
+pub fn latest_rows(
   state: State,
   whose: PersonKey,
   policy: Policy,
   day: time.Date,
   kind: ActivityKind,
   removals: [Removal],
-  limit: Int,
+  wanted: Wanted,
 ) -> List<(ActivityKey, Activity)> {
-  require 1 <= limit <= 100_000
   spec sought = Sought { whose, policy, day, kind, removals }
   spec is_sound = is_in_order(whose, day) and is_under_own_keys(state, whose)
+  spec wants_every_row = is_sound and wanted is :up_to(_)
   claim if is_sound { are_sought(state, sought, result) }
-  claim if is_sound and result.size < limit { misses_only(state, sought, result, _ => false) }
+  claim if is_sound and wanted is :up_to(limit) and result.size < limit {
+    misses_only(state, sought, result, _ => false)
+  }
 
   cutoff = Cutoff(removals, day)
-  var found = List<(ActivityKey, Activity)>(), resume: ActivityKey? = none
+  var found = List<(ActivityKey, Activity)>(), workspaces = Set<Text>(), resume: ActivityKey? = none
   loop {
-    invariant found.size < limit
     invariant if is_sound { are_sought(state, sought, found) }
     invariant if is_sound {
       every (key, _) in found { not is_before(key, resume) }
     }
 
-    invariant if is_sound {
+    invariant if wants_every_row {
       misses_only(state, sought, found, key => is_before(key, resume))
     }
 
     var passed = 0
     for row in latest_first(state, whose, policy, day, kind, resume.take()) {
-      invariant found.size < limit and resume is none
+      invariant resume is none
       invariant if is_sound { are_sought(state, sought, found) }
-      invariant if is_sound {
+      invariant if wants_every_row {
         misses_only(state, sought, found, key => _rest.rows_left().has(key))
       }
 
@@ -318,11 +329,12 @@ fn latest_rows(
         return found
       }
 
-      if cutoff.applies_to(activity) {
+      if cutoff.applies_to(activity)
+          or (wanted is :one_per_workspace and not workspaces.add(activity.workspace)) {
         passed += 1
         if passed < rows_between_skips { continue }
         prove every other: ActivityKey {
-          if is_sound and other < key and is_sought(state, sought, other) {
+          if wants_every_row and other < key and is_sought(state, sought, other) {
             other < start_of_workspace(key)
           }
         } by {
@@ -342,7 +354,7 @@ fn latest_rows(
       }
 
       found.push((key, activity))
-      if found.size == limit { return found }
+      if wanted is :up_to(limit) and found.size >= limit { return found }
     }
 
     if resume is none { return found }
@@ -365,27 +377,10 @@ fn latest_first(
     .reversed()
 }
 
-// A skip starts a new walk, which costs about as much as reading this many rows.
+// How many unwanted rows a walk passes over before it skips. A skip starts a new walk, which costs
+// about as much as reading this many.
 const rows_between_skips = 16
 
-// Returns a key that's just before the day's rows for this workspace. A removal treats them all
-// alike, so a walk that has seen one can skip the rest.
+// Returns a key that's just before the day's rows for this workspace. If one of them isn't
+// wanted, nor are the rest, so a walk can skip them.
 fn start_of_workspace(key: ActivityKey) -> ActivityKey { (key.0, key.1, key.2, key.3, key.4, "") }
-
-// Returns the workspaces where the person's activity counts as a member's on `day`, in byte order.
-pub fn member_of(state: State, whose: PersonKey, policy: Policy, day: time.Date) -> List<Text> {
-  own = policy.after_dormancy(last_dormant_day(state, whose, policy, day), day)
-  cutoff = Cutoff(removals_in_window(state, whose, own, day), day)
-  var found = Set<Text>(), resume: ActivityKey? = none
-  loop {
-    rows =
-      latest_first(state, whose, own, day, :as_member, resume).limit(rows_between_skips).to_list()
-
-    for (_, activity) in rows {
-      if not cutoff.applies_to(activity) { found.add(activity.workspace) }
-    }
-
-    if rows.size < rows_between_skips { return found.keys().sorted() }
-    resume = start_of_workspace(rows[rows.size - 1].0)
-  }
-}

@@ -6,7 +6,8 @@ import server/http { Request, SignedIn }
 import server/verbs { Verbs }
 import ./access
 import ./headcount { Level }
-import ./history { member_of, standing_of }
+import ./history { standing_of }
+import ./membership { member_of }
 import ./paging { Paging }
 import ./standing { Activity, Class, Policy, Standing }
 import ./state { DayRecord, State, Warning, database }

@@ -9,12 +9,12 @@ import server/http
 import server/saved_state
 import server/saved_state_disk
 import ./access
+import ./activity
 import ./closing
 import ./contracts
 import ./customers
 import ./notices { Mailer }
 import ./removals
-import ./reports
 import ./state { database, operator_role }
 import ./statements
 import ./usage
@@ -24,7 +24,7 @@ fn add_routes(edit router: http.Router<Text>, mailer: Mailer?) {
 
   customers.add_routes(edit router)
   contracts.add_routes(edit router)
-  reports.add_routes(edit router)
+  activity.add_routes(edit router)
   removals.add_routes(edit router)
   usage.add_routes(edit router)
   statements.add_routes(edit router)

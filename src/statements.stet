@@ -111,8 +111,8 @@ fn download(
 data BillableDay is Json { day: time.Date, is_extra: Bool, evidence: List<Activity> }
 data Trace is Json { person: LineView, days: List<BillableDay> }
 
-// This isn't an `email.Address`, because normalizing one can make it longer than that allows.
-data Whose is http.Query { email: Text }
+// Any text may be asked for. If it's nobody's on the statement, even a blank one, that's a 404.
+data TraceQuery is http.Query { email: Text }
 
 // A query can carry any address. A path can't have a control character or a part such as `/../`.
 fn trace_by_query(
@@ -120,9 +120,9 @@ fn trace_by_query(
   request: Request,
   customer: Str,
   quarter: time.Date,
-  whose: Whose,
+  query: TraceQuery,
 ) -> Trace {
-  trace_person(caller, request, customer, quarter, whose.email)
+  trace_person(caller, request, customer, quarter, query.email)
 }
 
 fn trace_by_path(

@@ -269,3 +269,11 @@ test "asking before a statement is issued doesn't affect its shares" with scenar
     expect_shown_everywhere(finance, statement, [("ann", 795), ("bob", 794), ("cy", 794)])
   })
 }
+
+test "nor does a first request for it that's refused" with scenarios {
+  with_server(() => {
+    finance = settle_2026(edits(["ann", "bob", "cy"], "01-10"), seats: 0, price: 10_000)
+    expect finance.get("{first_quarter}/trace?email=di@example.com").status() == 404
+    expect_shown_everywhere(finance, first_quarter, [("ann", 822), ("bob", 822), ("cy", 821)])
+  })
+}

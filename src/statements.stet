@@ -7,13 +7,14 @@ import time
 import server/http { Request, Response, SignedIn }
 import server/sheets
 import server/verbs { Verbs }
-import ./access { Viewer }
+import ./access
 import ./identity
+import ./issued { Issued, read_issued }
 import ./paging { Paging }
 import ./settlement { Settlement }
 import ./shares { Sharer, Split }
 import ./standing { Activity }
-import ./state { Entry, Line, State, Statement, database }
+import ./state { Entry, Line, Statement, database }
 import ./terms { Period }
 
 pub fn add_routes(edit router: http.Router<Text>) {
@@ -60,10 +61,10 @@ data LineView is Json, csv.Csv {
   share_cents: Int,
 }
 
-fn line_view(person: Str, line: Line, split: Split) -> LineView {
+fn line_view(address: Str, line: Line, split: Split) -> LineView {
   Line { billable_days, extra_days, free_guest_days, dormant_days } = line
-  share_cents = split.share(Sharer { email: person, extra_days })
-  LineView { email: person, billable_days, extra_days, free_guest_days, dormant_days, share_cents }
+  share_cents = split.share(Sharer { email: address, extra_days })
+  LineView { email: address, billable_days, extra_days, free_guest_days, dormant_days, share_cents }
 }
 
 data StatementPage is Json { statement: StatementView, people: List<LineView>, next: Text? }
@@ -75,10 +76,8 @@ fn show(
   quarter: time.Date,
   paging: Paging,
 ) -> StatementPage {
-  split = split_of(caller, request, customer, quarter)
-  database.read(request, state => {
-    viewer = access.viewer(state, caller, customer, :billing)
-    statement = issued(state, viewer, quarter)
+  read_issued(caller, request, customer, quarter, (state, found) => {
+    Issued { viewer, statement, split } = found
     rows = state.lines.all().under((viewer.customer, quarter))
     page = rows.page(paging.cursor, paging.limit, (key, line) => line_view(key.2, line, split))
     StatementPage { statement: view(statement), people: page.items, next: page.next }
@@ -91,11 +90,8 @@ fn download(
   customer: Str,
   quarter: time.Date,
 ) -> Response {
-  split = split_of(caller, request, customer, quarter)
-  database.read(request, state => {
-    viewer = access.viewer(state, caller, customer, :billing)
-    _ = issued(state, viewer, quarter)
-
+  read_issued(caller, request, customer, quarter, (state, found) => {
+    Issued { viewer, split, .. } = found
     var sheet = csv.Writer.for_people(',', [:words])
     sheet.write_header<LineView>()
     for row in state.lines.all().under((viewer.customer, quarter)) {
@@ -141,15 +137,13 @@ fn trace_person(
   request: Request,
   customer: Str,
   quarter: time.Date,
-  person: Str,
+  asked: Str,
 ) -> Trace {
-  split = split_of(caller, request, customer, quarter)
-  database.read(request, state => {
-    viewer = access.viewer(state, caller, customer, :billing)
-    period = issued(state, viewer, quarter).quarter
-    (_, address) = identity.key_for(state, viewer.customer, person)
+  read_issued(caller, request, customer, quarter, (state, found) => {
+    Issued { viewer, statement, split } = found
+    (_, address) = identity.key_for(state, viewer.customer, asked)
     line = error.found(state.lines.get((viewer.customer, quarter, address)))
-    days = period.first_day.through(period.last_day).filter_map(day => {
+    days = quarter.through(statement.quarter.last_day).filter_map(day => {
       Entry { standing, is_extra } = try state.entries.get((viewer.customer, day, address))
       if standing.class is not :full_member { return none }
       BillableDay { day, is_extra, evidence: standing.evidence }
@@ -157,44 +151,4 @@ fn trace_person(
 
     Trace { person: line_view(address, line, split), days }
   })
-}
-
-// The splits of the statements that have been read since the server started, by customer and
-// quarter. An issued statement and its lines never change, so none of these goes out of date.
-type KnownSplits { splits: Map<(Text, time.Date), Split> = Map() }
-
-fn KnownSplits.get(self, customer: Str, quarter: time.Date) -> Split? {
-  @splits.get((customer, quarter))
-}
-
-fn KnownSplits.put(edit self, customer: Str, quarter: time.Date, split: Split) {
-  @splits.put((customer, quarter), split)
-}
-
-locked port Splits = KnownSplits { get, put }
-default Splits = KnownSplits {}
-
-// Two requests may both work a split out, and then they get the same answer.
-fn split_of(caller: SignedIn<Text>, request: Request, customer: Str, quarter: time.Date) -> Split {
-  known = Splits.get(customer, quarter)
-  split = database.read(request, state => {
-    viewer = access.viewer(state, caller, customer, :billing)
-    known else read_split(state, viewer, quarter)
-  })
-
-  if known is none { Splits.put(customer, quarter, split) }
-  split
-}
-
-// Reads all of the statement's lines, since who gets a leftover cent depends on everyone.
-fn read_split(state: State, viewer: Viewer, quarter: time.Date) -> Split {
-  totals = issued(state, viewer, quarter).totals
-  rows = state.lines.all().under((viewer.customer, quarter))
-  people = rows.map(row => Sharer { email: row.key().2, extra_days: row.value().extra_days })
-  shares.split_among(people, totals)
-}
-
-// A quarter that's still running has lines but no statement, and gets 404.
-fn issued(state: State, viewer: Viewer, quarter: time.Date) -> Statement {
-  error.found(state.statements.get((viewer.customer, quarter)))
 }

@@ -1,12 +1,57 @@
 # Paying for Active Members
 
-An HTTP service that works out which workspace members are billable each day, and settles the
-difference against an annual contract every quarter.
+This is an HTTP service for a vendor whose business customers prepay for a number of users, and don't
+want to pay for people who have gone quiet. The vendor's product reports who viewed or edited which
+projects. The service works out who is billable each day, and settles the difference against an annual
+contract every quarter. A customer's administrators are warned as they near their number, and its
+finance staff get statements that trace each charge to a person and to what they did.
+
+## A first statement
+Run this in a shell from the project's top. It needs `stet`, curl 7.82 or later, and port 8080, and the
+first build takes a few minutes. It starts a server on scratch data, adds a customer, and reports that
+Ann made one edit on 30 March 2026. Then it adds a contract for 2026 with no prepaid seats, at $365 a
+seat, reads the first quarter's statement, and stops the server.
+
+    stet build
+    export OPERATOR_TOKENS=olga:an-operator-secret PRODUCT_TOKENS=app:the-product-secret
+    DATA=$(mktemp -d) tmp/main >tmp/example.log 2>&1 &
+    server=$!
+    sleep 2
+
+    api() { token=$1 route=$2; shift 2; curl -s "127.0.0.1:8080$route" -H "Authorization: Bearer $token" "$@"; echo; }
+    api an-operator-secret /customers --json '{"id":"acme","name":"Acme"}'
+    api the-product-secret /customers/acme/activity --json '{"events":[{"email":"ann@acme.example",
+      "workspace":"design","project":"logo","role":"member","action":"edit","at":"2026-03-30T09:30:00Z"}]}'
+    api an-operator-secret '/customers/acme/contracts/2026-01-01?backdate=true' -X PUT \
+      --json '{"seats":0,"seat_price_cents":36500,"currency":"USD"}'
+    sleep 5
+    api an-operator-secret /customers/acme/statements/2026-01-01/people.csv
+    api an-operator-secret '/customers/acme/statements/2026-01-01/trace?email=ann@acme.example'
+    kill $server
+
+After the build's own messages, it prints the customer, a receipt, the contract, the statement as a
+sheet, and the trace of Ann's charge, which is one line but is wrapped here:
+
+    {"id":"acme","name":"Acme"}
+    {"recorded":1,"already_known":0}
+    {"first_day":"2026-01-01","last_day":"2026-12-31","terms":{"seats":0,"seat_price_cents":36500,"currency":"USD","dormant_after_days":30,"free_guest_projects":2,"warn_at_percent":90}}
+    email,billable_days,extra_days,free_guest_days,dormant_days,share_cents
+    "ann@acme.example","2","2","0","0","200"
+
+    {"person":{"email":"ann@acme.example","billable_days":2,"extra_days":2,"free_guest_days":0,"dormant_days":0,"share_cents":200},"days":[
+      {"day":"2026-03-30","is_extra":true,"evidence":[{"at":"2026-03-30T09:30:00.000Z","workspace":"design","project":"logo","role":"member","action":"edit"}]},
+      {"day":"2026-03-31","is_extra":true,"evidence":[{"at":"2026-03-30T09:30:00.000Z","workspace":"design","project":"logo","role":"member","action":"edit"}]}]}
+
+Ann's edit makes her billable for 30 days. Two of them are in this quarter, and each costs $1.
+
+With real data, **report the history, removals included, before you add a contract that has already
+started,** because its past days close at once, and for good. That's why it needs `?backdate=true`. Add
+such contracts oldest first. To let someone at the customer read its data and get its mail, issue them a
+key with `POST /customers/acme/keys` and a body such as `{"email":"fay@acme.example","role":"finance"}`.
 
 ## How it bills
-A person is an email address, across all of a customer's workspaces. Invisible characters (those that
-Unicode calls default-ignorable) are no part of it, in activity, removals or a lookup. Each day (in UTC)
-they're classed by their activity in the 30 days that end with it:
+A person is an email address, across all of a customer's workspaces. Each day (in UTC) they're classed
+by their activity in the 30 days that end with it:
 
 | Class | Who |
 |-|-|
@@ -18,6 +63,17 @@ A day closes at 06:00 UTC the next morning, and is then final. Its prepaid seats
 members who were first reported earliest, and each of the others has an *extra day*. Administrators
 are warned when a closed day gets `near` the contracted number (90%), and when it goes `over`.
 
+A statement is issued when a quarter's last day closes. Prepaid days that weren't used, in that
+quarter or an earlier one of the contract, cancel extra days. Each extra day that remains costs the
+seat's annual price divided by the days in the contract's year, and the total is rounded down.
+
+Each person on a statement has a `share_cents`. It's the amount due, times their extra days, divided by
+the statement's extra days and rounded down, so credit is spread in proportion. The cents that are left
+over go one each to the people who have an extra day, in the order that the statement lists them,
+starting with the first. So the shares add up to the amount due, and someone with no extra days has a
+share of 0. If nothing is due, so does everyone.
+
+### Late reports and removals
 Once a closed day has listed someone as dormant, their activity from that day or before counts on no
 later day, under any contract. If it's reported late, it's still recorded, and counts on any earlier
 days that aren't closed yet.
@@ -29,62 +85,34 @@ If they were `made_guest`, what they did as a member counts only as a guest's vi
 counts as usual, so someone who comes back needs no other report. A removal can't be undone. If it's
 reported late, it changes only the days that haven't counted that person yet, and nothing is refunded.
 
-A statement is issued when a quarter's last day closes. Prepaid days that weren't used, in that
-quarter or an earlier one of the contract, cancel extra days. Each extra day that remains costs the
-seat's annual price divided by the days in the contract's year, and the total is rounded down.
-
-Each person on a statement has a `share_cents`. It's the amount due, times their extra days, divided by
-the statement's extra days and rounded down, so credit is spread in proportion. The cents that are left
-over go one each to the people who have an extra day, in the order that the statement lists them,
-starting with the first. So the shares add up to the amount due, and someone with no extra days has a
-share of 0. If nothing is due, so does everyone.
-
+### Mail
 Warnings are mailed to administrators, and statements to finance staff. Mail that can't be sent is tried
 again for as long as it takes, and goes within an hour of the relay's return if its reader still has a
-key. Mail that the relay refuses for good is logged and dropped. Earlier releases gave mail up after
-three days, and that mail isn't sent now.
+key. If the relay refuses the address or the message, that's for good, and the mail is logged and dropped.
 
 When several of a contract's days are due to close at once, as after backdating or an outage, only the
 latest of their warnings is mailed, once they've all closed. Every warning is still listed, and every
 statement is still mailed.
 
-There are four limits to know of:
+### Limits to know of
 - Addresses are compared without case, as Unicode has it, so `strauß@` and `strauss@` are one person,
-  who's listed as the second.
-- A spelling with an invisible character stays its own person at a customer where an earlier release
-  stored activity or a removal for it. Reports and lookups with that spelling still reach them, and
-  nobody is merged. So someone who was stored under two spellings is billed twice while both are active.
-- Days don't wait for the product after an outage, so people who arrived or returned meanwhile are
-  free for the days that close without their activity. If those days list them as dormant, that
-  activity never counts. The vendor bears that loss.
+  who's listed as the second. Invisible characters (those that Unicode calls default-ignorable) are no
+  part of an address, in activity, removals or a lookup. "Earlier releases" has the one exception.
+- Days don't wait for the product after an outage, and close as soon as the server is back. So people
+  who arrived or returned meanwhile are free for the days that close without their activity. If those
+  days list them as dormant, that activity never counts. The vendor bears that loss.
 - A customer who removes and restores people every day pays only for the days they work, and a removed
   guest's projects in that workspace start afresh. The vendor bears that too.
 
-## Running it
-    stet build
-    export OPERATOR_TOKENS=olga:an-operator-secret PRODUCT_TOKENS=app:the-product-secret
-    tmp/main
+## Settings
+`stet build` writes the server to `tmp/main`, which runs until it's stopped. It reads these from its
+environment.
 
 | Setting | |
 |-|-|
 | `OPERATOR_TOKENS`, `PRODUCT_TOKENS` | The vendor's staff, and the product. Each is `name:token` pairs with commas between. The server won't start if a name or a token is in both |
 | `HOST`, `PORT`, `DATA` | 127.0.0.1, 8080 and the folder data/, by default |
 | `SMTP`, `MAIL_FROM`, `SMTP_LOGIN` | A relay's `host:port` (or `log`), the sender, and `user:password@host` if it needs one. **The relay must offer TLS, or no mail goes:** from the start on port 465, and by STARTTLS on any other. Without `SMTP`, warnings and statements are only in the API |
-
-This bills a year that has passed. **Report the history, removals included, before you add a contract
-that has already started,** because its past days close at once, and for good. That's why it needs
-`?backdate=true`. Add such contracts oldest first.
-
-    api() { token=$1 path=$2; shift 2; curl -s "127.0.0.1:8080$path" -H "Authorization: Bearer $token" "$@"; echo; }
-    api an-operator-secret /customers --json '{"id":"acme","name":"Acme"}'
-    api the-product-secret /customers/acme/activity --json '{"events":[{"email":"ann@acme.example",
-      "workspace":"design","project":"logo","role":"member","action":"edit","at":"2026-01-15T09:30:00Z"}]}'
-    api an-operator-secret '/customers/acme/contracts/2026-01-01?backdate=true' -X PUT \
-      --json '{"seats":0,"seat_price_cents":36500,"currency":"USD"}'
-    sleep 5
-    api an-operator-secret /customers/acme/statements/2026-01-01    # 30 days, so 3000 cents
-    api an-operator-secret '/customers/acme/statements/2026-01-01/trace?email=ann@acme.example'
-    api an-operator-secret /customers/acme/keys --json '{"email":"fay@acme.example","role":"finance"}'
 
 ## Routes
 `C` is `/customers/:customer`. An operator may also read all that a customer may. A list with a `next`
@@ -94,7 +122,7 @@ goes on at `?cursor=NEXT`, and takes a `limit` of up to 1,000.
 |-|-|-|
 | `POST /customers`, `GET /customers` | operator | `{id, name}` |
 | `POST C/keys`, `GET C/keys`, `DELETE C/keys/:id` | operator | `{email, role}`, where the role is `admin` or `finance`. The token is shown once, and mail goes to that address, which gets 400 if it can't be mailed |
-| `PUT C/contracts/:first_day` | operator | `{seats, seat_price_cents, currency}`, and optionally `dormant_after_days` (30), `free_guest_projects` (2) and `warn_at_percent` (90). A new one whose first day is before today (UTC) gets 409 `would_backdate` unless it has `?backdate=true`. Any value of that but `true` or `false` gets 400. Sending it again amends it, and keeps any of the three optional terms that are left out, since the defaults are only for a new contract, including a renewal. `null` gets 400. An amendment gets 409 `seats_prepaid` if it has fewer seats than the contract's latest day to have begun closing. Any contract gets 409 if it overlaps another, or if a later contract was billed with a window that these terms are too short for |
+| `PUT C/contracts/:first_day` | operator | `{seats, seat_price_cents, currency}`, and optionally `dormant_after_days` (30), `free_guest_projects` (2) and `warn_at_percent` (90). A new one whose first day is before today (UTC) gets 409 `would_backdate` unless it has `?backdate=true`. Any value of that but `true` or `false` gets 400, on any contract or amendment. Sending it again amends it, and keeps any of the three optional terms that are left out, since the defaults are only for a new contract, including a renewal. `null` gets 400. An amendment gets 409 `seats_prepaid` if it has fewer seats than the contract's latest day to have begun closing. Any contract gets 409 if it overlaps another, or if a later contract was billed with a window that these terms are too short for |
 | `DELETE C/contracts/:first_day` | operator | Only until its first day closes |
 | `POST C/activity` | product | Up to 1,000 `events` in 2 MB. `role` is `member` or `guest`, and `action` is `view` or `edit`. `workspace` and `project` take up to 200 bytes. Send ids that don't change, since a renamed project counts as another. It's safe to repeat |
 | `POST C/removals` | product | Up to 1,000 `removals` in 2 MB, each `{email, workspace, change, at}`. `change` is `removed` or `made_guest`. Without `workspace`, it's for all of the customer's. The refusals and the reply are as for activity, and it's safe to repeat |
@@ -107,20 +135,44 @@ goes on at `?cursor=NEXT`, and takes a `limit` of up to 1,000.
 | `GET C/statements/:first_day/trace?email=` | admin, finance | A person's days and share, and each of their billable days with the activity behind it. Percent-encode the address |
 | `GET C/statements/:first_day/people/:email` | admin, finance | The same, for an address that a path can carry: one with no control character, and no part such as `/../` |
 
-On four cores, it took in 25,000 events a second. It closed a day of 50,000 people in about 5 seconds if
-the day was already past, as after backdating. One that began closing at 06:00 took 50 seconds, until
-06:00:50, since a day that's on time is paced at 1,000 people a second.
+## Speed
+On four cores, the server took in 25,000 events a second. It closed a day of 50,000 people in about 5
+seconds if the day was already past, as after backdating. One that began closing at 06:00 took 50 seconds,
+until 06:00:50, since a day that's on time is paced at 1,000 people a second.
 
 It served all 50 pages of their statement in 0.3 seconds. The first request for a statement after a start
 reads all of its lines, to find who gets the leftover cents, which took 50 ms. slow/shares.sh tries that size.
-The first start on data from a release that had no index of dormant days builds one, and requests wait
-for it. That took about 3 seconds for each million rows, where a row is one person's day. Once a removal
-has been reported, a release from before there were removals won't start on the data. Nor will one from
-before warnings were held back, while a contract that's catching up has one waiting.
+
+## Earlier releases
+These matter only for data that an earlier release wrote, or if you go back to one.
+- A spelling with an invisible character stays its own person at a customer where an earlier release
+  stored activity or a removal for it. Reports and lookups with that spelling still reach them, and
+  nobody is merged. So someone who was stored under two spellings is billed twice while both are active.
+- Earlier releases gave mail up after three days, and that mail isn't sent now.
+- An earlier release let an amendment lower the seats. The fewest that one may have now are still those
+  of the latest day to have begun closing, even if the days before it had more.
+- The first start on data from a release that had no index of dormant days builds one, and requests wait
+  for it. That took about 3 seconds for each million rows, where a row is one person's day.
+- Once a removal has been reported, a release from before there were removals won't start on the data.
+  Nor will one from before warnings were held back, while a contract that's catching up has one waiting.
 
 ## What's proved, and what isn't
-The numbers are those of the rules in NOTES.md. A person's *window* is the days whose activity counts
-on a given day, 30 by default. Their *evidence* is the activity that's shown as making them billable.
+The program is checked in three ways. A *proof* covers every input, a *check* runs on each change to the
+data and refuses a bad one, and a *test* tries some cases.
+
+- The calculations are proved. Given the right data, a person gets the right class, a quarter is charged
+  only for the days that weren't prepaid, and its shares add up to the amount due. It's also proved that
+  no route or job can change an issued statement's totals.
+- What's saved is checked. A day can't be saved if it counts someone twice, or bills them without enough
+  activity of their own, and nor can a statement that doesn't follow from its days.
+- The rest is only tested. That includes that the daily job bills everyone it should, that each route
+  shows only the caller's own customer, the calendar of quarters, the mail, and recovery from a crash.
+
+`stet prove --thorough` runs the proofs, and `stet test --thorough --scripts` runs the tests.
+
+The lists below say just what each covers. Their numbers are those of the rules in NOTES.md. A person's
+*window* is the days whose activity counts on a given day, 30 by default. Their *evidence* is the activity
+that's shown as making them billable.
 
 **Proved of each calculation,** for whatever it's given. That the routes and the daily job give it the
 right data, and save and show its answer, isn't part of these proofs: the later lists say what's checked
@@ -219,6 +271,7 @@ saved before a check was added aren't checked again.
 - The dates of a contract's year and quarters, and so the number of days that a seat's price is divided
   by. The checks above use the same dates as the job does.
 - The default terms, the replies and the mail, including that it goes to each key's own address.
-- (13) That mail goes within an hour of the relay's return, after outages of up to 400 days.
+- (13) That mail goes within an hour of the relay's return, after outages of up to 400 days, and which
+  refusals are for good.
 - That just the latest warning is mailed of the days that close together, even across a restart.
 - That a crash, a power loss or a full disk while a day closes doesn't lose it or count it twice.

@@ -1,4 +1,4 @@
-// Classes a person from what's stored about them, while reading as few rows as it can.
+// Classes a person from what's stored about them, by reading only the rows that can matter.
 part history_proofs
 
 import time
